@@ -1,0 +1,17 @@
+# Notes
+
+## Open questions
+- **What makes a picture usable?** Here, that it's attached to the story and isn't withdrawn. Licences that run out aren't tracked, so an editor withdraws such a picture.
+- **What makes a backup approved?** Here, that an editor listed it for that slot. There's no second sign-off.
+- **Does withdrawing a photograph withdraw its stories?** Here it doesn't. They leave the picture slots, and stay everywhere else without the picture.
+- **Who delivers a newsletter?** Not this service. Sending one fixes what it carries and returns that, for a mailer to deliver at once.
+- **Is the overnight editor a role apart?** Here it isn't. Any editor may arrange, withdraw and reinstate, with nobody else's consent.
+
+## Rules that must always hold
+1. A story that's withdrawn, or held for later, never appears in public or in a newsletter that goes out. Nor does a withdrawn picture.
+2. No page shows the same story twice.
+3. A picture slot only gets a story with a usable picture.
+4. A gap is only filled from that slot's approved backups, and never stays empty while one of them could fill it.
+5. Reinstating a story returns it to the slots that nobody has edited since, and never overwrites an editor's later choice.
+6. A withdrawal lists every newsletter that has already carried the story or picture, and the record of what went out never changes.
+7. Only editors change what readers see.
