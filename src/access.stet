@@ -1,0 +1,75 @@
+// Who is calling, and which rows they may reach. A statement takes each table from one of these
+// functions, so a handler can't write to a table without the caller that it takes.
+
+import json { Json }
+import keys
+import sql { Row }
+import server/auth
+import server/http { SignedIn, Staff }
+import server/row_ids { Id }
+import server/tables
+
+// ## Callers
+
+// In order of rank, since the library knows a role by its number. Each may do all that those before
+// it may.
+pub type Role = reporter | editor | admin
+pub Role is Json
+pub Role is Row
+
+// The first migration adds this account.
+const admin_id: Str = "1"
+
+data TokenOwner is Row { id: Int, role: Role }
+
+// The admin's token is a setting. Every other is stored, as its hash.
+pub fn sign_in(request: http.SignInRequest, admin_token: keys.Key) -> auth.SignIn<Text> {
+  proof = auth.verify_key("ADMIN_TOKEN", request.bearer(), admin_token) catch e {
+    return auth.key_unavailable(e)
+  }
+
+  if proof is not none {
+    return auth.by_proof_lookup(proof, _ => :found(copy admin_id, Int(Role.admin)))
+  }
+
+  auth.by_hash(request.bearer(), hash => {
+    owner = Accounts.whole().find_by_token<TokenOwner>("token_hash", hash) else return :unknown
+    :found("{owner.id}", Int(owner.role))
+  })
+}
+
+pub fn account_id(caller: SignedIn<Text>) -> Int {
+  caller.id.to_int() else panic("sign_in only gives out ids that are numbers")
+}
+
+// ## Accounts
+
+pub type Accounts {}
+
+Accounts is tables.OfMember {
+  name = "account"
+  member_column = "id"
+}
+
+pub fn accounts_for_admin(admin: Staff<Text>) -> sql.Writable<Accounts, sql.Everyone> {
+  Accounts.whole().for_staff(admin)
+}
+
+// ## Pictures
+
+pub type Pictures {}
+pub type PictureId = Id<Pictures>
+
+Pictures is tables.Shared {
+  name = "picture"
+  fixed = ["filed_by"]
+}
+
+pub Pictures is row_ids.Table {
+  Key = Int
+  fn column() -> row_ids.Column { Pictures.whole().ids_in("id") }
+}
+
+pub fn pictures_filed_by(caller: SignedIn<Text>) -> sql.Writable<Pictures, sql.Everyone> {
+  Pictures.rows().restrict_to("filed_by = {account_id(caller)}")
+}

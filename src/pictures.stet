@@ -1,0 +1,35 @@
+// Picture records. The image itself is kept elsewhere, at the record's address.
+import error
+import json { Json }
+import sql { Row }
+import server/db { Tx }
+import server/http { Created, SignedIn }
+import server/verbs { Verbs }
+import ./access { PictureId }
+
+pub fn add_routes(edit router: http.Router<Text>) { router.change("POST /pictures", file_picture) }
+
+// Readers' browsers load it, so it can't have a scheme such as javascript:.
+type Address = Text where is_web_address(it), "has to be an https address, in ASCII"
+type Caption = Text where it.char_count() <= 2000
+type Credit = Text where it.char_count() <= 200
+
+fn is_web_address(text: Str) -> Bool {
+  rest = text.strip_prefix("https://") else return false
+  not rest.is_empty() and text.size <= 2000 and rest.bytes.all(byte => byte is '!'..='~')
+}
+
+data NewPicture is Json { url: Address, caption: Caption, credit: Credit }
+data Picture is Json, Row { id: PictureId, url: Text, caption: Text, credit: Text, filed_by: Int }
+
+// An address has one record, so that withdrawing it reaches every story that shows the image.
+fn file_picture(caller: SignedIn<Text>, edit tx: Tx, new: NewPicture) -> Created<Picture> {
+  Created(
+    tx.execute_one<Picture>("""
+      insert into {access.pictures_filed_by(caller)} (url, caption, credit, filed_by)
+      values ({new.url}, {new.caption}, {new.credit}, {access.account_id(caller)})
+      on conflict (url) do nothing returning *
+      """)
+      else fail error.conflict("that picture has been filed already", code: "already_filed")
+  )
+}
