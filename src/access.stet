@@ -70,6 +70,29 @@ pub Pictures is row_ids.Table {
   fn column() -> row_ids.Column { Pictures.whole().ids_in("id") }
 }
 
+pub fn pictures() -> sql.Rows<Pictures> { Pictures.rows().read_only() }
+
 pub fn pictures_filed_by(caller: SignedIn<Text>) -> sql.Writable<Pictures, sql.Everyone> {
   Pictures.rows().restrict_to("filed_by = {account_id(caller)}")
+}
+
+// ## Stories
+
+pub type Stories {}
+pub type StoryId = Id<Stories>
+
+Stories is tables.Shared {
+  name = "story"
+  fixed = ["filed_by"]
+}
+
+pub Stories is row_ids.Table {
+  Key = Int
+  fn column() -> row_ids.Column { Stories.whole().ids_in("id") }
+}
+
+pub fn stories() -> sql.Rows<Stories> { Stories.rows().read_only() }
+
+pub fn stories_filed_by(caller: SignedIn<Text>) -> sql.Writable<Stories, sql.Everyone> {
+  Stories.rows().restrict_to("filed_by = {account_id(caller)}")
 }

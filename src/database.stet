@@ -33,5 +33,18 @@ pub Migrations is db.Schema {
           filed_by bigint not null references account)
         """,
     ),
+    db.step(
+      "create_story",
+      """
+        create table story (
+          id bigserial primary key,
+          headline text not null,
+          body text not null,
+          picture_id bigint references picture,
+          held_until timestamptz,
+          filed_by bigint not null references account);
+        create index story_by_picture on story (picture_id)
+        """,
+    ),
   ]
 }

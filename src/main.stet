@@ -12,10 +12,12 @@ import ./access { Role }
 import ./accounts
 import ./database
 import ./pictures
+import ./stories
 
 fn add_routes(edit router: http.Router<Text>) {
   accounts.add_routes(edit router)
   pictures.add_routes(edit router)
+  stories.add_routes(edit router)
   router.health("/healthz", () => true)
 }
 

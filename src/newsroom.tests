@@ -33,3 +33,19 @@ pub fn post_picture(client: TestClient, url: Str) -> Reply {
   body = json.object().text("url", url).text("caption", "The quay").text("credit", "R. Ito")
   client.post("/pictures", body.finish())
 }
+
+pub fn file_picture(client: TestClient, name: Str) -> Int {
+  post_picture(client, "https://img.example/{name}.jpg").int_at("id")
+}
+
+pub fn file_story(
+  client: TestClient,
+  headline: Str,
+  picture: Int? = none,
+  held_until: Str? = none,
+) -> Int {
+  var body = json.object().text("headline", headline).text("body", "All about {headline}.")
+  if picture is some(id) { body = body.int("picture_id", id) }
+  if held_until is some(time) { body = body.text("held_until", time) }
+  client.post("/stories", body.finish()).int_at("id")
+}

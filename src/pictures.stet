@@ -2,12 +2,17 @@
 import error
 import json { Json }
 import sql { Row }
-import server/db { Tx }
+import server/db { Page, Tx }
 import server/http { Created, SignedIn }
+import server/owned
 import server/verbs { Verbs }
 import ./access { PictureId }
 
-pub fn add_routes(edit router: http.Router<Text>) { router.change("POST /pictures", file_picture) }
+pub fn add_routes(edit router: http.Router<Text>) {
+  router.read("GET /pictures", list_pictures)
+  router.read("GET /pictures/:id", show_picture)
+  router.change("POST /pictures", add_picture)
+}
 
 // Readers' browsers load it, so it can't have a scheme such as javascript:.
 type Address = Text where is_web_address(it), "has to be an https address, in ASCII"
@@ -20,10 +25,25 @@ fn is_web_address(text: Str) -> Bool {
 }
 
 data NewPicture is Json { url: Address, caption: Caption, credit: Credit }
-data Picture is Json, Row { id: PictureId, url: Text, caption: Text, credit: Text, filed_by: Int }
+
+pub data Picture is Json, Row {
+  id: PictureId,
+  url: Text,
+  caption: Text,
+  credit: Text,
+  filed_by: Int,
+}
+
+fn list_pictures(_: SignedIn<Text>, paging: owned.Wanted<100>) -> Page<Picture> {
+  db.page<Picture>(access.pictures(), "id desc", paging.page())
+}
+
+fn show_picture(_: SignedIn<Text>, id: PictureId) -> Picture {
+  error.found(db.find<Picture>(access.pictures(), id))
+}
 
 // An address has one record, so that withdrawing it reaches every story that shows the image.
-fn file_picture(caller: SignedIn<Text>, edit tx: Tx, new: NewPicture) -> Created<Picture> {
+fn add_picture(caller: SignedIn<Text>, edit tx: Tx, new: NewPicture) -> Created<Picture> {
   Created(
     tx.execute_one<Picture>("""
       insert into {access.pictures_filed_by(caller)} (url, caption, credit, filed_by)

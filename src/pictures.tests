@@ -12,6 +12,8 @@ test "a reporter files a picture once" {
     expect filed.status() == 201 and filed.int_at("filed_by") == 2
     expect post_picture(rae, "https://img.example/quay.jpg").status() == 409
     expect post_picture(rae, "javascript:alert(1)").status() == 400
+    expect rae.get("/pictures").int_at("items.size") == 1
+    expect rae.get("/pictures/{filed.int_at("id")}").text_at("credit") == "R. Ito"
   })
 }
 
