@@ -1,0 +1,170 @@
+// Decides which story each of a page's slots shows.
+//
+// That isn't stored. A slot keeps what its editor asked for, and every read works out the lineup
+// from the stories as they are at that moment. So a hold ends on time with no job to run, and no
+// write, missed or out of order, can leave a withdrawn story on a page.
+import json { Json }
+import sql { Row }
+import ./access { PictureId, StoryId }
+
+pub type SlotKind = text | picture
+pub SlotKind is Json
+pub SlotKind is Row
+
+pub data Slot {
+  position: Int,
+  kind: SlotKind,
+  choice: StoryId?,        // Only an editor changes this or the backups.
+  backups: List<StoryId>,  // The best comes first.
+}
+
+pub data Picture { id: PictureId, url: Text, caption: Text, credit: Text, is_withdrawn: Bool }
+pub data Story { headline: Text, is_withdrawn: Bool, held_until: Moment?, picture: Picture? }
+
+// The stories that a page's slots name, as they are at one moment.
+pub data Facts { now: Moment, stories: Map<StoryId, Story> }
+
+// For each slot in turn, the story that it shows, or none if it's empty.
+pub type Lineup = List<StoryId?>
+
+// ## The rules, for claims alone
+
+pub spec fn is_public(story: Story, now: Moment) -> Bool {
+  not story.is_withdrawn and not (story.held_until is some(release) and now < release)
+}
+
+pub spec fn is_eligible(facts: Facts, kind: SlotKind, id: StoryId) -> Bool {
+  facts.stories.get(id) is some(story)
+    and is_public(story, facts.now)
+    and (kind == :text or (story.picture is some(picture) and not picture.is_withdrawn))
+}
+
+pub spec fn has_no_repeats(lineup: [StoryId?]) -> Bool {
+  every i in 0..lineup.size {
+    every j in 0..i { lineup[i] is none or lineup[i] != lineup[j] }
+  }
+}
+
+// ## Which stories fit a slot
+
+pub type Obstacle = withdrawn | no_usable_picture | held
+
+// A hold comes last, since it's the only obstacle that ends by itself.
+pub fn Story.obstacle(self, kind: SlotKind, now: Moment) -> Obstacle? {
+  if @is_withdrawn { return :withdrawn }
+  if kind == :picture and (@picture?.is_withdrawn else true) { return :no_usable_picture }
+  if @held_until is some(release) and release > now { return :held }
+  none
+}
+
+fn Facts.allow(self, kind: SlotKind, id: StoryId) -> Bool {
+  claim result == is_eligible(self, kind, id)
+
+  @stories.get(id) is some(story) and story.obstacle(kind, @now) is none
+}
+
+// ## Filling the slots
+
+pub fn line_up(slots: [Slot], facts: Facts) -> Lineup {
+  claim result.size == slots.size
+  claim has_no_repeats(result)
+
+  // A slot only shows a story that's eligible, and that its editor chose or listed as a backup.
+  claim every at, slot in slots {
+    if result[at] is some(id) {
+      is_eligible(facts, slot.kind, id) and (slot.choice == id or slot.backups.has(id))
+    }
+  }
+
+  // Nothing ever takes the place of an editor's choice that's eligible. The database refuses a page
+  // on which two slots have the same choice.
+  claim every at, slot in slots {
+    if slot.choice is some(id)
+        and is_eligible(facts, slot.kind, id)
+        and every other in 0..at { slots[other].choice != id } {
+      result[at] == id
+    }
+  }
+
+  // If an eligible backup isn't on the page, its slot isn't empty, and has something better.
+  claim every at, slot in slots {
+    every rank, unused in slot.backups {
+      if is_eligible(facts, slot.kind, unused) and not result.has(unused) {
+        result[at] is some(id) and (slot.choice == id or slot.backups[..rank + 1].has(id))
+      }
+    }
+  }
+
+  var lineup: Lineup = slots.map(_ => none)
+  fill_gaps(edit lineup, slots, facts, :choices)
+  fill_gaps(edit lineup, slots, facts, :backups)
+  lineup
+}
+
+// Every slot has its turn in one round before any has its turn in the next.
+type Round = choices | backups
+
+fn Slot.candidates(self, round: Round) -> List<StoryId> {
+  match round {
+    :choices => if @choice is some(id) { [id] } else { [] }
+    :backups => @backups
+  }
+}
+
+// Gives each empty slot the first of its candidates that's eligible and isn't on the page yet.
+fn fill_gaps(edit lineup: Lineup, slots: [Slot], facts: Facts, round: Round) {
+  require lineup.size == slots.size
+  proved require has_no_repeats(lineup)
+  claim lineup.size == slots.size and has_no_repeats(lineup)
+  claim every at in 0..slots.size { is_filled(old lineup, lineup, slots, facts, round, at) }
+
+  for at, slot in slots {
+    invariant lineup.size == slots.size and has_no_repeats(lineup)
+    invariant every i in 0..at { is_filled(old lineup, lineup, slots, facts, round, i) }
+    invariant every i in at..slots.size { lineup[i] == (old lineup)[i] }
+
+    if lineup[at] is none {
+      lineup[at] = first_free(slot.candidates(round), slot.kind, lineup, facts)
+    }
+  }
+}
+
+fn first_free(candidates: [StoryId], kind: SlotKind, lineup: [StoryId?], facts: Facts) -> StoryId? {
+  claim if result is some(id) {
+    candidates.has(id) and is_eligible(facts, kind, id) and not lineup.has(id)
+  }
+
+  claim every rank, id in candidates {
+    if is_eligible(facts, kind, id) and not lineup.has(id) {
+      result is some(found) and candidates[..rank + 1].has(found)
+    }
+  }
+
+  candidates.first_where(id => facts.allow(kind, id) and not lineup.has(id))
+}
+
+// What a round does to the slot at `at`.
+spec fn is_filled(
+  before: [StoryId?],
+  after: [StoryId?],
+  slots: [Slot],
+  facts: Facts,
+  round: Round,
+  at: Int,
+) -> Bool {
+  if not (0 <= at < slots.size and before.size == slots.size and after.size == slots.size) {
+    return false
+  }
+
+  if before[at] is not none { return after[at] == before[at] }
+  (kind, candidates) = (slots[at].kind, slots[at].candidates(round))
+  if after[at] is some(id) and not (candidates.has(id) and is_eligible(facts, kind, id)) {
+    return false
+  }
+
+  every rank, id in candidates {
+    if is_eligible(facts, kind, id) and not before.has(id) and not after[..at].has(id) {
+      after[at] is some(found) and candidates[..rank + 1].has(found)
+    }
+  }
+}
