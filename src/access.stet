@@ -8,6 +8,7 @@ import server/auth
 import server/http { SignedIn, Staff }
 import server/row_ids { Id }
 import server/tables
+import server/verbs
 
 // ## Callers
 
@@ -16,6 +17,11 @@ import server/tables
 pub type Role = reporter | editor | admin
 pub Role is Json
 pub Role is Row
+
+const editor_rank = 1
+expect editor_rank == Int(Role.editor)
+
+pub type Editor = verbs.HasRole<Text, editor_rank>
 
 // The first migration adds this account.
 const admin_id: Str = "1"
@@ -76,6 +82,8 @@ pub fn pictures_filed_by(caller: SignedIn<Text>) -> sql.Writable<Pictures, sql.E
   Pictures.rows().restrict_to("filed_by = {account_id(caller)}")
 }
 
+pub fn pictures_for_editor(_: Editor) -> sql.Writable<Pictures, sql.Everyone> { Pictures.rows() }
+
 // ## Stories
 
 pub type Stories {}
@@ -96,3 +104,5 @@ pub fn stories() -> sql.Rows<Stories> { Stories.rows().read_only() }
 pub fn stories_filed_by(caller: SignedIn<Text>) -> sql.Writable<Stories, sql.Everyone> {
   Stories.rows().restrict_to("filed_by = {account_id(caller)}")
 }
+
+pub fn stories_for_editor(_: Editor) -> sql.Writable<Stories, sql.Everyone> { Stories.rows() }

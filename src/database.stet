@@ -46,5 +46,20 @@ pub Migrations is db.Schema {
         create index story_by_picture on story (picture_id)
         """,
     ),
+    db.step(
+      "add_withdrawals",
+      """
+        alter table story
+          add withdrawn_at timestamptz,
+          add withdrawn_by bigint references account,
+          add withdrawal_reason text,
+          add check (num_nulls(withdrawn_at, withdrawn_by, withdrawal_reason) in (0, 3));
+        alter table picture
+          add withdrawn_at timestamptz,
+          add withdrawn_by bigint references account,
+          add withdrawal_reason text,
+          add check (num_nulls(withdrawn_at, withdrawn_by, withdrawal_reason) in (0, 3))
+        """,
+    ),
   ]
 }

@@ -32,6 +32,9 @@ pub data Picture is Json, Row {
   caption: Text,
   credit: Text,
   filed_by: Int,
+  withdrawn_at: Moment?,
+  withdrawn_by: Int?,
+  withdrawal_reason: Text?,
 }
 
 fn list_pictures(_: SignedIn<Text>, paging: owned.Wanted<100>) -> Page<Picture> {

@@ -39,6 +39,7 @@ data Summary is Json, Row {
   picture_id: PictureId?,
   held_until: Moment?,
   filed_by: Int,
+  withdrawn_at: Moment?,
 }
 
 data Story is Json, Row {
@@ -48,6 +49,9 @@ data Story is Json, Row {
   picture_id: PictureId?,
   held_until: Moment?,
   filed_by: Int,
+  withdrawn_at: Moment?,
+  withdrawn_by: Int?,
+  withdrawal_reason: Text?,
 }
 
 fn list_stories(_: SignedIn<Text>, paging: owned.Wanted<100>) -> Page<Summary> {

@@ -1,0 +1,51 @@
+// Editors withdraw stories and pictures, and reinstate them. Doing either twice changes nothing.
+import error
+import json { Json }
+import server/db { Tx }
+import server/http
+import server/verbs { Verbs }
+import ./access { Editor, PictureId, StoryId }
+
+pub fn add_routes(edit router: http.Router<Text>) {
+  router.change("POST /stories/:id/withdraw", withdraw_story)
+  router.change("POST /stories/:id/reinstate", reinstate_story)
+  router.change("POST /pictures/:id/withdraw", withdraw_picture)
+  router.change("POST /pictures/:id/reinstate", reinstate_picture)
+}
+
+type Reason = Text where it.char_count() <= 2000
+data Withdrawal is Json { reason: Reason = "" }
+
+fn withdraw_story(editor: Editor, edit tx: Tx, id: StoryId, withdrawal: Withdrawal) {
+  _ = error.found(tx.one<Int>("select id from {access.stories()} where id = {id}"))
+  tx.execute("""
+    update {access.stories_for_editor(editor)}
+    set withdrawn_at = now(), withdrawn_by = {access.account_id(editor.caller)},
+      withdrawal_reason = {withdrawal.reason}
+    where id = {id} and withdrawn_at is null
+    """)
+}
+
+fn reinstate_story(editor: Editor, edit tx: Tx, id: StoryId) {
+  tx.must_change("""
+    update {access.stories_for_editor(editor)}
+    set withdrawn_at = null, withdrawn_by = null, withdrawal_reason = null where id = {id}
+    """)
+}
+
+fn withdraw_picture(editor: Editor, edit tx: Tx, id: PictureId, withdrawal: Withdrawal) {
+  _ = error.found(tx.one<Int>("select id from {access.pictures()} where id = {id}"))
+  tx.execute("""
+    update {access.pictures_for_editor(editor)}
+    set withdrawn_at = now(), withdrawn_by = {access.account_id(editor.caller)},
+      withdrawal_reason = {withdrawal.reason}
+    where id = {id} and withdrawn_at is null
+    """)
+}
+
+fn reinstate_picture(editor: Editor, edit tx: Tx, id: PictureId) {
+  tx.must_change("""
+    update {access.pictures_for_editor(editor)}
+    set withdrawn_at = null, withdrawn_by = null, withdrawal_reason = null where id = {id}
+    """)
+}
