@@ -106,3 +106,32 @@ pub fn stories_filed_by(caller: SignedIn<Text>) -> sql.Writable<Stories, sql.Eve
 }
 
 pub fn stories_for_editor(_: Editor) -> sql.Writable<Stories, sql.Everyone> { Stories.rows() }
+
+// ## Pages
+
+pub type Pages {}
+pub type PageId = Id<Pages>
+
+Pages is tables.Shared {
+  name = "page"
+  fixed = ["kind"]
+}
+
+pub Pages is row_ids.Table {
+  Key = Int
+  fn column() -> row_ids.Column { Pages.whole().ids_in("id") }
+}
+
+pub type Slots {}
+Slots is tables.Shared { name = "slot" }
+
+pub type Backups {}
+Backups is tables.Shared { name = "backup" }
+
+pub fn pages() -> sql.Rows<Pages> { Pages.rows().read_only() }
+pub fn slots() -> sql.Rows<Slots> { Slots.rows().read_only() }
+pub fn backups() -> sql.Rows<Backups> { Backups.rows().read_only() }
+
+pub fn pages_for_editor(_: Editor) -> sql.Writable<Pages, sql.Everyone> { Pages.rows() }
+pub fn slots_for_editor(_: Editor) -> sql.Writable<Slots, sql.Everyone> { Slots.rows() }
+pub fn backups_for_editor(_: Editor) -> sql.Writable<Backups, sql.Everyone> { Backups.rows() }

@@ -61,5 +61,26 @@ pub Migrations is db.Schema {
           add check (num_nulls(withdrawn_at, withdrawn_by, withdrawal_reason) in (0, 3))
         """,
     ),
+    db.step(
+      "create_page",
+      """
+        create table page (id bigserial primary key, kind text not null, title text not null);
+        create table slot (
+          page_id bigint not null references page on delete cascade,
+          position integer not null,
+          kind text not null,
+          choice_id bigint references story,
+          primary key (page_id, position),
+          constraint chosen_once unique (choice_id, page_id));
+        create table backup (
+          page_id bigint not null,
+          position integer not null,
+          rank integer not null,
+          story_id bigint not null references story,
+          primary key (page_id, position, rank),
+          unique (story_id, page_id, position),
+          foreign key (page_id, position) references slot on delete cascade)
+        """,
+    ),
   ]
 }

@@ -18,7 +18,14 @@ pub data Slot {
   backups: List<StoryId>,  // The best comes first.
 }
 
+pub Slot is Row { choice as "choice_id" }
+
+// Every story that the slot might show.
+pub fn Slot.stories(self) -> List<StoryId> { @candidates(:choices) + @backups }
+
 pub data Picture { id: PictureId, url: Text, caption: Text, credit: Text, is_withdrawn: Bool }
+pub Picture is Row
+
 pub data Story { headline: Text, is_withdrawn: Bool, held_until: Moment?, picture: Picture? }
 
 // The stories that a page's slots name, as they are at one moment.

@@ -10,6 +10,7 @@ import server/db { Db, Tx }
 import server/http
 import ./access { Role }
 import ./accounts
+import ./arranging
 import ./database
 import ./pictures
 import ./stories
@@ -20,6 +21,7 @@ fn add_routes(edit router: http.Router<Text>) {
   pictures.add_routes(edit router)
   stories.add_routes(edit router)
   withdrawals.add_routes(edit router)
+  arranging.add_routes(edit router)
   router.health("/healthz", () => true)
 }
 

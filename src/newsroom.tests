@@ -49,3 +49,45 @@ pub fn file_story(
   if held_until is some(time) { body = body.text("held_until", time) }
   client.post("/stories", body.finish()).int_at("id")
 }
+
+pub fn withdraw(editor: TestClient, path: Str) -> Reply { editor.post("{path}/withdraw", "\{}") }
+
+pub fn new_page(editor: TestClient, kind: Str, title: Str = "Today") -> Int {
+  editor.post("/pages", json.object().text("kind", kind).text("title", title).finish()).int_at("id")
+}
+
+pub fn put_slot(
+  client: TestClient,
+  page: Int,
+  position: Int,
+  kind: Str,
+  choice: Int?,
+  backups: [Int] = [],
+) -> Reply {
+  var body = json.object().text("kind", kind).put("backups", backups)
+  if choice is some(id) { body = body.int("choice", id) }
+  client.put("/pages/{page}/slots/{position}", body.finish())
+}
+
+pub fn place(
+  editor: TestClient,
+  page: Int,
+  position: Int,
+  kind: Str,
+  choice: Int?,
+  backups: [Int] = [],
+) {
+  expect put_slot(editor, page, position, kind, choice, backups).status() == 200
+}
+
+// The story in each of the page's slots, or 0 if it's empty.
+pub fn showing(client: TestClient, page: Int) -> List<Int> {
+  reply = client.get("/pages/{page}")
+  List.filled_by(reply.int_at("slots.size"), at => {
+    if reply.json_at("slots.{at}.showing") == "null" {
+      0
+    } else {
+      reply.int_at("slots.{at}.showing")
+    }
+  })
+}

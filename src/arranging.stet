@@ -1,0 +1,159 @@
+// Editors make pages, and arrange stories in their slots.
+import error
+import json { Json }
+import server/db { Tx }
+import server/http { Created, SignedIn }
+import server/owned
+import server/row
+import server/verbs { Verbs }
+import ./access { Editor, PageId, StoryId }
+import ./layout { Facts, Slot, SlotKind }
+import ./pages { Page, PageKind }
+
+pub fn add_routes(edit router: http.Router<Text>) {
+  router.read("GET /pages", list_pages)
+  router.query("GET /pages/:id", show_page)
+  router.change("POST /pages", add_page)
+  router.change("DELETE /pages/:id", delete_page)
+  router.change("PUT /pages/:id/slots/:position", set_slot)
+  router.change("DELETE /pages/:id/slots/:position", delete_slot)
+}
+
+// ## Pages
+
+type Title = Text where not it.is_blank() and it.char_count() <= 200
+data NewPage is Json { kind: PageKind, title: Title }
+
+data SlotView {
+  position: Int,
+  kind: SlotKind,
+  choice: StoryId?,
+  backups: List<StoryId>,
+  showing: StoryId?,
+}
+
+data PageView { page: Page, slots: List<SlotView> }
+SlotView is Json { writes_null = true }
+PageView is Json
+
+fn view(edit tx: Tx, page: Page, now: Moment) -> PageView {
+  slots = pages.slots_of(edit tx, page.id)
+  lineup = layout.line_up(slots, pages.facts_for(edit tx, slots, now))
+  var views = List<SlotView>()
+  for at, slot in slots {
+    Slot { position, kind, choice, backups, .. } = slot
+    views.push(SlotView { position, kind, choice, backups, showing: lineup[at] })
+  }
+
+  PageView { page, slots: views }
+}
+
+fn list_pages(_: SignedIn<Text>, paging: owned.Wanted<100>) -> db.Page<Page> {
+  db.page<Page>(access.pages(), "id desc", paging.page())
+}
+
+fn show_page(_: SignedIn<Text>, edit tx: Tx, id: PageId) -> PageView {
+  page = pages.find(edit tx, id)
+  view(edit tx, page, Clock.now())
+}
+
+fn add_page(editor: Editor, edit tx: Tx, new: NewPage) -> Created<Page> {
+  Created(row.required(tx.execute_one<Page>("""
+    insert into {access.pages_for_editor(editor)} (kind, title) values ({new.kind}, {new.title})
+    returning *
+    """)))
+}
+
+fn delete_page(editor: Editor, edit tx: Tx, id: PageId) {
+  tx.must_change("delete from {access.pages_for_editor(editor)} where id = {id}")
+}
+
+// ## Slots
+
+type Position = Int where 1 <= it <= 100
+type Backups = List<StoryId> where it.size <= 20
+data SlotEdit is Json { kind: SlotKind, choice: StoryId? = none, backups: Backups = [] }
+
+// Adds the slot, or replaces all that it had.
+fn set_slot(
+  editor: Editor,
+  edit tx: Tx,
+  id: PageId,
+  position: Position,
+  wanted: SlotEdit,
+) -> PageView {
+  (page, now) = (pages.find(edit tx, id), Clock.now())
+  slot = Slot { position, kind: wanted.kind, choice: wanted.choice, backups: wanted.backups }
+  check_stories(slot, pages.facts_for(edit tx, [slot], now))
+  if slot.choice is some(choice) {
+    free_for_choosing(editor, edit tx, page, position, choice, now)
+  }
+
+  tx.execute(
+    "delete from {access.slots_for_editor(editor)} where page_id = {id} and position = {position}"
+  )
+  tx.execute("""
+    insert into {access.slots_for_editor(editor)} (page_id, position, kind, choice_id)
+    values ({id}, {position}, {slot.kind}, {slot.choice})
+    """)
+  tx.execute("""
+    insert into {access.backups_for_editor(editor)} (page_id, position, rank, story_id)
+    select {id}, {position}, rank, story_id
+    from unnest({slot.backups}::bigint[]) with ordinality as listed (story_id, rank)
+    """)
+  view(edit tx, page, now)
+}
+
+// A slot may only name stories that fit it now, or will once their holds end. So a slot that's
+// edited after a withdrawal has no trace of that story, and reinstating can't bring it back there.
+fn check_stories(slot: Slot, facts: Facts) {
+  var seen = Set<StoryId>()
+  for id in slot.stories() {
+    story = facts.stories.get(id)
+      else fail error.bad_request("there's no story {id.value}", code: "no_such_story")
+    if seen.has(id) {
+      fail error.bad_request("story {id.value} is named twice", code: "named_twice")
+    }
+
+    seen.add(id)
+
+    match story.obstacle(slot.kind, facts.now) {
+      some(:withdrawn) => fail error.conflict("story {id.value} is withdrawn", code: "withdrawn")
+      some(:no_usable_picture) =>
+        fail error.conflict("story {id.value} has no usable picture", code: "no_usable_picture")
+      some(:held) | none => {}
+    }
+  }
+}
+
+// A story is the choice of at most one slot on a page. If another slot has chosen it but can't show
+// it now, the later choice wins, and that slot is left with its backups.
+fn free_for_choosing(
+  editor: Editor,
+  edit tx: Tx,
+  page: Page,
+  position: Int,
+  choice: StoryId,
+  now: Moment,
+) {
+  current = view(edit tx, page, now)
+  other = current.slots.first_where(slot => slot.choice == choice and slot.position != position)
+    else return
+  if other.showing == choice {
+    fail error.conflict(
+      "story {choice.value} is in slot {other.position} already",
+      code: "already_on_page",
+    )
+  }
+
+  tx.execute("""
+    update {access.slots_for_editor(editor)} set choice_id = null
+    where page_id = {page.id} and position = {other.position}
+    """)
+}
+
+fn delete_slot(editor: Editor, edit tx: Tx, id: PageId, position: Position) {
+  tx.must_change(
+    "delete from {access.slots_for_editor(editor)} where page_id = {id} and position = {position}"
+  )
+}

@@ -1,0 +1,78 @@
+import keys
+import tasks
+import server/scenarios
+import ./newsroom {
+  file_picture, file_story, hire, new_page, place, put_slot, showing, test_keys, with_server,
+  withdraw,
+}
+
+with scenarios
+with Keys, keys.KeyChecks = test_keys()
+
+test "an editor arranges a page, and a reporter can only look" {
+  with_server(() => {
+    (rae, eve) = (hire("rae", "reporter"), hire("eve", "editor"))
+    (flood, vote) = (file_story(rae, "Flood", file_picture(rae, "quay")), file_story(rae, "Vote"))
+    home = new_page(eve, "front")
+    place(eve, home, 7, "text", vote, [flood])
+    place(eve, home, 2, "picture", flood)
+    expect showing(rae, home) == [flood, vote]
+    expect rae.get("/pages/{home}").json_at("slots.1.backups") == "[{flood}]"
+    expect rae.get("/pages").int_at("items.size") == 1
+    expect put_slot(rae, home, 2, "text", none).status() == 403
+
+    expect eve.delete("/pages/{home}/slots/2").status() == 204
+    expect eve.delete("/pages/{home}/slots/2").status() == 404
+    expect showing(rae, home) == [vote]
+    expect eve.delete("/pages/{home}").status() == 204
+    expect put_slot(eve, home, 2, "text", none).status() == 404
+  })
+}
+
+test "a slot can't name a story that doesn't fit it, as its choice or as a backup" {
+  with_server(() => {
+    eve = hire("eve", "editor")
+    (plain, pulled, home) =
+      (file_story(eve, "Vote"), file_story(eve, "Libel"), new_page(eve, "front"))
+    _ = withdraw(eve, "/stories/{pulled}")
+    for (kind, id, code) in [
+      ("picture", plain, "no_usable_picture"),
+      ("text", pulled, "withdrawn"),
+      ("text", 99, "no_such_story"),
+    ] {
+      expect put_slot(eve, home, 1, kind, id).text_at("code") == code
+      expect put_slot(eve, home, 1, kind, none, [id]).text_at("code") == code
+    }
+
+    expect put_slot(eve, home, 1, "text", plain, [plain]).text_at("code") == "named_twice"
+    expect showing(eve, home) == []
+  })
+}
+
+test "choosing a story takes it from a slot where it's a backup, or where it can't show yet" {
+  with_server(() => {
+    eve = hire("eve", "editor")
+    (vote, rain) = (file_story(eve, "Vote"), file_story(eve, "Rain"))
+    (budget, home) =
+      (file_story(eve, "Budget", held_until: "2027-03-02T06:00:00Z"), new_page(eve, "front"))
+    place(eve, home, 1, "text", budget, [vote, rain])
+    expect showing(eve, home) == [vote]
+    place(eve, home, 2, "text", vote)
+    expect showing(eve, home) == [rain, vote]
+
+    place(eve, home, 3, "text", budget)
+    expect eve.get("/pages/{home}").json_at("slots.0.choice") == "null"
+    expect showing(eve, home) == [rain, vote, 0]
+  })
+}
+
+test "when two editors put one story in different slots at once, one is refused" {
+  with_server(() => {
+    editors = [hire("eve", "editor"), hire("ed", "editor")]
+    (vote, home) = (file_story(editors[0], "Vote"), new_page(editors[0], "front"))
+    replies = tasks.map_index(2, i => put_slot(editors[i], home, i + 1, "text", vote))
+    expect replies.map(reply => reply.status()).sorted() == [200, 409]
+    expect replies.any(reply => reply.contains("already_on_page"))
+    expect showing(editors[0], home) == [vote]
+  })
+}

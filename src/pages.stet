@@ -1,0 +1,65 @@
+// Pages and their slots as they're stored, and the facts that their lineups depend on.
+import error
+import json { Json }
+import sql { Row }
+import server/db { Tx }
+import ./access { PageId, PictureId, StoryId }
+import ./layout { Facts, Picture, Slot, Story }
+
+pub type PageKind = front | package
+pub PageKind is Json
+pub PageKind is Row
+
+pub data Page is Json, Row { id: PageId, kind: PageKind, title: Text }
+
+pub fn find(edit tx: Tx, id: PageId) -> Page { error.found(tx.find<Page>(access.pages(), id)) }
+
+// In the page's order.
+pub fn slots_of(edit tx: Tx, page_id: PageId) -> List<Slot> {
+  tx.all<Slot>("""
+    select position, kind, choice_id, array(
+      select story_id from {access.backups()}
+      where backup.page_id = slot.page_id and backup.position = slot.position order by rank
+    ) as backups
+    from {access.slots()} where page_id = {page_id} order by position
+    """)
+}
+
+data StoryRow is Row {
+  id: StoryId,
+  headline: Text,
+  is_withdrawn: Bool,
+  held_until: Moment?,
+  picture_id: PictureId?,
+}
+
+// Ids that are no story's are left out.
+pub fn facts_about(edit tx: Tx, ids: [StoryId], now: Moment) -> Facts {
+  rows = tx.all<StoryRow>("""
+    select id, headline, withdrawn_at is not null as is_withdrawn, held_until, picture_id
+    from {access.stories()} where id = any({ids})
+    """)
+  pictures = Map.of(
+    tx.all<Picture>("""
+      select id, url, caption, credit, withdrawn_at is not null as is_withdrawn
+      from {access.pictures()} where id = any({rows.filter_map(row => row.picture_id)})
+      """),
+    picture => (picture.id, picture),
+  )
+
+  var stories = Map<StoryId, Story>()
+  for row in rows {
+    stories[row.id] = Story {
+      headline: row.headline,
+      is_withdrawn: row.is_withdrawn,
+      held_until: row.held_until,
+      picture: row.picture_id.map(id => pictures.get(id) else panic("a foreign key keeps it")),
+    }
+  }
+
+  Facts { now, stories }
+}
+
+pub fn facts_for(edit tx: Tx, slots: [Slot], now: Moment) -> Facts {
+  facts_about(edit tx, slots.flat_map(slot => slot.stories()), now)
+}
