@@ -15,3 +15,13 @@
 5. Reinstating a story returns it to the slots that nobody has edited since, and never overwrites an editor's later choice.
 6. A withdrawal lists every newsletter that has already carried the story or picture, and the record of what went out never changes.
 7. Only editors change what readers see.
+
+## Other rules
+- Choosing a story takes it from any slot of that page where it's only a backup. It's refused if another slot has chosen it and is showing it. If that slot can't show it now, the later choice wins, and that slot is left with its backups.
+- An edit is refused if it names a withdrawn story, or in a picture slot one with no usable picture, even as a backup. It may name a held story, which takes its place at its release.
+- A slot with no choice is filled from its backups. To keep one empty, give it neither.
+- If two gaps want the same backup, the one that's first on the page gets it.
+- Readers can't open a story until an editor has named it in some slot, as a choice or a backup. It then stays open, unless it's withdrawn or held.
+- Everyone in the newsroom can read everything, including held and withdrawn stories.
+- An address has one picture record, so that one withdrawal covers it. Addresses are compared exactly as they're written.
+- Withdrawing twice keeps the first reason. Reinstating clears it.

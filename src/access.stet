@@ -101,6 +101,9 @@ pub Stories is row_ids.Table {
 
 pub fn stories() -> sql.Rows<Stories> { Stories.rows().read_only() }
 
+// Those that an editor has named in a slot. They may still be withdrawn or held.
+pub fn approved_stories() -> sql.Rows<Stories> { stories().where("is_approved") }
+
 pub fn stories_filed_by(caller: SignedIn<Text>) -> sql.Writable<Stories, sql.Everyone> {
   Stories.rows().restrict_to("filed_by = {account_id(caller)}")
 }
@@ -131,6 +134,8 @@ Backups is tables.Shared { name = "backup" }
 pub fn pages() -> sql.Rows<Pages> { Pages.rows().read_only() }
 pub fn slots() -> sql.Rows<Slots> { Slots.rows().read_only() }
 pub fn backups() -> sql.Rows<Backups> { Backups.rows().read_only() }
+
+pub fn public_pages() -> sql.Rows<Pages> { pages().where("kind in ('front', 'package')") }
 
 pub fn pages_for_editor(_: Editor) -> sql.Writable<Pages, sql.Everyone> { Pages.rows() }
 pub fn slots_for_editor(_: Editor) -> sql.Writable<Slots, sql.Everyone> { Slots.rows() }

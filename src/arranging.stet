@@ -101,6 +101,12 @@ fn set_slot(
     select {id}, {position}, rank, story_id
     from unnest({slot.backups}::bigint[]) with ordinality as listed (story_id, rank)
     """)
+
+  // Until now, no editor need have looked at these, so readers couldn't open them.
+  tx.execute("""
+    update {access.stories_for_editor(editor)} set is_approved = true
+    where id = any({slot.stories()}) and not is_approved
+    """)
   view(edit tx, page, now)
 }
 

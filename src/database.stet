@@ -82,5 +82,6 @@ pub Migrations is db.Schema {
           foreign key (page_id, position) references slot on delete cascade)
         """,
     ),
+    db.step("add_approval", "alter table story add is_approved boolean not null default false"),
   ]
 }

@@ -13,6 +13,7 @@ import ./accounts
 import ./arranging
 import ./database
 import ./pictures
+import ./readers
 import ./stories
 import ./withdrawals
 
@@ -22,6 +23,7 @@ fn add_routes(edit router: http.Router<Text>) {
   stories.add_routes(edit router)
   withdrawals.add_routes(edit router)
   arranging.add_routes(edit router)
+  readers.add_routes(edit router)
   router.health("/healthz", () => true)
 }
 
@@ -35,7 +37,11 @@ fn main() {
     fail config.invalid("ADMIN_TOKEN", "it's under 16 bytes, so it could be guessed")
   }
 
-  http_config = http.Config { max_body: 65_536, staff_role: Int(Role.admin) }
+  http_config = http.Config {
+    max_body: 65_536,
+    staff_role: Int(Role.admin),
+    response_headers: [("cache-control", "no-store")],  // A cached page would outlast a withdrawal.
+  }
 
   // Check the settings first, since a migration can't be undone.
   http_config.validate(host)

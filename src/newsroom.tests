@@ -3,7 +3,7 @@
 import json
 import keys { FakeKeys }
 import server/db { Schema }
-import server/scenarios { Reply, TestClient, as_user }
+import server/scenarios { Reply, TestClient, anonymous, as_user }
 import server/test_db
 import ./database
 import ./main
@@ -90,4 +90,13 @@ pub fn showing(client: TestClient, page: Int) -> List<Int> {
       reply.int_at("slots.{at}.showing")
     }
   })
+}
+
+pub fn story_ids(reply: Reply, list: Str) -> List<Int> {
+  List.filled_by(reply.int_at("{list}.size"), at => reply.int_at("{list}.{at}.story_id"))
+}
+
+// The stories that a reader sees on the page.
+pub fn published(page: Int) -> List<Int> {
+  story_ids(anonymous().get("/public/pages/{page}"), "cards")
 }

@@ -1,0 +1,91 @@
+// What a reader is shown of a page or a story. Only this module can build these records.
+import json { Json }
+import ./access { PictureId, StoryId }
+import ./layout { Facts, Slot, Story, is_public }
+
+pub data Photo is Json { id: PictureId, url: Text, caption: Text, credit: Text }
+
+// A slot that has a story. Only a picture slot's has a picture.
+pub type Card {
+  pub readonly position: Int,
+  pub readonly story_id: StoryId,
+  pub readonly headline: Text,
+  pub readonly picture: Photo?,
+}
+
+pub Card is Json
+
+pub type Article {
+  pub readonly id: StoryId,
+  pub readonly headline: Text,
+  pub readonly body: Text,
+  pub readonly picture: Photo?,
+}
+
+pub Article is Json
+
+spec fn is_usable_picture_of(story: Story, photo: Photo) -> Bool {
+  story.picture is some(own)
+    and not own.is_withdrawn
+    and photo.id == own.id
+    and photo.url == own.url
+}
+
+spec fn is_fit_to_print(card: Card, slot: Slot, facts: Facts) -> Bool {
+  facts.stories.get(card.story_id) is some(story)
+    and is_public(story, facts.now)
+    and card.headline == story.headline
+    and card.position == slot.position
+    and match slot.kind {
+      :text => card.picture is none
+      :picture => card.picture is some(photo) and is_usable_picture_of(story, photo)
+    }
+}
+
+// A card for each slot that isn't empty, in the page's order.
+pub fn of_page(slots: [Slot], facts: Facts) -> List<Card> {
+  claim every card in result {
+    any slot in slots { is_fit_to_print(card, slot, facts) }
+  }
+
+  claim every i in 0..result.size {
+    every j in 0..i { result[i].story_id != result[j].story_id }
+  }
+
+  lineup = layout.line_up(slots, facts)
+  var cards = List<Card>()
+  for at, slot in slots {
+    invariant every card in cards {
+      any i in 0..at {
+        lineup[i] == card.story_id and is_fit_to_print(card, slots[i], facts)
+      }
+    }
+
+    invariant every i in 0..cards.size {
+      every j in 0..i { cards[i].story_id != cards[j].story_id }
+    }
+
+    story_id = lineup[at] else continue
+    story = facts.stories.get(story_id) else panic("a lineup only has stories from its facts")
+    picture = if slot.kind == :picture { usable_photo(story) } else { none }
+    cards.push(Card { position: slot.position, story_id, headline: story.headline, picture })
+  }
+
+  cards
+}
+
+pub fn of_story(id: StoryId, body: Str, story: Story, now: Moment) -> Article? {
+  claim (result is not none) == is_public(story, now)
+  claim if result is some(article) and article.picture is some(photo) {
+    is_usable_picture_of(story, photo)
+  }
+
+  if story.obstacle(:text, now) is not none { return none }
+  Article { id, headline: story.headline, body, picture: usable_photo(story) }
+}
+
+fn usable_photo(story: Story) -> Photo? {
+  picture = try story.picture
+  if picture.is_withdrawn { return none }
+  Photo { id: picture.id, url: picture.url, caption: picture.caption, credit: picture.credit }
+}

@@ -1,0 +1,38 @@
+// The public routes, which need no sign-in.
+import error
+import json { Json }
+import server/db { Tx }
+import server/http { Anyone }
+import server/owned
+import server/verbs { Verbs }
+import ./access { PageId, StoryId }
+import ./cards { Article, Card }
+import ./pages { Page }
+
+pub fn add_routes(edit router: http.Router<Text>) {
+  router.read("GET /public/pages", list_pages)
+  router.query("GET /public/pages/:id", show_page)
+  router.query("GET /public/stories/:id", show_story)
+}
+
+fn list_pages(_: Anyone, paging: owned.Wanted<100>) -> db.Page<Page> {
+  db.page<Page>(access.public_pages(), "id", paging.page())
+}
+
+data PublicPage is Json { page: Page, cards: List<Card> }
+
+fn show_page(_: Anyone, edit tx: Tx, id: PageId) -> PublicPage {
+  page = error.found(tx.find<Page>(access.public_pages(), id))
+  slots = pages.slots_of(edit tx, id)
+  PublicPage { page, cards: cards.of_page(slots, pages.facts_for(edit tx, slots, Clock.now())) }
+}
+
+data PublicStory is Json { story: Article }
+
+// A story that's withdrawn or held gets the same 404 as one that doesn't exist.
+fn show_story(_: Anyone, edit tx: Tx, id: StoryId) -> PublicStory {
+  body = error.found(tx.one<Text>("select body from {access.approved_stories()} where id = {id}"))
+  facts = pages.facts_about(edit tx, [id], Clock.now())
+  story = facts.stories.get(id) else panic("this snapshot has just found it")
+  PublicStory { story: error.found(cards.of_story(id, body, story, facts.now)) }
+}
