@@ -83,5 +83,6 @@ pub Migrations is db.Schema {
         """,
     ),
     db.step("add_approval", "alter table story add is_approved boolean not null default false"),
+    db.step("add_stand_ins", "alter table slot add stand_ins bigint[] not null default '\{}'"),
   ]
 }

@@ -16,7 +16,12 @@ pub data Slot {
   kind: SlotKind,
   choice: StoryId?,        // Only an editor changes this or the backups.
   backups: List<StoryId>,  // The best comes first.
-}
+
+  // The backups that have been pulled from the slot since its choice last showed or it was edited,
+  // oldest first, and then the one that's filling it. This is what keeps a backup in its place
+  // while others change, and brings it back when it's reinstated.
+  stand_ins: List<StoryId> = [],
+} where every id in stand_ins { backups.has(id) }
 
 pub Slot is Row { choice as "choice_id" }
 
@@ -49,6 +54,12 @@ pub spec fn is_eligible(facts: Facts, kind: SlotKind, id: StoryId) -> Bool {
 pub spec fn has_no_repeats(lineup: [StoryId?]) -> Bool {
   every i in 0..lineup.size {
     every j in 0..i { lineup[i] is none or lineup[i] != lineup[j] }
+  }
+}
+
+spec fn is_claimed_elsewhere(slots: [Slot], at: Int, id: StoryId) -> Bool {
+  any other, slot in slots {
+    other != at and (slot.choice == id or slot.stand_ins.has(id))
   }
 }
 
@@ -93,27 +104,45 @@ pub fn line_up(slots: [Slot], facts: Facts) -> Lineup {
     }
   }
 
-  // If an eligible backup isn't on the page, its slot isn't empty, and has something better.
+  // If an eligible backup isn't on the page, its slot isn't empty. It has its choice, a backup that
+  // has filled it before, or a better one.
   claim every at, slot in slots {
     every rank, unused in slot.backups {
       if is_eligible(facts, slot.kind, unused) and not result.has(unused) {
-        result[at] is some(id) and (slot.choice == id or slot.backups[..rank + 1].has(id))
+        result[at] is some(id)
+          and (slot.choice == id or slot.stand_ins.has(id) or slot.backups[..rank + 1].has(id))
+      }
+    }
+  }
+
+  // A stand-in that's eligible only gives way to the slot's choice or an earlier stand-in, unless
+  // another slot has chosen it or has had it too.
+  claim every at, slot in slots {
+    every turn, stand_in in slot.stand_ins {
+      if is_eligible(facts, slot.kind, stand_in) and not is_claimed_elsewhere(slots, at, stand_in) {
+        result[at] is some(id) and (slot.choice == id or slot.stand_ins[..turn + 1].has(id))
       }
     }
   }
 
   var lineup: Lineup = slots.map(_ => none)
   fill_gaps(edit lineup, slots, facts, :choices)
+
+  // A story that lost a picture slot along with its picture may be standing in for a text slot by
+  // now. Picture slots go first, so that it returns when its picture does.
+  fill_gaps(edit lineup, slots, facts, :stand_ins(:picture))
+  fill_gaps(edit lineup, slots, facts, :stand_ins(:text))
   fill_gaps(edit lineup, slots, facts, :backups)
   lineup
 }
 
 // Every slot has its turn in one round before any has its turn in the next.
-type Round = choices | backups
+type Round = choices | stand_ins(SlotKind) | backups
 
 fn Slot.candidates(self, round: Round) -> List<StoryId> {
   match round {
     :choices => if @choice is some(id) { [id] } else { [] }
+    :stand_ins(kind) => if kind == @kind { @stand_ins } else { [] }
     :backups => @backups
   }
 }
@@ -174,4 +203,17 @@ spec fn is_filled(
       after[at] is some(found) and candidates[..rank + 1].has(found)
     }
   }
+}
+
+// ## Remembering who stood in
+
+// What `stand_ins` becomes once the slot is showing `shown`.
+pub fn Slot.stand_ins_after(self, shown: StoryId?, facts: Facts) -> List<StoryId> {
+  if shown is not none and shown == @choice { return [] }
+  earlier = @stand_ins[..@stand_ins.find_where(id => shown == id) else @stand_ins.size]
+
+  // One that's still eligible wasn't pulled. It has moved to another slot, and has no way back.
+  var stand_ins = earlier.filter(id => not facts.allow(@kind, id))
+  if shown is some(id) { stand_ins.push(id) }
+  stand_ins
 }

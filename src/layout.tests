@@ -72,3 +72,95 @@ test "a story that the facts leave out isn't shown" {
   expect shown([new_slot(:text, 9, [8])], six_stories()) == [0]
   expect shown([], six_stories()) == []
 }
+
+// ## Stand-ins
+
+// A page that remembers its stand-ins around each change, as the server does.
+data Desk { slots: List<Slot>, facts: Facts = six_stories() }
+
+fn Desk.settle(edit self) {
+  lineup = line_up(@slots, @facts)
+  for at in 0..@slots.size {
+    @slots[at].stand_ins = @slots[at].stand_ins_after(lineup[at], @facts)
+  }
+
+  expect line_up(@slots, @facts) == lineup
+}
+
+// Returns what the page then shows.
+fn Desk.change(edit self, number: Int, f: fn(edit Story)) -> List<Int> {
+  @settle()
+  @facts.change(number, f)
+  @settle()
+  shown(@slots, @facts)
+}
+
+fn Desk.set_withdrawn(edit self, number: Int, is_withdrawn: Bool) -> List<Int> {
+  @change(number, story => story.is_withdrawn = is_withdrawn)
+}
+
+fn Desk.set_picture_withdrawn(edit self, number: Int, is_withdrawn: Bool) -> List<Int> {
+  @change(number, story => if edit story.picture is some(picture) {
+    picture.is_withdrawn = is_withdrawn
+  })
+}
+
+test "a new gap doesn't take a backup that's filling another" {
+  var desk = Desk { slots: [new_slot(:text, 1, [3, 4]), new_slot(:text, 2, [3])] }
+  expect desk.set_withdrawn(2, true) == [1, 3]
+  expect desk.set_withdrawn(1, true) == [4, 3]
+}
+
+test "a reinstated backup returns to its own slot, unless the choice is back" {
+  var desk = Desk { slots: [new_slot(:text, 1, [3, 4]), new_slot(:text, 2, [3, 5])] }
+  _ = desk.set_withdrawn(2, true)
+  expect desk.set_withdrawn(3, true) == [1, 5]
+  expect desk.set_withdrawn(1, true) == [4, 5]
+  expect desk.set_withdrawn(3, false) == [4, 3]
+
+  _ = desk.set_withdrawn(3, true)
+  expect desk.set_withdrawn(2, false) == [4, 2]
+  expect desk.set_withdrawn(3, false) == [4, 2]
+}
+
+test "a story that filled a text slot while its picture was pulled goes back with it" {
+  var desk = Desk { slots: [new_slot(:text, 2, [1]), new_slot(:picture, none, [1, 3])] }
+  expect desk.set_picture_withdrawn(1, true) == [2, 3]
+  expect desk.set_withdrawn(2, true) == [1, 3]
+  expect desk.set_picture_withdrawn(1, false) == [0, 1]
+}
+
+type Number = Int where 1 <= it <= 6
+type Step = story(Number, Bool) | picture(Number, Bool)
+data SmallSlot { kind: SlotKind, choice: Number?, backups: List<Number> }
+
+test "whatever came before, a withdrawal only changes the story's own slot, and reinstating undoes it" (
+  small_slots: [SmallSlot; 4],
+  history: List<Step>,
+) {
+  var desk = Desk { slots: [] }
+  for slot in small_slots {
+    desk.slots.push(new_slot(slot.kind, slot.choice, slot.backups.map(number => Int(number))))
+  }
+
+  for step in history {
+    _ = match step {
+      :story(number, is_withdrawn) => desk.set_withdrawn(number, is_withdrawn)
+      :picture(number, is_withdrawn) => desk.set_picture_withdrawn(number, is_withdrawn)
+    }
+  }
+
+  before = shown(desk.slots, desk.facts)
+  for at, number in before {
+    if number == 0 { continue }
+    var trial = copy desk
+    after = trial.set_withdrawn(number, true)
+    for other in 0..before.size { expect (after[other] == before[other]) == (other != at) }
+    expect trial.set_withdrawn(number, false) == before
+
+    if desk.slots[at].kind == :picture {
+      expect trial.set_picture_withdrawn(number, true)[at] != number
+      expect trial.set_picture_withdrawn(number, false)[at] == number
+    }
+  }
+}

@@ -17,7 +17,7 @@ pub fn find(edit tx: Tx, id: PageId) -> Page { error.found(tx.find<Page>(access.
 // In the page's order.
 pub fn slots_of(edit tx: Tx, page_id: PageId) -> List<Slot> {
   tx.all<Slot>("""
-    select position, kind, choice_id, array(
+    select position, kind, choice_id, stand_ins, array(
       select story_id from {access.backups()}
       where backup.page_id = slot.page_id and backup.position = slot.position order by rank
     ) as backups
