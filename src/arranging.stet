@@ -9,6 +9,7 @@ import server/verbs { Verbs }
 import ./access { Editor, PageId, StoryId }
 import ./layout { Facts, Slot, SlotKind }
 import ./pages { Page, PageKind }
+import ./repairs
 
 pub fn add_routes(edit router: http.Router<Text>) {
   router.read("GET /pages", list_pages)
@@ -85,6 +86,7 @@ fn set_slot(
   (page, now) = (pages.find(edit tx, id), Clock.now())
   slot = Slot { position, kind: wanted.kind, choice: wanted.choice, backups: wanted.backups }
   check_stories(slot, pages.facts_for(edit tx, [slot], now))
+  _ = repairs.settle(editor, edit tx, id, now)
   if slot.choice is some(choice) {
     free_for_choosing(editor, edit tx, page, position, choice, now)
   }
@@ -107,6 +109,8 @@ fn set_slot(
     update {access.stories_for_editor(editor)} set is_approved = true
     where id = any({slot.stories()}) and not is_approved
     """)
+
+  _ = repairs.settle(editor, edit tx, id, now)
   view(edit tx, page, now)
 }
 
@@ -159,7 +163,10 @@ fn free_for_choosing(
 }
 
 fn delete_slot(editor: Editor, edit tx: Tx, id: PageId, position: Position) {
+  now = Clock.now()
+  _ = repairs.settle(editor, edit tx, id, now)
   tx.must_change(
     "delete from {access.slots_for_editor(editor)} where page_id = {id} and position = {position}"
   )
+  _ = repairs.settle(editor, edit tx, id, now)
 }

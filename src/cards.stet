@@ -66,7 +66,7 @@ pub fn of_page(slots: [Slot], facts: Facts) -> List<Card> {
     }
 
     story_id = lineup[at] else continue
-    story = facts.stories.get(story_id) else panic("a lineup only has stories from its facts")
+    story = facts.story(story_id)
     picture = if slot.kind == :picture { usable_photo(story) } else { none }
     cards.push(Card { position: slot.position, story_id, headline: story.headline, picture })
   }

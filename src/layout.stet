@@ -36,6 +36,10 @@ pub data Story { headline: Text, is_withdrawn: Bool, held_until: Moment?, pictur
 // The stories that a page's slots name, as they are at one moment.
 pub data Facts { now: Moment, stories: Map<StoryId, Story> }
 
+pub fn Facts.story(self, id: StoryId) -> read Story {
+  @stories.get(id) else panic("the story is in a slot, or has just been found")
+}
+
 // For each slot in turn, the story that it shows, or none if it's empty.
 pub type Lineup = List<StoryId?>
 

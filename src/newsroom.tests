@@ -100,3 +100,17 @@ pub fn story_ids(reply: Reply, list: Str) -> List<Int> {
 pub fn published(page: Int) -> List<Int> {
   story_ids(anonymous().get("/public/pages/{page}"), "cards")
 }
+
+pub fn reinstate(editor: TestClient, path: Str) -> Reply { editor.post("{path}/reinstate", "") }
+
+// Each change in a report, as in "Today 1: Flood > Vote".
+pub fn changes(report: Reply) -> List<Text> {
+  List.filled_by(report.int_at("changes.size"), at => {
+    slot = "{report.text_at("changes.{at}.page.title")} {report.int_at("changes.{at}.position")}"
+    "{slot}: {headline_at(report, "changes.{at}.before")} > {headline_at(report, "changes.{at}.after")}"
+  })
+}
+
+fn headline_at(report: Reply, path: Str) -> Text {
+  if report.json_at(path) == "null" { "empty" } else { report.text_at("{path}.headline") }
+}

@@ -14,6 +14,16 @@ pub data Page is Json, Row { id: PageId, kind: PageKind, title: Text }
 
 pub fn find(edit tx: Tx, id: PageId) -> Page { error.found(tx.find<Page>(access.pages(), id)) }
 
+// The pages that have one of these stories as a choice or a backup.
+pub fn naming(edit tx: Tx, ids: [StoryId]) -> List<Page> {
+  tx.all<Page>("""
+    select * from {access.pages()} where id in (
+      select page_id from {access.slots()} where choice_id = any({ids})
+      union select page_id from {access.backups()} where story_id = any({ids}))
+    order by id
+    """)
+}
+
 // In the page's order.
 pub fn slots_of(edit tx: Tx, page_id: PageId) -> List<Slot> {
   tx.all<Slot>("""

@@ -33,6 +33,5 @@ data PublicStory is Json { story: Article }
 fn show_story(_: Anyone, edit tx: Tx, id: StoryId) -> PublicStory {
   body = error.found(tx.one<Text>("select body from {access.approved_stories()} where id = {id}"))
   facts = pages.facts_about(edit tx, [id], Clock.now())
-  story = facts.stories.get(id) else panic("this snapshot has just found it")
-  PublicStory { story: error.found(cards.of_story(id, body, story, facts.now)) }
+  PublicStory { story: error.found(cards.of_story(id, body, facts.story(id), facts.now)) }
 }

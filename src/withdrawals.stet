@@ -5,6 +5,7 @@ import server/db { Tx }
 import server/http
 import server/verbs { Verbs }
 import ./access { Editor, PictureId, StoryId }
+import ./repairs { Report }
 
 pub fn add_routes(edit router: http.Router<Text>) {
   router.change("POST /stories/:id/withdraw", withdraw_story)
@@ -16,36 +17,43 @@ pub fn add_routes(edit router: http.Router<Text>) {
 type Reason = Text where it.char_count() <= 2000
 data Withdrawal is Json { reason: Reason = "" }
 
-fn withdraw_story(editor: Editor, edit tx: Tx, id: StoryId, withdrawal: Withdrawal) {
+fn withdraw_story(editor: Editor, edit tx: Tx, id: StoryId, withdrawal: Withdrawal) -> Report {
   _ = error.found(tx.one<Int>("select id from {access.stories()} where id = {id}"))
-  tx.execute("""
+  repairs.follow(editor, edit tx, [id], same => same.execute("""
     update {access.stories_for_editor(editor)}
     set withdrawn_at = now(), withdrawn_by = {access.account_id(editor.caller)},
       withdrawal_reason = {withdrawal.reason}
     where id = {id} and withdrawn_at is null
-    """)
+    """))
 }
 
-fn reinstate_story(editor: Editor, edit tx: Tx, id: StoryId) {
-  tx.must_change("""
+fn reinstate_story(editor: Editor, edit tx: Tx, id: StoryId) -> Report {
+  repairs.follow(editor, edit tx, [id], same => same.must_change("""
     update {access.stories_for_editor(editor)}
     set withdrawn_at = null, withdrawn_by = null, withdrawal_reason = null where id = {id}
-    """)
+    """))
 }
 
-fn withdraw_picture(editor: Editor, edit tx: Tx, id: PictureId, withdrawal: Withdrawal) {
+fn withdraw_picture(editor: Editor, edit tx: Tx, id: PictureId, withdrawal: Withdrawal) -> Report {
+  stories = stories_with(edit tx, id)
+  repairs.follow(editor, edit tx, stories, same => same.execute("""
+    update {access.pictures_for_editor(editor)}
+    set withdrawn_at = now(), withdrawn_by = {access.account_id(editor.caller)},
+      withdrawal_reason = {withdrawal.reason}
+    where id = {id} and withdrawn_at is null
+    """))
+}
+
+fn reinstate_picture(editor: Editor, edit tx: Tx, id: PictureId) -> Report {
+  stories = stories_with(edit tx, id)
+  repairs.follow(editor, edit tx, stories, same => same.execute("""
+    update {access.pictures_for_editor(editor)}
+    set withdrawn_at = null, withdrawn_by = null, withdrawal_reason = null where id = {id}
+    """))
+}
+
+// Fails with 404 if there's no such picture.
+fn stories_with(edit tx: Tx, id: PictureId) -> List<StoryId> {
   _ = error.found(tx.one<Int>("select id from {access.pictures()} where id = {id}"))
-  tx.execute("""
-    update {access.pictures_for_editor(editor)}
-    set withdrawn_at = now(), withdrawn_by = {access.account_id(editor.caller)},
-      withdrawal_reason = {withdrawal.reason}
-    where id = {id} and withdrawn_at is null
-    """)
-}
-
-fn reinstate_picture(editor: Editor, edit tx: Tx, id: PictureId) {
-  tx.must_change("""
-    update {access.pictures_for_editor(editor)}
-    set withdrawn_at = null, withdrawn_by = null, withdrawal_reason = null where id = {id}
-    """)
+  tx.all<StoryId>("select id from {access.stories()} where picture_id = {id}")
 }

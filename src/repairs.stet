@@ -1,0 +1,61 @@
+// Follows a change through the pages that it affects: records which backups now stand in, and says
+// which slots have changed.
+import json { Json }
+import server/db { Tx }
+import ./access { Editor, PageId, StoryId }
+import ./layout
+import ./pages { Page }
+
+pub data Headline is Json { id: StoryId, headline: Text }
+
+// A slot that's empty has none.
+pub data SlotChange { page: Page, position: Int, before: Headline?, after: Headline? }
+pub SlotChange is Json { writes_null = true }
+
+pub data Report is Json { changes: List<SlotChange> }
+
+// Makes a change to these stories or their pictures, which mustn't add or remove a slot.
+pub fn follow<E>(
+  editor: Editor,
+  edit tx: Tx,
+  stories: [StoryId],
+  change: fn(edit Tx) fails E,
+) -> Report {
+  (affected, now) = (pages.naming(edit tx, stories), Clock.now())
+
+  // A hold may have ended since a page was last settled, so that's recorded first.
+  lineups = affected.map(page => settle(editor, edit tx, page.id, now))
+  change(edit tx)
+
+  var changes = List<SlotChange>()
+  for index, page in affected {
+    for position, after in settle(editor, edit tx, page.id, now) {
+      before = lineups[index].get(position) else panic("the change added a slot")
+      if before?.id != after?.id { changes.push(SlotChange { page, position, before, after }) }
+    }
+  }
+
+  Report { changes }
+}
+
+// Saves the page's stand-ins, and returns what it shows at each position. Call it before and after
+// any change to what the page may show.
+pub fn settle(editor: Editor, edit tx: Tx, page_id: PageId, now: Moment) -> Map<Int, Headline?> {
+  slots = pages.slots_of(edit tx, page_id)
+  facts = pages.facts_for(edit tx, slots, now)
+  lineup = layout.line_up(slots, facts)
+
+  var shown = Map<Int, Headline?>()
+  for at, slot in slots {
+    shown[slot.position] = lineup[at].map(id => Headline { id, headline: facts.story(id).headline })
+    stand_ins = slot.stand_ins_after(lineup[at], facts)
+    if stand_ins != slot.stand_ins {
+      tx.execute("""
+        update {access.slots_for_editor(editor)} set stand_ins = {stand_ins}::bigint[]
+        where page_id = {page_id} and position = {slot.position}
+        """)
+    }
+  }
+
+  shown
+}
