@@ -1,4 +1,4 @@
-// Reporters file stories, and everyone in the newsroom can read them.
+// Reporters file stories, editors correct them, and everyone in the newsroom can read them.
 import error
 import json { Json }
 import sql { Row }
@@ -7,8 +7,9 @@ import server/http { Created, SignedIn }
 import server/owned
 import server/row
 import server/verbs { Verbs }
-import ./access { PictureId, StoryId }
+import ./access { Editor, PictureId, StoryId }
 import ./pictures { Picture }
+import ./repairs { Report }
 
 pub fn add_routes(edit router: http.Router<Text>) {
   router.read("GET /stories", list_stories)
@@ -17,6 +18,7 @@ pub fn add_routes(edit router: http.Router<Text>) {
   // This is room for the longest story, even if JSON escapes every character.
   router.with(http.Options { max_body: 2_000_000 }, group => {
     group.change("POST /stories", add_story)
+    group.change("PATCH /stories/:id", correct_story)
   })
 }
 
@@ -31,6 +33,7 @@ data Draft {
 }
 
 Draft is Json
+Draft is Row
 
 // A story without its body.
 data Summary is Json, Row {
@@ -69,6 +72,19 @@ fn add_story(caller: SignedIn<Text>, edit tx: Tx, new: Draft) -> Created<Story> 
     values ({new.headline}, {new.body}, {new.picture_id}, {new.held_until}, {access.account_id(caller)})
     returning *
     """)))
+}
+
+data Editable is Row { id: StoryId, draft: Draft }
+
+// Not even its reporter may do this, since the story may be on a page, or approved as a backup. A
+// new hold or a lost picture leaves gaps, as a withdrawal does.
+fn correct_story(editor: Editor, edit tx: Tx, id: StoryId, patch: http.Patch<Draft>) -> Report {
+  current = error.found(tx.find<Editable>(access.stories(), id))
+  draft = patch.applied_to(current.draft)
+  if draft.picture_id is some(picture_id) { check_picture(edit tx, picture_id) }
+  repairs.follow(editor, edit tx, [id], same => {
+    same.save(access.stories_for_editor(editor), current, Editable { id, draft })
+  })
 }
 
 fn check_picture(edit tx: Tx, id: PictureId) {

@@ -1,7 +1,10 @@
 import json
 import keys
 import server/scenarios
-import ./newsroom { file_picture, file_story, hire, test_keys, with_server }
+import ./newsroom {
+  changes, file_picture, file_story, hire, new_page, place, published, reinstate, test_keys,
+  with_server, withdraw,
+}
 
 with scenarios
 with Keys, keys.KeyChecks = test_keys()
@@ -45,5 +48,44 @@ test "a retry doesn't file a story twice, even if a reply is lost" {
     _ = simulate(only: [:lost_reply], () => rae.post("/stories", body))
     expect rae.post("/stories", body).status() == 201
     expect rae.get("/stories").int_at("items.size") == 1
+  })
+}
+
+test "an editor holds a story that's out, and releases it early" {
+  with_server(() => {
+    (rae, eve) = (hire("rae", "reporter"), hire("eve", "editor"))
+    (budget, vote, home) =
+      (file_story(rae, "Budget"), file_story(rae, "Vote"), new_page(eve, "front"))
+    place(eve, home, 1, "text", budget, [vote])
+    (path, hold) = ("/stories/{budget}", `{"held_until":"9999-12-31T23:59:59Z"}`)
+    expect rae.patch(path, hold).status() == 403
+    expect changes(eve.patch(path, hold)) == ["Today 1: Budget > Vote"]
+
+    // Neither a correction nor a reinstatement ends the hold.
+    expect changes(eve.patch(path, `{"headline":"Tax"}`)) == []
+    _ = withdraw(eve, path)
+    expect changes(reinstate(eve, path)) == [] and published(home) == [vote]
+    expect changes(eve.patch(path, `{"held_until":null}`)) == ["Today 1: Vote > Tax"]
+
+    // Nor does a release end a withdrawal.
+    _ = withdraw(eve, path)
+    expect changes(eve.patch(path, `{"held_until":"2020-01-01T00:00:00Z"}`)) == []
+    expect published(home) == [vote]
+  })
+}
+
+test "a new picture puts a story back in the slot that it lost with the old one" {
+  with_server(() => {
+    eve = hire("eve", "editor")
+    (quay, weir) = (file_picture(eve, "quay"), file_picture(eve, "weir"))
+    (flood, home) = (file_story(eve, "Flood", quay), new_page(eve, "front"))
+    place(eve, home, 1, "picture", flood)
+    _ = withdraw(eve, "/pictures/{quay}")
+
+    path = "/stories/{flood}"
+    expect eve.patch(path, `{"picture_id":99}`).status() == 400
+    expect changes(eve.patch(path, json.object().int("picture_id", weir).finish()))
+      == ["Today 1: empty > Flood"]
+    expect changes(eve.patch(path, `{"picture_id":null}`)) == ["Today 1: Flood > empty"]
   })
 }
