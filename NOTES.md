@@ -29,3 +29,4 @@
 - A reinstated story also fills any empty slot that lists it as a backup.
 - Any accepted edit of a slot counts as editing it, even one that keeps the backup that it's showing. An edit of another slot on the page doesn't.
 - A hold and a withdrawal are separate, so ending one doesn't end the other. Holding a story that's already out takes it off its pages until its release.
+- A story has at most one related box, which is only public with that story, and can't name it.

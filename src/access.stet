@@ -117,7 +117,7 @@ pub type PageId = Id<Pages>
 
 Pages is tables.Shared {
   name = "page"
-  fixed = ["kind"]
+  fixed = ["kind", "story_id"]
 }
 
 pub Pages is row_ids.Table {

@@ -4,7 +4,6 @@ import json { Json }
 import server/db { Tx }
 import server/http { Created, SignedIn }
 import server/owned
-import server/row
 import server/verbs { Verbs }
 import ./access { Editor, PageId, StoryId }
 import ./layout { Facts, Slot, SlotKind }
@@ -23,7 +22,7 @@ pub fn add_routes(edit router: http.Router<Text>) {
 // ## Pages
 
 type Title = Text where not it.is_blank() and it.char_count() <= 200
-data NewPage is Json { kind: PageKind, title: Title }
+data NewPage is Json { kind: PageKind, title: Title, story_id: StoryId? = none }
 
 data SlotView {
   position: Int,
@@ -59,10 +58,27 @@ fn show_page(_: SignedIn<Text>, edit tx: Tx, id: PageId) -> PageView {
 }
 
 fn add_page(editor: Editor, edit tx: Tx, new: NewPage) -> Created<Page> {
-  Created(row.required(tx.execute_one<Page>("""
-    insert into {access.pages_for_editor(editor)} (kind, title) values ({new.kind}, {new.title})
-    returning *
-    """)))
+  if (new.kind == :related) != (new.story_id is not none) {
+    fail error.bad_request("a related box needs a story_id, and no other page has one")
+  }
+
+  if new.story_id is some(id)
+      and tx.one<Int>("select id from {access.stories()} where id = {id}") is none {
+    fail no_such_story(id)
+  }
+
+  Created(
+    tx.execute_one<Page>("""
+      insert into {access.pages_for_editor(editor)} (kind, title, story_id)
+      values ({new.kind}, {new.title}, {new.story_id})
+      on conflict (story_id) do nothing returning *
+      """)
+      else fail error.conflict("that story has a box already", code: "has_box")
+  )
+}
+
+fn no_such_story(id: StoryId) -> error.Error {
+  error.bad_request("there's no story {id.value}", code: "no_such_story")
 }
 
 fn delete_page(editor: Editor, edit tx: Tx, id: PageId) {
@@ -85,7 +101,7 @@ fn set_slot(
 ) -> PageView {
   (page, now) = (pages.find(edit tx, id), Clock.now())
   slot = Slot { position, kind: wanted.kind, choice: wanted.choice, backups: wanted.backups }
-  check_stories(slot, pages.facts_for(edit tx, [slot], now))
+  check_stories(page, slot, pages.facts_for(edit tx, [slot], now))
   _ = repairs.settle(editor, edit tx, id, now)
   if slot.choice is some(choice) {
     free_for_choosing(editor, edit tx, page, position, choice, now)
@@ -116,16 +132,19 @@ fn set_slot(
 
 // A slot may only name stories that fit it now, or will once their holds end. So a slot that's
 // edited after a withdrawal has no trace of that story, and reinstating can't bring it back there.
-fn check_stories(slot: Slot, facts: Facts) {
+fn check_stories(page: Page, slot: Slot, facts: Facts) {
   var seen = Set<StoryId>()
   for id in slot.stories() {
-    story = facts.stories.get(id)
-      else fail error.bad_request("there's no story {id.value}", code: "no_such_story")
+    story = facts.stories.get(id) else fail no_such_story(id)
     if seen.has(id) {
       fail error.bad_request("story {id.value} is named twice", code: "named_twice")
     }
 
     seen.add(id)
+
+    if page.story_id == id {
+      fail error.conflict("story {id.value} can't be in its own box", code: "already_on_page")
+    }
 
     match story.obstacle(slot.kind, facts.now) {
       some(:withdrawn) => fail error.conflict("story {id.value} is withdrawn", code: "withdrawn")

@@ -74,6 +74,21 @@ pub fn of_page(slots: [Slot], facts: Facts) -> List<Card> {
   cards
 }
 
+// A box is shown with its story, so that story is on the page already.
+pub fn of_box(owner: StoryId, slots: [Slot], facts: Facts) -> List<Card> {
+  claim every card in result {
+    card.story_id != owner and any slot in slots { is_fit_to_print(card, slot, facts) }
+  }
+
+  claim every i in 0..result.size {
+    every j in 0..i { result[i].story_id != result[j].story_id }
+  }
+
+  var others = copy facts
+  _ = others.stories.swap_remove(owner)
+  of_page(slots, others)
+}
+
 pub fn of_story(id: StoryId, body: Str, story: Story, now: Moment) -> Article? {
   claim (result is not none) == is_public(story, now)
   claim if result is some(article) and article.picture is some(photo) {

@@ -84,5 +84,13 @@ pub Migrations is db.Schema {
     ),
     db.step("add_approval", "alter table story add is_approved boolean not null default false"),
     db.step("add_stand_ins", "alter table slot add stand_ins bigint[] not null default '\{}'"),
+    db.step(
+      "add_related_boxes",
+      """
+        alter table page
+          add story_id bigint unique references story,
+          add check ((kind = 'related') = (story_id is not null))
+        """,
+    ),
   ]
 }

@@ -114,3 +114,10 @@ pub fn changes(report: Reply) -> List<Text> {
 fn headline_at(report: Reply, path: Str) -> Text {
   if report.json_at(path) == "null" { "empty" } else { report.text_at("{path}.headline") }
 }
+
+pub fn post_box(editor: TestClient, story: Int) -> Reply {
+  editor.post(
+    "/pages",
+    json.object().text("kind", "related").text("title", "See also").int("story_id", story).finish(),
+  )
+}

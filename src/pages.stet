@@ -6,13 +6,23 @@ import server/db { Tx }
 import ./access { PageId, PictureId, StoryId }
 import ./layout { Facts, Picture, Slot, Story }
 
-pub type PageKind = front | package
+// `related` is the box of related stories that's shown with one story.
+pub type PageKind = front | package | related
 pub PageKind is Json
 pub PageKind is Row
 
-pub data Page is Json, Row { id: PageId, kind: PageKind, title: Text }
+pub data Page is Json, Row {
+  id: PageId,
+  kind: PageKind,
+  title: Text,
+  story_id: StoryId?,  // The story that a box belongs to.
+}
 
 pub fn find(edit tx: Tx, id: PageId) -> Page { error.found(tx.find<Page>(access.pages(), id)) }
+
+pub fn box_of(edit tx: Tx, id: StoryId) -> Page? {
+  tx.one<Page>("select * from {access.pages()} where story_id = {id}")
+}
 
 // The pages that have one of these stories as a choice or a backup.
 pub fn naming(edit tx: Tx, ids: [StoryId]) -> List<Page> {

@@ -27,11 +27,16 @@ fn show_page(_: Anyone, edit tx: Tx, id: PageId) -> PublicPage {
   PublicPage { page, cards: cards.of_page(slots, pages.facts_for(edit tx, slots, Clock.now())) }
 }
 
-data PublicStory is Json { story: Article }
+data PublicStory is Json { story: Article, related: PublicPage? }
 
 // A story that's withdrawn or held gets the same 404 as one that doesn't exist.
 fn show_story(_: Anyone, edit tx: Tx, id: StoryId) -> PublicStory {
   body = error.found(tx.one<Text>("select body from {access.approved_stories()} where id = {id}"))
   facts = pages.facts_about(edit tx, [id], Clock.now())
-  PublicStory { story: error.found(cards.of_story(id, body, facts.story(id), facts.now)) }
+  story = error.found(cards.of_story(id, body, facts.story(id), facts.now))
+
+  box = pages.box_of(edit tx, id) else return PublicStory { story, related: none }
+  slots = pages.slots_of(edit tx, box.id)
+  box_cards = cards.of_box(id, slots, pages.facts_for(edit tx, slots, facts.now))
+  PublicStory { story, related: PublicPage { page: box, cards: box_cards } }
 }

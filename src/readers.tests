@@ -1,7 +1,8 @@
 import keys
 import server/scenarios { anonymous, wait }
 import ./newsroom {
-  file_picture, file_story, hire, new_page, place, published, test_keys, with_server, withdraw,
+  changes, post_box, put_slot, reinstate, story_ids, file_picture, file_story, hire, new_page,
+  place, published, test_keys, with_server, withdraw,
 }
 
 with scenarios
@@ -62,5 +63,46 @@ test "a held story takes its slot at its release, and can't be read before" {
     wait(1m)
     expect published(home) == [budget]
       and anonymous().get("/public/stories/{budget}").status() == 200
+  })
+}
+
+fn related_to(story: Int) -> List<Int> {
+  story_ids(anonymous().get("/public/stories/{story}"), "related.cards")
+}
+
+test "a story's box is repaired from its backups, and closes up when they run out" {
+  with_server(() => {
+    eve = hire("eve", "editor")
+    [flood, libel, tide, rain] =
+      ["Flood", "Libel", "Tide", "Rain"].map(name => file_story(eve, name)) else panic("four")
+    place(eve, new_page(eve, "front"), 1, "text", flood)
+    box = post_box(eve, flood).int_at("id")
+    place(eve, box, 1, "text", libel, [tide, rain])
+    place(eve, box, 2, "text", tide)
+
+    expect changes(withdraw(eve, "/stories/{libel}")) == ["See also 1: Libel > Rain"]
+    expect related_to(flood) == [rain, tide]
+    _ = withdraw(eve, "/stories/{rain}")
+    expect related_to(flood) == [tide]
+    _ = reinstate(eve, "/stories/{libel}")
+    expect related_to(flood) == [libel, tide]
+
+    // It's only public with its story.
+    expect anonymous().get("/public/pages/{box}").status() == 404
+    expect anonymous().get("/public/pages").int_at("items.size") == 1
+  })
+}
+
+test "a story has one box, and isn't in it" {
+  with_server(() => {
+    eve = hire("eve", "editor")
+    flood = file_story(eve, "Flood")
+    box = post_box(eve, flood).int_at("id")
+    expect post_box(eve, flood).text_at("code") == "has_box"
+    expect post_box(eve, 99).text_at("code") == "no_such_story"
+    expect eve.post("/pages", `{"kind":"related","title":"More"}`).status() == 400
+    expect eve.post("/pages", `{"kind":"front","title":"More","story_id":1}`).status() == 400
+    expect put_slot(eve, box, 1, "text", flood).text_at("code") == "already_on_page"
+    expect put_slot(eve, box, 1, "text", none, [flood]).text_at("code") == "already_on_page"
   })
 }
