@@ -30,3 +30,4 @@
 - Any accepted edit of a slot counts as editing it, even one that keeps the backup that it's showing. An edit of another slot on the page doesn't.
 - A hold and a withdrawal are separate, so ending one doesn't end the other. Holding a story that's already out takes it off its pages until its release.
 - A story has at most one related box, which is only public with that story, and can't name it.
+- A newsletter is never public, before or after it's sent. It goes out once, with its empty slots left out, and then has no slots and can't be edited or deleted.

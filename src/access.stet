@@ -140,3 +140,14 @@ pub fn public_pages() -> sql.Rows<Pages> { pages().where("kind in ('front', 'pac
 pub fn pages_for_editor(_: Editor) -> sql.Writable<Pages, sql.Everyone> { Pages.rows() }
 pub fn slots_for_editor(_: Editor) -> sql.Writable<Slots, sql.Everyone> { Slots.rows() }
 pub fn backups_for_editor(_: Editor) -> sql.Writable<Backups, sql.Everyone> { Backups.rows() }
+
+// ## What newsletters have carried
+
+pub type SentItems {}
+SentItems is tables.Shared { name = "sent_item" }
+
+pub fn sent_items() -> sql.Rows<SentItems> { SentItems.rows().read_only() }
+
+pub fn sent_items_for_editor(_: Editor) -> sql.Writable<SentItems, sql.Everyone> {
+  SentItems.rows()
+}

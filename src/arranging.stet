@@ -82,6 +82,7 @@ fn no_such_story(id: StoryId) -> error.Error {
 }
 
 fn delete_page(editor: Editor, edit tx: Tx, id: PageId) {
+  _ = pages.find_unsent(edit tx, id)
   tx.must_change("delete from {access.pages_for_editor(editor)} where id = {id}")
 }
 
@@ -99,7 +100,7 @@ fn set_slot(
   position: Position,
   wanted: SlotEdit,
 ) -> PageView {
-  (page, now) = (pages.find(edit tx, id), Clock.now())
+  (page, now) = (pages.find_unsent(edit tx, id), Clock.now())
   slot = Slot { position, kind: wanted.kind, choice: wanted.choice, backups: wanted.backups }
   check_stories(page, slot, pages.facts_for(edit tx, [slot], now))
   _ = repairs.settle(editor, edit tx, id, now)
@@ -182,6 +183,7 @@ fn free_for_choosing(
 }
 
 fn delete_slot(editor: Editor, edit tx: Tx, id: PageId, position: Position) {
+  _ = pages.find_unsent(edit tx, id)
   now = Clock.now()
   _ = repairs.settle(editor, edit tx, id, now)
   tx.must_change(

@@ -1,9 +1,10 @@
 // What a reader is shown of a page or a story. Only this module can build these records.
 import json { Json }
+import sql { Row }
 import ./access { PictureId, StoryId }
 import ./layout { Facts, Slot, Story, is_public }
 
-pub data Photo is Json { id: PictureId, url: Text, caption: Text, credit: Text }
+pub data Photo is Json, Row { id: PictureId, url: Text, caption: Text, credit: Text }
 
 // A slot that has a story. Only a picture slot's has a picture.
 pub type Card {

@@ -1,5 +1,6 @@
 // The tables.
 import server/db
+import server/db_rules
 import server/idempotency_sql
 
 pub type Migrations {}
@@ -92,5 +93,23 @@ pub Migrations is db.Schema {
           add check ((kind = 'related') = (story_id is not null))
         """,
     ),
+    db.step(
+      "add_newsletters",
+      """
+        alter table page add sent_at timestamptz, add check (sent_at is null or kind = 'newsletter');
+        create table sent_item (
+          page_id bigint not null references page,
+          position integer not null,
+          story_id bigint not null references story,
+          headline text not null,
+          picture_id bigint references picture,
+          primary key (page_id, position),
+          unique (story_id, page_id));
+        create index sent_item_by_picture on sent_item (picture_id)
+        """,
+    ),
+    db_rules.on_update("sent_item_is_final", "sent_item", "false"),
+    db_rules.on_delete("sent_item_is_kept", "sent_item", "false"),
+    db_rules.on_update("sent_page_is_final", "page", "old.sent_at is null"),
   ]
 }

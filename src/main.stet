@@ -12,6 +12,7 @@ import ./access { Role }
 import ./accounts
 import ./arranging
 import ./database
+import ./newsletters
 import ./pictures
 import ./readers
 import ./stories
@@ -24,6 +25,7 @@ fn add_routes(edit router: http.Router<Text>) {
   withdrawals.add_routes(edit router)
   arranging.add_routes(edit router)
   readers.add_routes(edit router)
+  newsletters.add_routes(edit router)
   router.health("/healthz", () => true)
 }
 

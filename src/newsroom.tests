@@ -121,3 +121,7 @@ pub fn post_box(editor: TestClient, story: Int) -> Reply {
     json.object().text("kind", "related").text("title", "See also").int("story_id", story).finish(),
   )
 }
+
+pub fn send_newsletter(editor: TestClient, page: Int) -> Reply {
+  editor.post("/newsletters/{page}/send", "")
+}

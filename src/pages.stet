@@ -7,7 +7,7 @@ import ./access { PageId, PictureId, StoryId }
 import ./layout { Facts, Picture, Slot, Story }
 
 // `related` is the box of related stories that's shown with one story.
-pub type PageKind = front | package | related
+pub type PageKind = front | package | newsletter | related
 pub PageKind is Json
 pub PageKind is Row
 
@@ -16,9 +16,19 @@ pub data Page is Json, Row {
   kind: PageKind,
   title: Text,
   story_id: StoryId?,  // The story that a box belongs to.
+  sent_at: Moment?,    // When a newsletter went out.
 }
 
 pub fn find(edit tx: Tx, id: PageId) -> Page { error.found(tx.find<Page>(access.pages(), id)) }
+
+pub fn find_unsent(edit tx: Tx, id: PageId) -> Page {
+  page = find(edit tx, id)
+  if page.sent_at is not none {
+    fail error.conflict("that newsletter has gone out", code: "already_sent")
+  }
+
+  page
+}
 
 pub fn box_of(edit tx: Tx, id: StoryId) -> Page? {
   tx.one<Page>("select * from {access.pages()} where story_id = {id}")

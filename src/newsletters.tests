@@ -1,0 +1,54 @@
+import keys
+import server/db
+import server/scenarios { anonymous }
+import server/test_db
+import ./newsroom {
+  changes, file_picture, file_story, hire, new_page, place, put_slot, send_newsletter, story_ids,
+  test_keys, with_server, withdraw,
+}
+
+with scenarios
+with Keys, keys.KeyChecks = test_keys()
+
+test "a pending newsletter is repaired, and goes out without what's withdrawn or held" {
+  with_server(() => {
+    eve = hire("eve", "editor")
+    (libel, vote) = (file_story(eve, "Libel"), file_story(eve, "Vote"))
+    budget = file_story(eve, "Budget", held_until: "2027-03-02T06:00:00Z")
+    morning = new_page(eve, "newsletter", "Morning")
+    place(eve, morning, 1, "text", libel, [vote])
+    place(eve, morning, 2, "text", budget)
+
+    expect changes(withdraw(eve, "/stories/{libel}")) == ["Morning 1: Libel > Vote"]
+    expect eve.get("/newsletters/{morning}/sent").status() == 404
+    expect story_ids(send_newsletter(eve, morning), "cards") == [vote]
+    expect anonymous().get("/public/pages/{morning}").status() == 404
+    expect send_newsletter(eve, new_page(eve, "front")).status() == 404
+  })
+}
+
+test "the record of what went out doesn't change" {
+  with_server(() => {
+    eve = hire("eve", "editor")
+    flood = file_story(eve, "Flood", file_picture(eve, "quay"))
+    morning = new_page(eve, "newsletter")
+    place(eve, morning, 1, "picture", flood)
+    edition = send_newsletter(eve, morning)
+
+    expect send_newsletter(eve, morning).text_at("code") == "already_sent"
+    expect put_slot(eve, morning, 1, "text", none).text_at("code") == "already_sent"
+    expect eve.delete("/pages/{morning}/slots/1").text_at("code") == "already_sent"
+    expect eve.delete("/pages/{morning}").text_at("code") == "already_sent"
+    expect eve.patch("/stories/{flood}", `{"headline":"Tide","picture_id":null}`).status() == 200
+    expect changes(withdraw(eve, "/stories/{flood}")) == []
+
+    // The database refuses these, whoever sends them.
+    with db.Pool = db.new_pool(), db.Db = test_db.of_scene() {
+      expect db.execute("update sent_item set headline = 'Tide'") fails error.Error { .. }
+      expect db.execute("delete from sent_item") fails error.Error { .. }
+      expect db.execute("update page set sent_at = null") fails error.Error { .. }
+    }
+
+    expect eve.get("/newsletters/{morning}/sent").body == edition.body
+  })
+}
