@@ -1,10 +1,11 @@
 import keys
+import tasks
 import server/db
 import server/scenarios { anonymous }
 import server/test_db
 import ./newsroom {
-  changes, file_picture, file_story, hire, new_page, place, put_slot, send_newsletter, story_ids,
-  test_keys, with_server, withdraw,
+  changes, sent_newsletters, file_picture, file_story, hire, new_page, place, put_slot,
+  send_newsletter, story_ids, test_keys, with_server, withdraw,
 }
 
 with scenarios
@@ -50,5 +51,40 @@ test "the record of what went out doesn't change" {
     }
 
     expect eve.get("/newsletters/{morning}/sent").body == edition.body
+  })
+}
+
+test "a withdrawal lists just the newsletters that carried the story or the picture" {
+  with_server(() => {
+    eve = hire("eve", "editor")
+    quay = file_picture(eve, "quay")
+    (flood, vote) = (file_story(eve, "Flood", quay), file_story(eve, "Vote"))
+    letters = List.filled_by(4, _ => new_page(eve, "newsletter"))
+    place(eve, letters[0], 1, "picture", flood)
+    place(eve, letters[1], 1, "text", none, [flood])  // It goes out as a backup, with no picture.
+    place(eve, letters[2], 1, "text", vote, [flood])  // It isn't needed.
+    place(eve, letters[3], 1, "picture", flood)       // This one isn't sent.
+    for letter in letters[..3] { expect send_newsletter(eve, letter).status() == 200 }
+
+    expect sent_newsletters(withdraw(eve, "/stories/{flood}")) == [letters[0], letters[1]]
+
+    // An editor who missed the reply gets the list by asking again.
+    expect sent_newsletters(withdraw(eve, "/stories/{flood}")) == [letters[0], letters[1]]
+    expect eve.patch("/stories/{flood}", `{"picture_id":null}`).status() == 200
+    expect sent_newsletters(withdraw(eve, "/pictures/{quay}")) == [letters[0]]
+  })
+}
+
+test "a newsletter that's sent during a withdrawal either leaves the story out or is listed" {
+  with_server(() => {
+    (eve, ned) = (hire("eve", "editor"), hire("ned", "editor"))
+    (libel, morning) = (file_story(eve, "Libel"), new_page(eve, "newsletter"))
+    place(eve, morning, 1, "text", libel)
+
+    replies = simulate(only: [], () => tasks.map_index(2, i => {
+      if i == 0 { send_newsletter(eve, morning) } else { withdraw(ned, "/stories/{libel}") }
+    }))
+
+    expect story_ids(replies[0], "cards").has(libel) == sent_newsletters(replies[1]).has(morning)
   })
 }

@@ -125,3 +125,10 @@ pub fn post_box(editor: TestClient, story: Int) -> Reply {
 pub fn send_newsletter(editor: TestClient, page: Int) -> Reply {
   editor.post("/newsletters/{page}/send", "")
 }
+
+pub fn sent_newsletters(report: Reply) -> List<Int> {
+  List.filled_by(
+    report.int_at("sent_newsletters.size"),
+    at => report.int_at("sent_newsletters.{at}.id"),
+  )
+}

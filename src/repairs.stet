@@ -1,8 +1,9 @@
 // Follows a change through the pages that it affects: records which backups now stand in, and says
-// which slots have changed.
+// which slots have changed and which newsletters have gone out.
+import error
 import json { Json }
 import server/db { Tx }
-import ./access { Editor, PageId, StoryId }
+import ./access { Editor, PageId, PictureId, StoryId }
 import ./layout
 import ./pages { Page }
 
@@ -12,15 +13,20 @@ pub data Headline is Json { id: StoryId, headline: Text }
 pub data SlotChange { page: Page, position: Int, before: Headline?, after: Headline? }
 pub SlotChange is Json { writes_null = true }
 
-pub data Report is Json { changes: List<SlotChange> }
+// `sent_newsletters` are those that went out with the subject in them, which nothing can repair.
+pub data Report is Json { changes: List<SlotChange>, sent_newsletters: List<Page> }
 
-// Makes a change to these stories or their pictures, which mustn't add or remove a slot.
+pub type Subject = story(StoryId) | picture(PictureId)
+
+// Makes a change to a story or a picture, which mustn't add or remove a slot. Fails with 404 if
+// there's no such subject.
 pub fn follow<E>(
   editor: Editor,
   edit tx: Tx,
-  stories: [StoryId],
+  subject: Subject,
   change: fn(edit Tx) fails E,
 ) -> Report {
+  stories = stories_of(edit tx, subject)
   (affected, now) = (pages.naming(edit tx, stories), Clock.now())
 
   // A hold may have ended since a page was last settled, so that's recorded first.
@@ -35,7 +41,31 @@ pub fn follow<E>(
     }
   }
 
-  Report { changes }
+  Report { changes, sent_newsletters: newsletters_sent_with(edit tx, subject) }
+}
+
+fn stories_of(edit tx: Tx, subject: Subject) -> List<StoryId> {
+  match subject {
+    :story(id) => [
+      error.found(tx.one<StoryId>("select id from {access.stories()} where id = {id}")),
+    ]
+    :picture(id) => {
+      _ = error.found(tx.one<Int>("select id from {access.pictures()} where id = {id}"))
+      tx.all<StoryId>("select id from {access.stories()} where picture_id = {id}")
+    }
+  }
+}
+
+// A picture counts where it was shown, whichever picture that story has now.
+fn newsletters_sent_with(edit tx: Tx, subject: Subject) -> List<Page> {
+  items = access.sent_items().where(match subject {
+    :story(id) => "story_id = {id}"
+    :picture(id) => "picture_id = {id}"
+  })
+
+  tx.all<Page>(
+    "select * from {access.pages()} where id in (select page_id from {items}) order by sent_at, id"
+  )
 }
 
 // Saves the page's stand-ins, and returns what it shows at each position. Call it before and after

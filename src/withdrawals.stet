@@ -1,5 +1,4 @@
 // Editors withdraw stories and pictures, and reinstate them. Doing either twice changes nothing.
-import error
 import json { Json }
 import server/db { Tx }
 import server/http
@@ -18,8 +17,7 @@ type Reason = Text where it.char_count() <= 2000
 data Withdrawal is Json { reason: Reason = "" }
 
 fn withdraw_story(editor: Editor, edit tx: Tx, id: StoryId, withdrawal: Withdrawal) -> Report {
-  _ = error.found(tx.one<Int>("select id from {access.stories()} where id = {id}"))
-  repairs.follow(editor, edit tx, [id], same => same.execute("""
+  repairs.follow(editor, edit tx, :story(id), same => same.execute("""
     update {access.stories_for_editor(editor)}
     set withdrawn_at = now(), withdrawn_by = {access.account_id(editor.caller)},
       withdrawal_reason = {withdrawal.reason}
@@ -28,15 +26,14 @@ fn withdraw_story(editor: Editor, edit tx: Tx, id: StoryId, withdrawal: Withdraw
 }
 
 fn reinstate_story(editor: Editor, edit tx: Tx, id: StoryId) -> Report {
-  repairs.follow(editor, edit tx, [id], same => same.must_change("""
+  repairs.follow(editor, edit tx, :story(id), same => same.execute("""
     update {access.stories_for_editor(editor)}
     set withdrawn_at = null, withdrawn_by = null, withdrawal_reason = null where id = {id}
     """))
 }
 
 fn withdraw_picture(editor: Editor, edit tx: Tx, id: PictureId, withdrawal: Withdrawal) -> Report {
-  stories = stories_with(edit tx, id)
-  repairs.follow(editor, edit tx, stories, same => same.execute("""
+  repairs.follow(editor, edit tx, :picture(id), same => same.execute("""
     update {access.pictures_for_editor(editor)}
     set withdrawn_at = now(), withdrawn_by = {access.account_id(editor.caller)},
       withdrawal_reason = {withdrawal.reason}
@@ -45,15 +42,8 @@ fn withdraw_picture(editor: Editor, edit tx: Tx, id: PictureId, withdrawal: With
 }
 
 fn reinstate_picture(editor: Editor, edit tx: Tx, id: PictureId) -> Report {
-  stories = stories_with(edit tx, id)
-  repairs.follow(editor, edit tx, stories, same => same.execute("""
+  repairs.follow(editor, edit tx, :picture(id), same => same.execute("""
     update {access.pictures_for_editor(editor)}
     set withdrawn_at = null, withdrawn_by = null, withdrawal_reason = null where id = {id}
     """))
-}
-
-// Fails with 404 if there's no such picture.
-fn stories_with(edit tx: Tx, id: PictureId) -> List<StoryId> {
-  _ = error.found(tx.one<Int>("select id from {access.pictures()} where id = {id}"))
-  tx.all<StoryId>("select id from {access.stories()} where picture_id = {id}")
 }
