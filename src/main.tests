@@ -1,5 +1,11 @@
-import server/scenarios { anonymous }
-import ./newsroom { admin, hire, post_picture, test_keys, with_server }
+import tasks
+import server/access_test { Customer }
+import server/request_search
+import server/scenarios { TestClient, anonymous, kill, start }
+import ./newsroom {
+  admin, file_picture, file_story, hire, new_page, place, post_box, post_picture, published,
+  put_slot, reinstate, send_newsletter, showing, test_keys, with_server, withdraw,
+}
 
 with scenarios
 with Keys, KeyChecks = test_keys()
@@ -12,5 +18,132 @@ test "only an admin hands out tokens, and a new token ends the last one" {
     expect eve.post("/accounts/2/token", "").status() == 403
     expect admin().post("/accounts/2/token", "").status() == 201
     expect post_picture(eve, "https://img.example/2").status() == 401
+  })
+}
+
+// ## Editors at work together
+
+test "two withdrawals at once don't put one backup on a page twice" {
+  with_server(() => {
+    editors = [hire("eve", "editor"), hire("ned", "editor")]
+    stories = ["A", "B", "C", "D"].map(name => file_story(editors[0], name))
+    home = new_page(editors[0], "front")
+    for i in 0..2 {
+      place(editors[0], home, i + 1, "text", stories[i], stories[2..])
+    }
+
+    reports = simulate(
+      only: [],
+      () => tasks.map_index(2, i => withdraw(editors[i], "/stories/{stories[i]}")),
+    )
+
+    // Each editor was told the truth about their slot.
+    expect published(home) == reports.map(report => report.int_at("changes.0.after.id"))
+    expect published(home).sorted() == stories[2..]
+  })
+}
+
+test "a story that's placed as it's withdrawn is either refused or reported, and isn't shown" {
+  with_server(() => {
+    (eve, ned) = (hire("eve", "editor"), hire("ned", "editor"))
+    (libel, home) = (file_story(eve, "Libel"), new_page(eve, "front"))
+    replies = simulate(only: [], () => tasks.map_index(2, i => {
+      if i == 0 { put_slot(eve, home, 1, "text", libel) } else { withdraw(ned, "/stories/{libel}") }
+    }))
+
+    outcome = (replies[0].status(), replies[1].int_at("changes.size"))
+    expect outcome == (200, 1) or outcome == (409, 0)
+    expect published(home) == []
+  })
+}
+
+test "an editor's choice stands even if it's made during the reinstatement" {
+  with_server(() => {
+    (eve, ned) = (hire("eve", "editor"), hire("ned", "editor"))
+    (libel, vote, home) =
+      (file_story(eve, "Libel"), file_story(eve, "Vote"), new_page(eve, "front"))
+    place(eve, home, 1, "text", libel)
+    _ = withdraw(ned, "/stories/{libel}")
+    replies = simulate(only: [], () => tasks.map_index(2, i => {
+      if i == 0 { put_slot(eve, home, 1, "text", vote) } else { reinstate(ned, "/stories/{libel}") }
+    }))
+
+    expect replies.all(reply => reply.status() == 200) and published(home) == [vote]
+  })
+}
+
+// ## Failures
+
+test "whatever fails, a withdrawal reaches every page or none, and a retry gets its report" {
+  set_time_limit(5m)
+  with_server(() => {
+    eve = hire("eve", "editor")
+    (libel, vote) = (file_story(eve, "Libel"), file_story(eve, "Vote"))
+    fronts = [new_page(eve, "front"), new_page(eve, "front")]
+    for page in fronts { place(eve, page, 1, "text", libel, [vote]) }
+
+    ned = eve.with_header("idempotency-key", "k")
+    first = simulate(() => withdraw(ned, "/stories/{libel}"))
+    expect published(fronts[0]) == published(fronts[1])
+    if first.end is :status(200) { expect published(fronts[0]) == [vote] }
+
+    expect withdraw(ned, "/stories/{libel}").int_at("changes.size") == 2
+    kill()
+    start([])
+    expect fronts.all(page => published(page) == [vote])
+  })
+}
+
+// ## Every route
+
+// A desk's worth of work, which sends each route a request that works.
+fn set_up_desk(name: Str) -> Customer {
+  (editor, reporter) = (hire("{name} editor", "editor"), hire("{name} reporter", "reporter"))
+  picture = file_picture(reporter, name)
+  (lead, backup) =
+    (file_story(reporter, "{name} lead", picture), file_story(reporter, "{name} backup"))
+  for page in [new_page(editor, "front", name), new_page(editor, "newsletter", name)] {
+    place(editor, page, 1, "picture", lead)
+    place(editor, page, 2, "text", none, [backup])
+  }
+
+  place(editor, post_box(editor, lead).int_at("id"), 1, "text", backup)
+  sent = new_page(editor, "newsletter", name)
+  place(editor, sent, 1, "picture", lead)
+  _ = send_newsletter(editor, sent)
+  for path in ["/stories/{lead}", "/pictures/{picture}"] {
+    _ = withdraw(editor, path)
+    _ = reinstate(editor, path)
+  }
+
+  Customer {
+    people: [editor, reporter],
+    refused: [
+      (reporter, "POST PUT PATCH DELETE /* except /stories /pictures"),
+      (editor, "POST /accounts/*"),
+    ],
+  }
+}
+
+// The newsroom shares everything, so this is about roles. It finds new routes by itself.
+test "a reporter can only file, and an editor can't manage accounts" {
+  set_time_limit(5m)
+  access_test.run(with_server, set_up_desk, [:shared("/*"), :shared_reply("GET /public/*")])
+}
+
+test "no request gets a 500" (seed: request_search.Seed) {
+  set_time_limit(5m)
+  request_search.run(with_server, seed, set_up_desk)
+}
+
+test "a stranger can't read the newsroom's own routes, which show what's held and withdrawn" {
+  with_server(() => {
+    _ = set_up_desk("city")
+    for path in [
+      "/stories", "/stories/1", "/pictures", "/pictures/1", "/pages", "/pages/1",
+      "/newsletters/4/sent",
+    ] {
+      expect admin().get(path).status() == 200 and anonymous().get(path).status() == 401
+    }
   })
 }
