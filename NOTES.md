@@ -31,3 +31,4 @@
 - A hold and a withdrawal are separate, so ending one doesn't end the other. Holding a story that's already out takes it off its pages until its release.
 - A story has at most one related box, which is only public with that story, and can't name it.
 - A newsletter is never public, before or after it's sent. It goes out once, with its empty slots left out, and then has no slots and can't be edited or deleted.
+- A story that could return to two slots of a page goes to the one that chose it, or else to the picture slot. A slot that was only using it as a backup is then refilled, even if that slot was edited in the meantime.
