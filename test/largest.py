@@ -1,0 +1,132 @@
+#!/usr/bin/env python3
+"""Runs two copies of the built server on one database, with the largest inputs that the limits
+allow, and pulls a story from hundreds of pages while other editors keep working."""
+import http.client
+import json
+import os
+import secrets
+import subprocess
+import threading
+import time
+from concurrent.futures import ThreadPoolExecutor
+
+PORTS = [int(os.environ["PORT"]), int(os.environ["PORT"]) + 1]
+PAGES = int(os.environ.get("PAGES", 300))
+TOKEN = secrets.token_hex(16)
+WIDE = "\N{NEWSPAPER}"  # Four bytes, and twelve once JSON has escaped it.
+
+
+def call(method, path, body=None, copy=0):
+    connection = http.client.HTTPConnection("127.0.0.1", PORTS[copy], timeout=60)
+    try:
+        headers = {"authorization": f"Bearer {TOKEN}", "content-type": "application/json"}
+        connection.request(method, path, None if body is None else json.dumps(body), headers)
+        reply = connection.getresponse()
+        text = reply.read()
+        assert reply.status < 300, f"{method} {path}: {reply.status} {text[:300]}"
+        return json.loads(text) if text else None
+    finally:
+        connection.close()
+
+
+def timed(method, path, body=None):
+    began = time.monotonic()
+    reply = call(method, path, body)
+    print(f"{method} {path}: {time.monotonic() - began:.2f} s")
+    return reply
+
+
+def wait_until_up(copy):
+    for _ in range(600):
+        try:
+            return call("GET", "/public/pages", copy=copy)
+        except ConnectionError:
+            time.sleep(0.1)
+    raise SystemExit("the server didn't start")
+
+
+def file_story(headline, picture=None, body=""):
+    return call("POST", "/stories", {"headline": headline, "body": body, "picture_id": picture})["id"]
+
+
+def new_page(kind, title="Today"):
+    return call("POST", "/pages", {"kind": kind, "title": title})["id"]
+
+
+def place(page, position, kind, choice, backups, copy=0):
+    slot = {"kind": kind, "choice": choice, "backups": backups}
+    call("PUT", f"/pages/{page}/slots/{position}", slot, copy)
+
+
+def published(page):
+    return [card["story_id"] for card in call("GET", f"/public/pages/{page}", copy=1)["cards"]]
+
+
+def largest_pages():
+    def largest_story(number):
+        url = f"https://img.example/{number}/".ljust(2000, "a")
+        picture = call("POST", "/pictures", {"url": url, "caption": WIDE * 2000, "credit": WIDE * 200})
+        return file_story(WIDE * 300, picture["id"], WIDE * (100_000 if number == 0 else 1))
+
+    with ThreadPoolExecutor(4) as pool:
+        stories = list(pool.map(largest_story, range(100 * 21)))
+
+    front, letter = new_page("front", WIDE * 200), new_page("newsletter")
+    for slot in range(100):
+        named = stories[slot * 21:(slot + 1) * 21]
+        place(front, slot + 1, "picture", named[0], named[1:])
+        place(letter, slot + 1, "picture", named[0], [])
+
+    assert len(timed("GET", f"/public/pages/{front}")["cards"]) == 100
+    assert len(timed("GET", f"/public/stories/{stories[0]}")["story"]["body"]) == 100_000
+    assert len(timed("GET", "/pictures")["items"]) == 100
+    assert timed("POST", f"/newsletters/{letter}/send") == timed("GET", f"/newsletters/{letter}/sent")
+    report = timed("POST", f"/stories/{stories[0]}/withdraw", {"reason": WIDE * 2000})
+    assert [change["after"]["id"] for change in report["changes"]] == [stories[1]]
+    assert [page["id"] for page in report["sent_newsletters"]] == [letter]
+
+
+def pull_from_a_busy_desk():
+    libel, backup, other = (file_story(name) for name in ["Libel", "Backup", "Other"])
+    pages = [new_page("front") for _ in range(PAGES)]
+    for page in pages:
+        place(page, 1, "text", libel, [backup])
+
+    is_done = threading.Event()
+
+    def keep_editing(page):
+        while not is_done.is_set():
+            place(page, 2, "text", other, [], copy=1)
+            time.sleep(0.02)
+
+    with ThreadPoolExecutor(3) as pool:
+        editors = [pool.submit(keep_editing, page) for page in [pages[0], pages[PAGES // 2], pages[-1]]]
+        try:
+            assert len(timed("POST", f"/stories/{libel}/withdraw", {})["changes"]) == PAGES
+            assert all(published(page)[0] == backup for page in pages)
+            assert len(timed("POST", f"/stories/{libel}/reinstate")["changes"]) == PAGES
+            assert all(published(page)[0] == libel for page in pages)
+        finally:
+            is_done.set()
+        for editor in editors:
+            editor.result()
+
+
+servers = [
+    subprocess.Popen(
+        [os.environ["PROGRAM"]],
+        env={**os.environ, "PORT": str(port), "ADMIN_TOKEN": TOKEN},
+        stderr=open(f"server-{port}.log", "w"),
+    )
+    for port in PORTS
+]
+try:
+    for copy in range(len(PORTS)):
+        wait_until_up(copy)
+    pull_from_a_busy_desk()
+    largest_pages()
+finally:
+    for server in servers:
+        server.terminate()
+    for server in servers:
+        server.wait()
