@@ -5,7 +5,9 @@ import json { Json }
 import keys
 import sql { Row }
 import server/auth
+import server/db { Tx }
 import server/http { SignedIn, Staff }
+import server/row
 import server/row_ids { Id }
 import server/tables
 import server/verbs
@@ -18,10 +20,25 @@ pub type Role = reporter | editor | admin
 pub Role is Json
 pub Role is Row
 
-const editor_rank = 1
-expect editor_rank == Int(Role.editor)
+// An editor whose transaction has the desk to itself. Every write to a page, and every change to a
+// story or a picture, needs one. So they take turns, across all copies of the server, and what one
+// has read is still true when it commits. Serializable transactions would do that too, but there a
+// large withdrawal can keep losing to small edits, and be refused.
+pub check Editor { pub caller: SignedIn<Text> }
 
-pub type Editor = verbs.HasRole<Text, editor_rank>
+type Desk {}
+Desk is tables.Shared { name = "desk" }
+
+pub Editor is verbs.Caller<Text> {
+  checks = ["editor"]
+  role = Int(Role.editor)
+  never_refuses = true
+
+  fn admit(take by: SignedIn<Text>, _: (), edit tx: Tx) -> Editor {
+    _ = row.required(tx.one<Int>("select id from {Desk.rows()} for update"))
+    Editor { caller: by }
+  }
+}
 
 // The first migration adds this account.
 const admin_id: Str = "1"

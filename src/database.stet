@@ -111,5 +111,12 @@ pub Migrations is db.Schema {
     db_rules.on_update("sent_item_is_final", "sent_item", "false"),
     db_rules.on_delete("sent_item_is_kept", "sent_item", "false"),
     db_rules.on_update("sent_page_is_final", "page", "old.sent_at is null"),
+    db.step(
+      "create_desk",
+      """
+        create table desk (id integer primary key check (id = 1));
+        insert into desk (id) values (1)
+        """,
+    ),
   ]
 }

@@ -1,7 +1,7 @@
 import tasks
 import server/access_test { Customer }
 import server/request_search
-import server/scenarios { TestClient, anonymous, kill, start }
+import server/scenarios { TestClient, anonymous, kill, start, wait }
 import ./newsroom {
   admin, file_picture, file_story, hire, new_page, place, post_box, post_picture, published,
   put_slot, reinstate, send_newsletter, showing, test_keys, with_server, withdraw,
@@ -69,6 +69,20 @@ test "an editor's choice stands even if it's made during the reinstatement" {
     }))
 
     expect replies.all(reply => reply.status() == 200) and published(home) == [vote]
+  })
+}
+
+test "an editor on a slow line doesn't hold up a withdrawal" {
+  with_server(() => {
+    (eve, ned) = (hire("eve", "editor").with_slow_body(20s), hire("ned", "editor").with_timeout(5s))
+    (libel, home) = (file_story(ned, "Libel"), new_page(ned, "front"))
+    statuses = tasks.map_index(2, i => {
+      if i == 0 { return put_slot(eve, home, 1, "text", libel).status() }
+      wait(2s)
+      withdraw(ned, "/stories/{libel}").status()
+    })
+
+    expect statuses == [409, 200]
   })
 }
 

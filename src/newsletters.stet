@@ -24,8 +24,8 @@ data SentItem is Row {
 
 data Edition is Json { page: Page, cards: List<Card> }
 
-// This reads the stories that a withdrawal writes, and writes the items that it reads. So if the
-// two overlap, either the story is left out or the withdrawal lists this newsletter.
+// This takes turns with a withdrawal. So either the story is left out, or the withdrawal lists this
+// newsletter.
 fn send(editor: Editor, edit tx: Tx, id: PageId) -> Edition {
   (page, now) = (pages.find_unsent(edit tx, id), Clock.now())
   if page.kind != :newsletter { fail error.not_found() }
