@@ -53,6 +53,14 @@ pub fn of_page(slots: [Slot], facts: Facts) -> List<Card> {
     every j in 0..i { result[i].story_id != result[j].story_id }
   }
 
+  // The cards are just what the lineup has, at the same positions.
+  claim result.size == layout.line_up(slots, facts).count(shown => shown is not none)
+  claim every at, shown in layout.line_up(slots, facts) {
+    if shown is some(id) {
+      any card in result { card.story_id == id and card.position == slots[at].position }
+    }
+  }
+
   lineup = layout.line_up(slots, facts)
   var cards = List<Card>()
   for at, slot in slots {
@@ -64,6 +72,13 @@ pub fn of_page(slots: [Slot], facts: Facts) -> List<Card> {
 
     invariant every i in 0..cards.size {
       every j in 0..i { cards[i].story_id != cards[j].story_id }
+    }
+
+    invariant cards.size == lineup[..at].count(shown => shown is not none)
+    invariant every i in 0..at {
+      if lineup[i] is some(id) {
+        any card in cards { card.story_id == id and card.position == slots[i].position }
+      }
     }
 
     story_id = lineup[at] else continue
