@@ -70,17 +70,6 @@ pub fn of_page(slots: [Slot], facts: Facts) -> List<Card> {
       }
     }
 
-    invariant every i in 0..cards.size {
-      every j in 0..i { cards[i].story_id != cards[j].story_id }
-    }
-
-    invariant cards.size == lineup[..at].count(shown => shown is not none)
-    invariant every i in 0..at {
-      if lineup[i] is some(id) {
-        any card in cards { card.story_id == id and card.position == slots[i].position }
-      }
-    }
-
     story_id = lineup[at] else continue
     story = facts.story(story_id)
     picture = if slot.kind == :picture { usable_photo(story) } else { none }

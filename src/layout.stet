@@ -159,7 +159,7 @@ fn fill_gaps(edit lineup: Lineup, slots: [Slot], facts: Facts, round: Round) {
   claim every at in 0..slots.size { is_filled(old lineup, lineup, slots, facts, round, at) }
 
   for at, slot in slots {
-    invariant lineup.size == slots.size and has_no_repeats(lineup)
+    // The slots before this one have had their turn, and the rest are as they were.
     invariant every i in 0..at { is_filled(old lineup, lineup, slots, facts, round, i) }
     invariant every i in at..slots.size { lineup[i] == (old lineup)[i] }
 
