@@ -4,6 +4,7 @@
 - **What makes a picture usable?** Here, that it's attached to the story and isn't withdrawn. Licences that run out aren't tracked, so an editor withdraws such a picture.
 - **What makes a backup approved?** Here, that an editor listed it for that slot. There's no second sign-off.
 - **Does withdrawing a photograph withdraw its stories?** Here it doesn't. They leave the picture slots, and stay everywhere else without the picture.
+- **What if a story could return to two slots of one page?** It can be a text slot's backup while its picture is withdrawn. Here it goes back to the picture slot that it left, and the text slot is refilled, even if an editor listed that backup in the meantime. If they made it the text slot's choice, it stays there.
 - **Who delivers a newsletter?** Not this service. Sending one fixes what it carries and returns that, for a mailer to deliver at once.
 - **Is the overnight editor a role apart?** Here it isn't. Any editor may arrange, withdraw and reinstate, with nobody else's consent.
 
@@ -31,4 +32,6 @@
 - A hold and a withdrawal are separate, so ending one doesn't end the other. Holding a story that's already out takes it off its pages until its release.
 - A story has at most one related box, which is only public with that story, and can't name it.
 - A newsletter is never public, before or after it's sent. It goes out once, with its empty slots left out, and then has no slots and can't be edited or deleted.
-- A story that could return to two slots of a page goes to the one that chose it, or else to the picture slot. A slot that was only using it as a backup is then refilled, even if that slot was edited in the meantime.
+- A picture's withdrawal lists the newsletters that showed it in a picture slot. A story's lists those that carried it in any slot.
+- Titles and story bodies are free text, so a withdrawal doesn't touch their mentions of a story. Nor does it remove an image from wherever it's hosted.
+- Every reply says `cache-control: no-store`, since a cached page would outlast a withdrawal.
