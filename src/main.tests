@@ -132,6 +132,8 @@ fn set_up_desk(name: Str) -> Customer {
 
   Customer {
     people: [editor, reporter],
+    staff: [admin()],
+    staff_only: ["/accounts", "/accounts/*"],
     refused: [
       (reporter, "POST PUT PATCH DELETE /* except /stories /pictures"),
       (editor, "POST /accounts/*"),
