@@ -95,8 +95,9 @@ pub Pictures is row_ids.Table {
 
 pub fn pictures() -> sql.Rows<Pictures> { Pictures.rows().read_only() }
 
+// This is only for inserts, so it has no rows to update or delete.
 pub fn pictures_filed_by(caller: SignedIn<Text>) -> sql.Writable<Pictures, sql.Everyone> {
-  Pictures.rows().restrict_to("filed_by = {account_id(caller)}")
+  Pictures.rows().where("false").restrict_to("filed_by = {account_id(caller)}")
 }
 
 pub fn pictures_for_editor(_: Editor) -> sql.Writable<Pictures, sql.Everyone> { Pictures.rows() }
@@ -121,8 +122,9 @@ pub fn stories() -> sql.Rows<Stories> { Stories.rows().read_only() }
 // Those that an editor has named in a slot. They may still be withdrawn or held.
 pub fn approved_stories() -> sql.Rows<Stories> { stories().where("is_approved") }
 
+// This is only for inserts, so it has no rows to update or delete.
 pub fn stories_filed_by(caller: SignedIn<Text>) -> sql.Writable<Stories, sql.Everyone> {
-  Stories.rows().restrict_to("filed_by = {account_id(caller)}")
+  Stories.rows().where("false").restrict_to("filed_by = {account_id(caller)} and not is_approved")
 }
 
 pub fn stories_for_editor(_: Editor) -> sql.Writable<Stories, sql.Everyone> { Stories.rows() }

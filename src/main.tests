@@ -2,6 +2,7 @@ import tasks
 import server/access_test { Customer }
 import server/request_search
 import server/scenarios { TestClient, anonymous, kill, start, wait }
+import server/test_db
 import ./newsroom {
   admin, file_picture, file_story, hire, new_page, place, post_box, post_picture, published,
   put_slot, reinstate, send_newsletter, showing, test_keys, with_server, withdraw,
@@ -125,6 +126,11 @@ fn set_up_desk(name: Str) -> Customer {
   sent = new_page(editor, "newsletter", name)
   place(editor, sent, 1, "picture", lead)
   _ = send_newsletter(editor, sent)
+  _ = file_picture(reporter, "{name}-spare")
+  for list in ["/stories", "/pictures"] {
+    _ = editor.get("{list}?after={editor.get("{list}?limit=1").text_at("next")}")
+  }
+
   for path in ["/stories/{lead}", "/pictures/{picture}"] {
     _ = withdraw(editor, path)
     _ = reinstate(editor, path)
@@ -138,13 +144,30 @@ fn set_up_desk(name: Str) -> Customer {
       (reporter, "POST PUT PATCH DELETE /* except /stories /pictures"),
       (editor, "POST /accounts/*"),
     ],
+
+    // All that readers are shown comes from these rows.
+    never_changes: [
+      ([reporter], "select * from story where is_approved"),
+      (
+        [reporter],
+        "select * from picture where id in (select picture_id from story where is_approved)",
+      ),
+      ([reporter], "select * from page"),
+      ([reporter], "select * from slot"),
+      ([reporter], "select * from backup"),
+    ],
   }
 }
 
 // The newsroom shares everything, so this is about roles. It finds new routes by itself.
 test "a reporter can only file, and an editor can't manage accounts" {
   set_time_limit(5m)
-  access_test.run(with_server, set_up_desk, [:shared("/*"), :shared_reply("GET /public/*")])
+  access_test.run(
+    with_server,
+    set_up_desk,
+    [:shared("/*"), :shared_reply("GET /public/*")],
+    read_rows: test_db.rows,
+  )
 }
 
 test "no request gets a 500" (seed: request_search.Seed) {
