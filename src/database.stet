@@ -118,5 +118,16 @@ pub Migrations is db.Schema {
         insert into desk (id) values (1)
         """,
     ),
+    db_rules.on_delete("sent_page_is_kept", "page", "old.sent_at is null"),
+
+    // A sent item only has its picture's id.
+    db_rules.on_update(
+      "sent_picture_is_final",
+      "picture",
+      """
+        (new.url = old.url and new.caption = old.caption and new.credit = old.credit)
+          or not exists (select 1 from sent_item where picture_id = old.id)
+        """,
+    ),
   ]
 }

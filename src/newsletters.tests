@@ -35,6 +35,8 @@ test "the record of what went out doesn't change" {
     morning = new_page(eve, "newsletter")
     place(eve, morning, 1, "picture", flood)
     edition = send_newsletter(eve, morning)
+    empty = new_page(eve, "newsletter")  // No item's foreign key keeps this one.
+    expect send_newsletter(eve, empty).status() == 200
 
     expect send_newsletter(eve, morning).text_at("code") == "already_sent"
     expect put_slot(eve, morning, 1, "text", none).text_at("code") == "already_sent"
@@ -48,6 +50,8 @@ test "the record of what went out doesn't change" {
       expect db.execute("update sent_item set headline = 'Tide'") fails error.Error { .. }
       expect db.execute("delete from sent_item") fails error.Error { .. }
       expect db.execute("update page set sent_at = null") fails error.Error { .. }
+      expect db.execute("delete from page where id = {empty}") fails error.Error { .. }
+      expect db.execute("update picture set caption = 'The weir'") fails error.Error { .. }
     }
 
     expect eve.get("/newsletters/{morning}/sent").body == edition.body
