@@ -8,3 +8,6 @@ limits src/main.stet
   // One file says which rows a statement can reach. Plain SQL can reach any.
   only src/access may use server/tables
   nobody may use db.unchecked
+
+  // Whatever can change a page's lineup is lent out by one file, which settles that page.
+  only src/repairs may use src/access.page_to_change, src/access.story_to_change, src/access.picture_to_change

@@ -100,7 +100,13 @@ pub fn pictures_filed_by(caller: SignedIn<Text>) -> sql.Writable<Pictures, sql.E
   Pictures.rows().where("false").restrict_to("filed_by = {account_id(caller)}")
 }
 
-pub fn pictures_for_editor(_: Editor) -> sql.Writable<Pictures, sql.Everyone> { Pictures.rows() }
+pub type PictureToChange = sql.Writable<Pictures, sql.Everyone>
+
+// Only src/repairs may call this or the other `_to_change` functions (see package.stet). It lends
+// out the rows, and settles the pages that depend on them before and after.
+pub fn picture_to_change(_: Editor, id: PictureId) -> PictureToChange {
+  Pictures.rows().where("id = {id}")
+}
 
 // ## Stories
 
@@ -127,7 +133,18 @@ pub fn stories_filed_by(caller: SignedIn<Text>) -> sql.Writable<Stories, sql.Eve
   Stories.rows().where("false").restrict_to("filed_by = {account_id(caller)} and not is_approved")
 }
 
-pub fn stories_for_editor(_: Editor) -> sql.Writable<Stories, sql.Everyone> { Stories.rows() }
+pub type StoryToChange = sql.Writable<Stories, sql.Everyone>
+
+pub fn story_to_change(_: Editor, id: StoryId) -> StoryToChange {
+  Stories.rows().where("id = {id}")
+}
+
+// Lets readers open these stories. No lineup depends on that, so there's no page to settle.
+pub fn approve_stories(_: Editor, edit tx: Tx, ids: [StoryId]) {
+  tx.execute(
+    "update {Stories.rows()} set is_approved = true where id = any({ids}) and not is_approved"
+  )
+}
 
 // ## Pages
 
@@ -157,8 +174,19 @@ pub fn backups() -> sql.Rows<Backups> { Backups.rows().read_only() }
 pub fn public_pages() -> sql.Rows<Pages> { pages().where("kind in ('front', 'package')") }
 
 pub fn pages_for_editor(_: Editor) -> sql.Writable<Pages, sql.Everyone> { Pages.rows() }
-pub fn slots_for_editor(_: Editor) -> sql.Writable<Slots, sql.Everyone> { Slots.rows() }
-pub fn backups_for_editor(_: Editor) -> sql.Writable<Backups, sql.Everyone> { Backups.rows() }
+
+// One page's slots and backups. A write can't reach another page's.
+pub data PageToChange {
+  slots: sql.Writable<Slots, sql.Everyone>,
+  backups: sql.Writable<Backups, sql.Everyone>,
+}
+
+pub fn page_to_change(_: Editor, id: PageId) -> PageToChange {
+  PageToChange {
+    slots: Slots.rows().restrict_to("page_id = {id}"),
+    backups: Backups.rows().restrict_to("page_id = {id}"),
+  }
+}
 
 // ## What newsletters have carried
 

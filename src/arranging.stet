@@ -5,7 +5,7 @@ import server/db { Tx }
 import server/http { Created, SignedIn }
 import server/owned
 import server/verbs { Verbs }
-import ./access { Editor, PageId, StoryId }
+import ./access { Editor, PageId, PageToChange, StoryId }
 import ./layout { Facts, Slot, SlotKind }
 import ./pages { Page, PageKind }
 import ./repairs
@@ -103,32 +103,30 @@ fn set_slot(
   (page, now) = (pages.find_unsent(edit tx, id), Clock.now())
   slot = Slot { position, kind: wanted.kind, choice: wanted.choice, backups: wanted.backups }
   check_stories(page, slot, pages.facts_for(edit tx, [slot], now))
-  _ = repairs.settle(editor, edit tx, id, now)
-  if slot.choice is some(choice) {
-    free_for_choosing(editor, edit tx, page, position, choice, now)
-  }
+  repairs.change_page(editor, edit tx, id, now, (same, rows) => {
+    if slot.choice is some(choice) {
+      free_for_choosing(edit same, rows, view(edit same, page, now), position, choice)
+    }
 
-  tx.execute(
-    "delete from {access.slots_for_editor(editor)} where page_id = {id} and position = {position}"
-  )
-  tx.execute("""
-    insert into {access.slots_for_editor(editor)} (page_id, position, kind, choice_id)
-    values ({id}, {position}, {slot.kind}, {slot.choice})
-    """)
-  tx.execute("""
-    insert into {access.backups_for_editor(editor)} (page_id, position, rank, story_id)
-    select {id}, {position}, rank, story_id
-    from unnest({slot.backups}::bigint[]) with ordinality as listed (story_id, rank)
-    """)
+    replace_slot(edit same, rows, id, slot)
+  })
 
   // Until now, no editor need have looked at these, so readers couldn't open them.
-  tx.execute("""
-    update {access.stories_for_editor(editor)} set is_approved = true
-    where id = any({slot.stories()}) and not is_approved
-    """)
-
-  _ = repairs.settle(editor, edit tx, id, now)
+  access.approve_stories(editor, edit tx, slot.stories())
   view(edit tx, page, now)
+}
+
+fn replace_slot(edit tx: Tx, rows: PageToChange, page_id: PageId, slot: Slot) {
+  tx.execute("delete from {rows.slots} where position = {slot.position}")
+  tx.execute("""
+    insert into {rows.slots} (page_id, position, kind, choice_id)
+    values ({page_id}, {slot.position}, {slot.kind}, {slot.choice})
+    """)
+  tx.execute("""
+    insert into {rows.backups} (page_id, position, rank, story_id)
+    select {page_id}, {slot.position}, rank, story_id
+    from unnest({slot.backups}::bigint[]) with ordinality as listed (story_id, rank)
+    """)
 }
 
 // A slot may only name stories that fit it now, or will once their holds end. So a slot that's
@@ -159,14 +157,12 @@ fn check_stories(page: Page, slot: Slot, facts: Facts) {
 // A story is the choice of at most one slot on a page. If another slot has chosen it but can't show
 // it now, the later choice wins, and that slot is left with its backups.
 fn free_for_choosing(
-  editor: Editor,
   edit tx: Tx,
-  page: Page,
+  rows: PageToChange,
+  current: PageView,
   position: Int,
   choice: StoryId,
-  now: Moment,
 ) {
-  current = view(edit tx, page, now)
   other = current.slots.first_where(slot => slot.choice == choice and slot.position != position)
     else return
   if other.showing == choice {
@@ -176,18 +172,12 @@ fn free_for_choosing(
     )
   }
 
-  tx.execute("""
-    update {access.slots_for_editor(editor)} set choice_id = null
-    where page_id = {page.id} and position = {other.position}
-    """)
+  tx.execute("update {rows.slots} set choice_id = null where position = {other.position}")
 }
 
 fn delete_slot(editor: Editor, edit tx: Tx, id: PageId, position: Position) {
   _ = pages.find_unsent(edit tx, id)
-  now = Clock.now()
-  _ = repairs.settle(editor, edit tx, id, now)
-  tx.must_change(
-    "delete from {access.slots_for_editor(editor)} where page_id = {id} and position = {position}"
-  )
-  _ = repairs.settle(editor, edit tx, id, now)
+  repairs.change_page(editor, edit tx, id, Clock.now(), (same, rows) => {
+    same.must_change("delete from {rows.slots} where position = {position}")
+  })
 }

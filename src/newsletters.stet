@@ -8,6 +8,7 @@ import server/verbs { Verbs }
 import ./access { Editor, PageId, PictureId, StoryId }
 import ./cards { Card, Photo }
 import ./pages { Page }
+import ./repairs
 
 pub fn add_routes(edit router: http.Router<Text>) {
   router.change("POST /newsletters/:id/send", send)
@@ -44,7 +45,13 @@ fn send(editor: Editor, edit tx: Tx, id: PageId) -> Edition {
   )
 
   // With no slots, it has nothing for a later withdrawal to repair.
-  tx.execute("delete from {access.slots_for_editor(editor)} where page_id = {id}")
+  repairs.change_page(
+    editor,
+    edit tx,
+    id,
+    now,
+    (same, rows) => same.execute("delete from {rows.slots} where page_id = {id}"),
+  )
   tx.must_change("update {access.pages_for_editor(editor)} set sent_at = {now} where id = {id}")
   Edition { page: Page { ..page, sent_at: now }, cards: carried }
 }

@@ -1,9 +1,12 @@
 // Follows a change through the pages that it affects: records which backups now stand in, and says
 // which slots have changed and which newsletters have gone out.
+//
+// Other modules can only write to a slot, a story or a picture inside one of the three `change_`
+// functions, so they can't forget to settle a page.
 import error
 import json { Json }
 import server/db { Tx }
-import ./access { Editor, PageId, PictureId, StoryId }
+import ./access { Editor, PageId, PageToChange, PictureId, PictureToChange, StoryId, StoryToChange }
 import ./layout
 import ./pages { Page }
 
@@ -16,16 +19,46 @@ pub SlotChange is Json { writes_null = true }
 // `sent_newsletters` are those that went out with the subject in them, which nothing can repair.
 pub data Report is Json { changes: List<SlotChange>, sent_newsletters: List<Page> }
 
-pub type Subject = story(StoryId) | picture(PictureId)
+pub fn change_page<E>(
+  editor: Editor,
+  edit tx: Tx,
+  id: PageId,
+  now: Moment,
+  change: fn(edit Tx, PageToChange) fails E,
+) {
+  _ = settle(editor, edit tx, id, now)
+  change(edit tx, access.page_to_change(editor, id))
+  _ = settle(editor, edit tx, id, now)
+}
+
+pub fn change_story<E>(
+  editor: Editor,
+  edit tx: Tx,
+  id: StoryId,
+  change: fn(edit Tx, StoryToChange) fails E,
+) -> Report {
+  follow(editor, edit tx, :story(id), same => change(edit same, access.story_to_change(editor, id)))
+}
+
+pub fn change_picture<E>(
+  editor: Editor,
+  edit tx: Tx,
+  id: PictureId,
+  change: fn(edit Tx, PictureToChange) fails E,
+) -> Report {
+  follow(
+    editor,
+    edit tx,
+    :picture(id),
+    same => change(edit same, access.picture_to_change(editor, id)),
+  )
+}
+
+type Subject = story(StoryId) | picture(PictureId)
 
 // Makes a change to a story or a picture, which mustn't add or remove a slot. Fails with 404 if
 // there's no such subject.
-pub fn follow<E>(
-  editor: Editor,
-  edit tx: Tx,
-  subject: Subject,
-  change: fn(edit Tx) fails E,
-) -> Report {
+fn follow<E>(editor: Editor, edit tx: Tx, subject: Subject, change: fn(edit Tx) fails E) -> Report {
   stories = stories_of(edit tx, subject)
   (affected, now) = (pages.naming(edit tx, stories), Clock.now())
 
@@ -68,9 +101,8 @@ fn newsletters_sent_with(edit tx: Tx, subject: Subject) -> List<Page> {
   )
 }
 
-// Saves the page's stand-ins, and returns what it shows at each position. Call it before and after
-// any change to what the page may show.
-pub fn settle(editor: Editor, edit tx: Tx, page_id: PageId, now: Moment) -> Map<Int, Headline?> {
+// Saves the page's stand-ins, and returns what it shows at each position.
+fn settle(editor: Editor, edit tx: Tx, page_id: PageId, now: Moment) -> Map<Int, Headline?> {
   slots = pages.slots_of(edit tx, page_id)
   facts = pages.facts_for(edit tx, slots, now)
   lineup = layout.line_up(slots, facts)
@@ -81,8 +113,8 @@ pub fn settle(editor: Editor, edit tx: Tx, page_id: PageId, now: Moment) -> Map<
     stand_ins = slot.stand_ins_after(lineup[at], facts)
     if stand_ins != slot.stand_ins {
       tx.execute("""
-        update {access.slots_for_editor(editor)} set stand_ins = {stand_ins}::bigint[]
-        where page_id = {page_id} and position = {slot.position}
+        update {access.page_to_change(editor, page_id).slots} set stand_ins = {stand_ins}::bigint[]
+        where position = {slot.position}
         """)
     }
   }

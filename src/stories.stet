@@ -82,8 +82,8 @@ fn correct_story(editor: Editor, edit tx: Tx, id: StoryId, patch: http.Patch<Dra
   current = error.found(tx.find<Editable>(access.stories(), id))
   draft = patch.applied_to(current.draft)
   if draft.picture_id is some(picture_id) { check_picture(edit tx, picture_id) }
-  repairs.follow(editor, edit tx, :story(id), same => {
-    same.save(access.stories_for_editor(editor), current, Editable { id, draft })
+  repairs.change_story(editor, edit tx, id, (same, story) => {
+    same.save(story, current, Editable { id, draft })
   })
 }
 

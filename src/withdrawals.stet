@@ -17,8 +17,8 @@ type Reason = Text where it.char_count() <= 2000
 data Withdrawal is Json { reason: Reason = "" }
 
 fn withdraw_story(editor: Editor, edit tx: Tx, id: StoryId, withdrawal: Withdrawal) -> Report {
-  repairs.follow(editor, edit tx, :story(id), same => same.execute("""
-    update {access.stories_for_editor(editor)}
+  repairs.change_story(editor, edit tx, id, (same, story) => same.execute("""
+    update {story}
     set withdrawn_at = now(), withdrawn_by = {access.account_id(editor.caller)},
       withdrawal_reason = {withdrawal.reason}
     where id = {id} and withdrawn_at is null
@@ -26,15 +26,15 @@ fn withdraw_story(editor: Editor, edit tx: Tx, id: StoryId, withdrawal: Withdraw
 }
 
 fn reinstate_story(editor: Editor, edit tx: Tx, id: StoryId) -> Report {
-  repairs.follow(editor, edit tx, :story(id), same => same.execute("""
-    update {access.stories_for_editor(editor)}
+  repairs.change_story(editor, edit tx, id, (same, story) => same.execute("""
+    update {story}
     set withdrawn_at = null, withdrawn_by = null, withdrawal_reason = null where id = {id}
     """))
 }
 
 fn withdraw_picture(editor: Editor, edit tx: Tx, id: PictureId, withdrawal: Withdrawal) -> Report {
-  repairs.follow(editor, edit tx, :picture(id), same => same.execute("""
-    update {access.pictures_for_editor(editor)}
+  repairs.change_picture(editor, edit tx, id, (same, picture) => same.execute("""
+    update {picture}
     set withdrawn_at = now(), withdrawn_by = {access.account_id(editor.caller)},
       withdrawal_reason = {withdrawal.reason}
     where id = {id} and withdrawn_at is null
@@ -42,8 +42,8 @@ fn withdraw_picture(editor: Editor, edit tx: Tx, id: PictureId, withdrawal: With
 }
 
 fn reinstate_picture(editor: Editor, edit tx: Tx, id: PictureId) -> Report {
-  repairs.follow(editor, edit tx, :picture(id), same => same.execute("""
-    update {access.pictures_for_editor(editor)}
+  repairs.change_picture(editor, edit tx, id, (same, picture) => same.execute("""
+    update {picture}
     set withdrawn_at = null, withdrawn_by = null, withdrawal_reason = null where id = {id}
     """))
 }
