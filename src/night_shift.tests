@@ -3,21 +3,16 @@
 import keys
 import server/scenarios { Reply, TestClient, anonymous }
 import ./newsroom {
-  file_picture, file_story, hire, new_page, place, published, put_slot, reinstate, send_newsletter,
-  sent_newsletters, showing, story_ids, test_keys, with_server, withdraw,
+  file_picture, file_story, hire, new_page, post_box, published, put_slot, reinstate,
+  send_newsletter, sent_newsletters, story_ids, test_keys, with_server, withdraw,
 }
 
 with scenarios
 with Keys, keys.KeyChecks = test_keys()
 
-// Stories 1 and 2 share picture 1, story 3 has picture 2, and the rest have none.
 type Story = Int where 1 <= it <= 5
 type Picture = Int where 1 <= it <= 2
-
-fn picture_of(story: Int) -> Int? {
-  if story <= 2 { 1 } else if story == 3 { 2 } else { none }
-}
-
+type Page = front | box | newsletter
 type Position = Int where 1 <= it <= 3
 type Backups = List<Story> where it.size <= 2
 data Edit { is_picture: Bool, choice: Story?, backups: Backups }
@@ -27,174 +22,326 @@ type Action =
   | toggle_story(Story)
   | toggle_picture(Picture)
   | toggle_hold(Story)
-  | arrange(Position, Edit)
+  | set_picture(Story, Picture?)
+  | arrange(Page, Position, Edit)
+  | delete(Page, Position)
   | send
 
 type Actions = List<Action> where it.size <= 16
 
-const front = 1
+const box_owner: Story = 4
+
+// ## The test's own account
+
+data Slot {
+  page: Page,
+  position: Position,
+  is_picture: Bool,
+  choice: Story?,
+  backups: List<Story>,
+  showing: Story? = none,
+
+  // The backups that were pulled while they filled it, and may still return, oldest first.
+  pulled: List<Story> = [],
+}
+
+data Sent { id: Int, stories: List<Story>, pictures: List<Picture> }
 
 data Shift {
   editor: TestClient,
-  edits: List<Edit>,  // The last edit of each of the front's slots.
-  withdrawn: Set<Int> = Set(),
-  withdrawn_pictures: Set<Int> = Set(),
-  held: Set<Int> = Set(),
-  sent: List<(Int, List<Int>)> = [],  // Each newsletter, and its stories.
-  // The slot that showed each withdrawn story, while it's unedited.
-  pulled_from: Map<Int, Int> = Map(),
+  page_ids: List<Int>,  // One for each Page.
+  pictures: Map<Story, Picture>,
+  slots: List<Slot> = [],  // In the order of a report.
+  withdrawn: Set<Story> = Set(),
+  withdrawn_pictures: Set<Picture> = Set(),
+  held: Set<Story> = Set(),
+  approved: Set<Story> = Set(),
+  sent: List<Sent> = [],
 }
 
-fn toggle(edit set: Set<Int>, item: Int) -> Bool {
+fn toggle<T: Key + Plain>(edit set: Set<T>, item: T) -> Bool {
   if set.has(item) { _ = set.swap_remove(item) } else { set.add(item) }
   set.has(item)
 }
 
-fn Edit.kind(self) -> Str {
-  if @is_picture { "picture" } else { "text" }
+fn Shift.id_of(self, page: Page) -> Int { @page_ids[Int(page)] }
+
+fn Shift.is_public(self, story: Story) -> Bool {
+  not @withdrawn.has(story) and not @held.has(story)
 }
 
-fn Edit.backup_ids(self) -> List<Int> { @backups.map(story => Int(story)) }
-
-fn Shift.fits(self, slot: Edit, story: Int) -> Bool {
-  has_picture = picture_of(story) is some(picture) and not @withdrawn_pictures.has(picture)
-  not @withdrawn.has(story) and (has_picture or not slot.is_picture)
+fn Shift.usable_picture(self, story: Story) -> Picture? {
+  picture = try @pictures.get(story)
+  if @withdrawn_pictures.has(picture) { none } else { picture }
 }
 
-fn Shift.may_show(self, slot: Edit, story: Int) -> Bool {
-  @fits(slot, story) and not @held.has(story)
+fn Shift.fits(self, slot: Slot, story: Story) -> Bool {
+  not @withdrawn.has(story) and (@usable_picture(story) is not none or not slot.is_picture)
 }
 
-fn Shift.check_front(self) {
-  shown = showing(@editor, front)
-  expect published(front) == shown.filter(story => story != 0)
-  for at, slot in @edits {
-    story = shown[at]
-    if slot.choice is some(choice) and @may_show(slot, choice) { expect story == choice }
-    if story == 0 {
-      expect slot.backup_ids().all(backup => not @may_show(slot, backup) or shown.has(backup))
-    } else {
-      expect @may_show(slot, story) and shown.count(each => each == story) == 1
-      expect slot.choice.map(choice => Int(choice)) == story or slot.backup_ids().has(story)
+fn Shift.may_show(self, slot: Slot, story: Story) -> Bool {
+  @fits(slot, story) and @is_public(story)
+}
+
+fn Shift.shown_on(self, page: Page) -> List<Int> {
+  @slots.filter(slot => slot.page == page).filter_map(slot => slot.showing.map(story => Int(story)))
+}
+
+// ## The rules
+
+// Reads every page, checks it against what it showed last time, and returns the slots that have
+// changed, each as its page's id and its position.
+fn Shift.look(edit self) -> List<(Int, Int)> {
+  before = copy @slots
+  for page in Page.all { @read_page(page) }
+
+  var changed = List<(Int, Int)>()
+  for at, was in before {
+    @check_slot(@slots[at])
+    @check_move(was, @slots[at], before)
+    if was.showing != @slots[at].showing { changed.push((@id_of(was.page), was.position)) }
+  }
+
+  for at, was in before { @slots[at].pulled = @pulled_after(was, @slots[at].showing) }
+  @check_readers()
+  changed
+}
+
+fn Shift.read_page(edit self, page: Page) {
+  reply = @editor.get("/pages/{@id_of(page)}")
+  var at = 0
+  for edit slot in @slots {
+    if slot.page != page { continue }
+    expect reply.int_at("slots.{at}.position") == slot.position
+    expect story_at(reply, "slots.{at}.choice") == slot.choice
+    slot.showing = story_at(reply, "slots.{at}.showing")
+    at += 1
+  }
+
+  expect reply.int_at("slots.size") == at
+}
+
+fn story_at(reply: Reply, path: Str) -> Story? {
+  if reply.json_at(path) == "null" { return none }
+  Story.of(reply.int_at(path)) else panic("nobody filed that story")
+}
+
+fn Shift.check_slot(self, slot: Slot) {
+  shown = @shown_on(slot.page)
+  if slot.choice is some(choice) and @may_show(slot, choice) { expect slot.showing == choice }
+  if slot.showing is some(story) {
+    expect @may_show(slot, story) and shown.count(each => each == story) == 1
+    expect slot.choice == story or slot.backups.has(story)
+  } else {
+    expect slot.backups.all(backup => not @may_show(slot, backup) or shown.has(backup))
+  }
+}
+
+// A slot shows the first story that has a right to it, and only failing that its best free backup.
+// So a story that's reinstated returns to its own slot, and pushes no story out of any other.
+fn Shift.check_move(self, was: Slot, slot: Slot, before: [Slot]) {
+  entitled = (listed(was.choice) + was.pulled + listed(was.showing))
+    .filter(story => @may_show(slot, story))
+    .filter(story => story == slot.choice or not @is_owed_elsewhere(slot, story, before))
+  if entitled.first() is some(story) {
+    expect slot.showing == story
+  } else if slot.showing is some(story) {
+    better = slot.backups[..slot.backups.find(story) else panic("check_slot has passed")]
+    expect better.all(backup => not @may_show(slot, backup) or @shown_on(slot.page).has(backup))
+  }
+}
+
+fn listed(story: Story?) -> List<Story> {
+  if story is some(one) { [one] } else { [] }
+}
+
+// A story can't be in two slots. It goes to one that has chosen it, or else to a picture slot that
+// it was pulled from.
+fn Shift.is_owed_elsewhere(self, slot: Slot, story: Story, before: [Slot]) -> Bool {
+  at = @slots.find_where(other => other.page == slot.page and other.showing == story)
+    else return false
+  other = before[at]
+  other.choice == story or (other.is_picture and not slot.is_picture and other.pulled.has(story))
+}
+
+// Once an earlier story is back in a slot, those that it has had since have no way back. Nor has
+// one that's fit to return, but has gone to another slot.
+fn Shift.pulled_after(self, was: Slot, showing: Story?) -> List<Story> {
+  if showing is not none and showing == was.choice { return [] }
+  had = was.pulled + listed(was.showing).filter(story => story != was.choice)
+  had[..had.find_where(story => story == showing) else had.size].filter(
+    story => not @may_show(was, story)
+  )
+}
+
+fn Shift.check_readers(self) {
+  expect published(@id_of(:front)) == @shown_on(:front)
+  expect anonymous().get("/public/pages/{@id_of(:newsletter)}").status() == 404
+  for story in 1..=5 {
+    reply = anonymous().get("/public/stories/{story}")
+    if not (@is_public(story) and @approved.has(story)) {
+      expect reply.status() == 404
+      continue
     }
+
+    if @usable_picture(story) is some(picture) {
+      expect reply.int_at("story.picture.id") == picture
+    } else {
+      expect reply.status() == 200 and not reply.json_at("story").contains("picture")
+    }
+
+    if story == box_owner { expect story_ids(reply, "related.cards") == @shown_on(:box) }
   }
 }
 
-// The report has exactly the slots that changed.
-fn Shift.check_report(self, report: Reply, before: [Int]) {
-  after = showing(@editor, front)
-  changed = [1, 2, 3].filter(position => before[position - 1] != after[position - 1])
-  expect List.filled_by(report.int_at("changes.size"), at => report.int_at("changes.{at}.position"))
-    == changed
+// The report has exactly the slots that changed, and the newsletters that have gone out.
+fn Shift.check_report(edit self, report: Reply, has_carried: fn(Sent) -> Bool) {
+  reported = List.filled_by(
+    report.int_at("changes.size"),
+    at => (report.int_at("changes.{at}.page.id"), report.int_at("changes.{at}.position")),
+  )
+  expect reported == @look()
+  expect sent_newsletters(report) == @sent.filter(has_carried).map(letter => letter.id)
 }
 
-fn Shift.toggle_story(edit self, story: Int) {
-  (before, path) = (showing(@editor, front), "/stories/{story}")
-  if toggle(edit @withdrawn, story) {
-    report = withdraw(@editor, path)
-    @check_report(report, before)
-    expect report.int_at("changes.size") == before.count(each => each == story)
-    expect sent_newsletters(report)
-      == @sent.filter(letter => letter.1.has(story)).map(letter => letter.0)
-    expect anonymous().get("/public/stories/{story}").status() == 404
-    if before.find(story) is some(at) { @pulled_from[story] = at }
-    return
-  }
+// ## What editors do
 
-  @check_report(reinstate(@editor, path), before)
-
-  at = @pulled_from.swap_remove(story) else return
-  if not @may_show(@edits[at], story) { return }
-
-  // It's back, though it may have left a picture slot earlier still, and it can't be in both.
-  place_now = showing(@editor, front).find(story) else panic("it didn't come back")
-  expect place_now == at or (@edits[place_now].is_picture and not @edits[at].is_picture)
+fn Shift.toggle_story(edit self, story: Story) {
+  (path, places) = ("/stories/{story}", @slots.count(slot => slot.showing == story))
+  is_withdrawn = toggle(edit @withdrawn, story)
+  report = if is_withdrawn { withdraw(@editor, path) } else { reinstate(@editor, path) }
+  if is_withdrawn { expect report.int_at("changes.size") == places }
+  @check_report(report, letter => letter.stories.has(story))
 }
 
-fn Shift.arrange(edit self, at: Int, wanted: Edit) {
-  named = wanted.backup_ids() + if wanted.choice is some(choice) { [Int(choice)] } else { [] }
-  before = showing(@editor, front)
-  rival = [0, 1, 2]
-    .filter(
-      other => other != at and wanted.choice is not none and @edits[other].choice == wanted.choice
-    )
-    .first()
-    .map(other => Int(other))
+fn Shift.toggle_picture(edit self, picture: Picture) {
+  path = "/pictures/{picture}"
+  is_withdrawn = toggle(edit @withdrawn_pictures, picture)
+  report = if is_withdrawn { withdraw(@editor, path) } else { reinstate(@editor, path) }
+  @check_report(report, letter => letter.pictures.has(picture))
+}
+
+fn Shift.correct(edit self, story: Story, field: Str, value: Str) {
+  report = @editor.patch("/stories/{story}", "\{\"{field}\":{value}}")
+  @check_report(report, letter => letter.stories.has(story))
+}
+
+fn Shift.arrange(edit self, wanted: Slot) {
+  named = listed(wanted.choice) + wanted.backups
+  rival = @slots.find_where(other => {
+    other.page == wanted.page
+      and other.position != wanted.position
+      and wanted.choice is not none
+      and other.choice == wanted.choice
+  })
+
   is_allowed = named.all(story => @fits(wanted, story) and named.count(each => each == story) == 1)
-    and not (rival is some(other) and wanted.choice.map(choice => Int(choice)) == before[other])
+    and not (wanted.page == :box and named.has(box_owner))
+    and not (rival is some(other) and @slots[other].showing == wanted.choice)
 
-  reply = put_slot(@editor, front, at + 1, wanted.kind(), wanted.choice, wanted.backup_ids())
+  kind = if wanted.is_picture { "picture" } else { "text" }
+  backups = wanted.backups.map(story => Int(story))
+  reply = put_slot(@editor, @id_of(wanted.page), wanted.position, kind, wanted.choice, backups)
   expect (reply.status() == 200) == is_allowed
   if not is_allowed {
-    expect showing(@editor, front) == before
+    expect @look() == []
     return
   }
 
-  if rival is some(other) { @edits[other].choice = none }
-  @edits[at] = wanted
-  @pulled_from.retain((_, from) => from != at)
+  if rival is some(other) { @slots[other].choice = none }
+  _ = @remove_slot(wanted.page, wanted.position)
+  @slots.push(wanted)
+  @slots.sort_by(slot => (Int(slot.page), slot.position))
+  @approved.extend(named)
+  _ = @look()
 }
 
+// Returns whether there was such a slot.
+fn Shift.remove_slot(edit self, page: Page, position: Position) -> Bool {
+  at = @slots.find_where(slot => slot.page == page and slot.position == position) else return false
+  _ = @slots.remove(at)
+  true
+}
+
+fn Shift.delete(edit self, page: Page, position: Position) {
+  status = @editor.delete("/pages/{@id_of(page)}/slots/{position}").status()
+  expect status == if @remove_slot(page, position) { 204 } else { 404 }
+  _ = @look()
+}
+
+// Sends the pending newsletter, and starts the next.
 fn Shift.send(edit self) {
-  letter = new_page(@editor, "newsletter")
-  stories = [1, 2, 3, 4, 5].filter(story => not @withdrawn.has(story))
-  place(@editor, letter, 1, "text", none, stories)
-  carried = story_ids(send_newsletter(@editor, letter), "cards")
-  expect carried == stories.filter(story => not @held.has(story)).first_items(1)
-  @sent.push((letter, carried))
+  id = @id_of(:newsletter)
+  expect story_ids(send_newsletter(@editor, id), "cards") == @shown_on(:newsletter)
+  slots = @slots.filter(slot => slot.page == :newsletter)
+  @sent.push(Sent {
+    id,
+    stories: slots.filter_map(slot => slot.showing),
+    pictures: slots
+      .filter(slot => slot.is_picture)
+      .filter_map(slot => @usable_picture(try slot.showing)),
+  })
+
+  @slots.retain(slot => slot.page != :newsletter)
+  @page_ids[Int(Page.newsletter)] = new_page(@editor, "newsletter")
+  stories: List<Story> = [1, 2, 3, 4, 5]
+  backups = stories.filter(story => not @withdrawn.has(story))
+  @arrange(Slot { page: :newsletter, position: 1, is_picture: false, choice: none, backups })
 }
 
 fn Shift.act(edit self, action: Action) {
-  before = showing(@editor, front)
   match action {
     :toggle_story(story) => @toggle_story(story)
-    :toggle_picture(picture) => {
-      path = "/pictures/{picture}"
-      is_withdrawn = toggle(edit @withdrawn_pictures, picture)
-      @check_report(
-        if is_withdrawn { withdraw(@editor, path) } else { reinstate(@editor, path) },
-        before,
-      )
-    }
+    :toggle_picture(picture) => @toggle_picture(picture)
     :toggle_hold(story) => {
       until = if toggle(edit @held, story) { `"2030-01-01T00:00:00Z"` } else { "null" }
-      @check_report(@editor.patch("/stories/{story}", "\{\"held_until\":{until}}"), before)
+      @correct(story, "held_until", until)
     }
-    :arrange(position, wanted) => @arrange(position - 1, wanted)
+    :set_picture(story, picture) => {
+      if picture is some(id) { @pictures[story] = id } else { _ = @pictures.swap_remove(story) }
+      @correct(story, "picture_id", if picture is some(id) { "{id}" } else { "null" })
+    }
+    :arrange(page, position, Edit { is_picture, choice, backups }) =>
+      @arrange(Slot { page, position, is_picture, choice, backups })
+    :delete(page, position) => @delete(page, position)
     :send => @send()
   }
-
-  // Once something that was there earlier is back in a slot, what it had since has no way back.
-  after = showing(@editor, front)
-  is_freeing = not (action is :toggle_story(story) and @withdrawn.has(story))
-  if is_freeing {
-    @pulled_from.retain((_, from) => before[from] == after[from])
-  }
-
-  @check_front()
 }
+
+// ## The shifts
+
+fn text_slot(page: Page, position: Position, choice: Story?, take backups: Backups) -> Action {
+  :arrange(page, position, Edit { is_picture: false, choice, backups })
+}
+
+fn picture_slot(page: Page, position: Position, choice: Story?, take backups: Backups) -> Action {
+  :arrange(page, position, Edit { is_picture: true, choice, backups })
+}
+
+const day_shift: List<Action> = [
+  text_slot(:front, 1, 4, [2, 3]),
+  picture_slot(:front, 2, 1, [2, 3]),
+  text_slot(:front, 3, none, [5, 1]),
+  text_slot(:box, 1, 1, [3, 2]),
+  picture_slot(:box, 2, none, [2, 3]),
+  picture_slot(:newsletter, 1, 3, [1]),
+  text_slot(:newsletter, 2, none, [1, 2]),
+]
 
 fn work(actions: [Action]) {
   with_server(() => {
     editor = hire("eve", "editor")
+    pictures = Map<Story, Picture>.of_pairs([(1, 1), (2, 1), (3, 2)])
     for name in ["quay", "ballot"] { _ = file_picture(editor, name) }
-    for story in 1..=5 { _ = file_story(editor, "Story {story}", picture_of(story)) }
-    expect new_page(editor, "front") == front
+    for story in 1..=5 { _ = file_story(editor, "Story {story}", pictures.get(story)) }
+    page_ids: List<Int> = [
+      new_page(editor, "front"),
+      post_box(editor, box_owner).int_at("id"),
+      new_page(editor, "newsletter"),
+    ]
 
-    var shift = Shift {
-      editor,
-      edits: [
-        Edit { is_picture: false, choice: 4, backups: [2, 3] },
-        Edit { is_picture: true, choice: 1, backups: [2, 3] },
-        Edit { is_picture: false, choice: none, backups: [5, 1] },
-      ],
-    }
-
-    for at, slot in shift.edits {
-      place(editor, front, at + 1, slot.kind(), slot.choice, slot.backup_ids())
-    }
-
-    for action in actions { shift.act(action) }
+    var shift = Shift { editor, page_ids, pictures }
+    for action in day_shift + actions { shift.act(action) }
   })
 }
 
