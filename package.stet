@@ -9,5 +9,8 @@ limits src/main.stet
   only src/access may use server/tables
   nobody may use db.unchecked
 
+  // Anything else that reads a page has to allow for the holds that have ended since it was saved.
+  only src/repairs may use src/pages.stored_slots
+
   // Whatever can change a page's lineup is lent out by one file, which settles that page.
   only src/repairs may use src/access.page_to_change, src/access.story_to_change, src/access.picture_to_change

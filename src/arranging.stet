@@ -37,8 +37,8 @@ SlotView is Json { writes_null = true }
 PageView is Json
 
 fn view(edit tx: Tx, page: Page, now: Moment) -> PageView {
-  slots = pages.slots_of(edit tx, page.id)
-  lineup = layout.line_up(slots, pages.facts_for(edit tx, slots, now))
+  pages.Contents { slots, facts } = pages.contents(edit tx, page.id, now)
+  lineup = layout.line_up(slots, facts)
   var views = List<SlotView>()
   for at, slot in slots {
     Slot { position, kind, choice, backups, .. } = slot

@@ -211,8 +211,19 @@ spec fn is_filled(
 
 // ## Remembering who stood in
 
+// The same slots, with a record of the backups that they now show.
+pub fn settle(slots: [Slot], facts: Facts) -> List<Slot> {
+  lineup = line_up(slots, facts)
+  var settled = List<Slot>()
+  for at, slot in slots {
+    settled.push(Slot { ..slot, stand_ins: slot.stand_ins_after(lineup[at], facts) })
+  }
+
+  settled
+}
+
 // What `stand_ins` becomes once the slot is showing `shown`.
-pub fn Slot.stand_ins_after(self, shown: StoryId?, facts: Facts) -> List<StoryId> {
+fn Slot.stand_ins_after(self, shown: StoryId?, facts: Facts) -> List<StoryId> {
   if shown is not none and shown == @choice { return [] }
   earlier = @stand_ins[..@stand_ins.find_where(id => shown == id) else @stand_ins.size]
 
@@ -220,4 +231,46 @@ pub fn Slot.stand_ins_after(self, shown: StoryId?, facts: Facts) -> List<StoryId
   var stand_ins = earlier.filter(id => not facts.allow(@kind, id))
   if shown is some(id) { stand_ins.push(id) }
   stand_ins
+}
+
+// ## Holds that end between changes
+
+// The slots as they'd be if the page had been settled as each hold ended, when nothing is saved.
+// Without this, a backup that filled a gap at its release would lose it at a better one's.
+//
+// The slots have to have been settled since they or their stories last changed. Going back over a
+// hold that ended before then does no harm, since each story finds its place kept for it.
+pub fn catch_up(slots: [Slot], facts: Facts) -> List<Slot> {
+  releases = facts.past_releases()
+  if releases.is_empty() { return slots }
+
+  var caught_up: List<Slot> = slots, then = copy facts, lineup: Lineup = slots.map(_ => none)
+  for (release, id) in releases {
+    then.now = release
+    if is_awaited(id, caught_up, lineup, then) {
+      lineup = line_up(caught_up, then)
+      caught_up = settle(caught_up, then)
+    }
+  }
+
+  caught_up
+}
+
+// Each hold that has ended, and its story, earliest first.
+fn Facts.past_releases(self) -> List<(Moment, StoryId)> {
+  @stories
+    .filter_map((id, story) => (try story.held_until, id))
+    .filter(((release, _)) => release <= @now)
+    .sorted_by(((release, _)) => release)
+}
+
+// Whether some slot might take the story. Passing over the rest keeps a large page quick to read.
+fn is_awaited(id: StoryId, slots: [Slot], lineup: [StoryId?], facts: Facts) -> Bool {
+  for at, slot in slots {
+    is_wanted =
+      slot.choice == id or slot.stand_ins.has(id) or (lineup[at] is none and slot.backups.has(id))
+    if is_wanted and facts.allow(slot.kind, id) { return true }
+  }
+
+  false
 }

@@ -1,3 +1,5 @@
+import random
+
 const midnight = Moment.from_seconds(1_803_859_200)
 
 fn story_id(number: Int) -> StoryId { StoryId(number) }
@@ -80,10 +82,7 @@ data Desk { slots: List<Slot>, facts: Facts = six_stories() }
 
 fn Desk.settle(edit self) {
   lineup = line_up(@slots, @facts)
-  for at in 0..@slots.size {
-    @slots[at].stand_ins = @slots[at].stand_ins_after(lineup[at], @facts)
-  }
-
+  @slots = settle(@slots, @facts)
   expect line_up(@slots, @facts) == lineup
 }
 
@@ -162,5 +161,67 @@ test "whatever came before, a withdrawal only changes the story's own slot, and 
       expect trial.set_picture_withdrawn(number, true)[at] != number
       expect trial.set_picture_withdrawn(number, false)[at] == number
     }
+  }
+}
+
+// ## Holds that end between changes
+
+type Hour = Int where 0 <= it <= 6
+
+// Holds story 1 until the first of these hours, and so on, before the page has shown any of them.
+fn Desk.hold_until(edit self, hours: [Hour; 6]) {
+  for index, hour in hours {
+    @facts.change(index + 1, story => story.held_until = midnight + 1h * hour)
+  }
+
+  @settle()
+}
+
+test "a backup that fills a gap at its release keeps it at a better one's" {
+  var desk = Desk { slots: [new_slot(:text, none, [1, 2])] }
+  desk.hold_until([2, 1, 0, 0, 0, 0])
+  desk.facts.now += 2h
+  expect shown(catch_up(desk.slots, desk.facts), desk.facts) == [2]
+}
+
+test "so does one that's freed by the release of another slot's choice" {
+  var desk = Desk { slots: [new_slot(:text, 3, [2]), new_slot(:text, none, [1, 2])] }
+  desk.hold_until([2, 0, 1, 0, 0, 0])
+  desk.facts.now += 2h
+  expect shown(catch_up(desk.slots, desk.facts), desk.facts) == [3, 2]
+}
+
+// Up to four slots, which compete for six stories and have no choice in common.
+fn crowded_slots(edit rng: random.Rng) -> List<Slot> {
+  choices = rng.sample([1, 2, 3, 4, 5, 6], 4)
+  List.filled_by(rng.between(1, 4), at => {
+    kind: SlotKind = if rng.chance(0.3) { :picture } else { :text }
+    choice = if rng.chance(0.5) { choices[at] } else { none }
+    backups = rng.sample([1, 2, 3, 4, 5, 6], rng.between(1, 4))
+    new_slot(kind, choice, backups.filter(number => number != choice))
+  })
+}
+
+test "catching up gives what settling at every hour would have" (seed: u64) {
+  var rng = random.new(seed)
+  var desk = Desk { slots: crowded_slots(edit rng) }
+  for _ in 0..40 {
+    (number, is_withdrawn) = (rng.between(1, 6), rng.chance(0.3))
+    release = desk.facts.now + 1h * rng.between(-3, 4)
+    _ = match rng.below(4) {
+      0 => desk.set_withdrawn(number, is_withdrawn)
+      1 => desk.set_picture_withdrawn(number, is_withdrawn)
+      else => desk.change(number, story => story.held_until = release)
+    }
+
+    // `later` is settled every hour, and `desk` isn't.
+    var later = copy desk
+    for _ in 0..5 {
+      expect settle(catch_up(desk.slots, later.facts), later.facts) == later.slots
+      later.facts.now += 1h
+      later.settle()
+    }
+
+    if rng.chance(0.3) { desk.facts.now += 1h }
   }
 }

@@ -31,8 +31,8 @@ fn send(editor: Editor, edit tx: Tx, id: PageId) -> Edition {
   (page, now) = (pages.find_unsent(edit tx, id), Clock.now())
   if page.kind != :newsletter { fail error.not_found() }
 
-  slots = pages.slots_of(edit tx, id)
-  carried = cards.of_page(slots, pages.facts_for(edit tx, slots, now))
+  contents = pages.contents(edit tx, id, now)
+  carried = cards.of_page(contents.slots, contents.facts)
   _ = tx.insert_all(
     access.sent_items_for_editor(editor),
     carried.map(card => SentItem {

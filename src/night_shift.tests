@@ -1,7 +1,7 @@
 // Runs generated shifts through the server, and holds every reply to the rules in NOTES.md. It
 // keeps its own account of what the editors have done, and calls none of the server's code.
 import keys
-import server/scenarios { Reply, TestClient, anonymous }
+import server/scenarios { Reply, TestClient, anonymous, move_clock }
 import ./newsroom {
   file_picture, file_story, hire, new_page, post_box, published, put_slot, reinstate,
   send_newsletter, sent_newsletters, story_ids, test_keys, with_server, withdraw,
@@ -15,6 +15,7 @@ type Picture = Int where 1 <= it <= 2
 type Page = front | box | newsletter
 type Position = Int where 1 <= it <= 3
 type Backups = List<Story> where it.size <= 2
+type Hours = Int where 0 <= it <= 3
 data Edit { is_picture: Bool, choice: Story?, backups: Backups }
 
 // A toggle withdraws or holds what's free, and frees what isn't.
@@ -22,6 +23,8 @@ type Action =
   | toggle_story(Story)
   | toggle_picture(Picture)
   | toggle_hold(Story)
+  | embargo([Hours; 5])  // Holds each story for that long, unless it's 0.
+  | pass_time(Hours)
   | set_picture(Story, Picture?)
   | arrange(Page, Position, Edit)
   | delete(Page, Position)
@@ -30,6 +33,7 @@ type Action =
 type Actions = List<Action> where it.size <= 16
 
 const box_owner: Story = 4
+const shift_start = Moment.from_seconds(1_803_891_600)  // 09:00, just before the scene begins.
 
 // ## The test's own account
 
@@ -54,7 +58,8 @@ data Shift {
   slots: List<Slot> = [],  // In the order of a report.
   withdrawn: Set<Story> = Set(),
   withdrawn_pictures: Set<Picture> = Set(),
-  held: Set<Story> = Set(),
+  hour: Int = 0,                      // Since the shift began.
+  releases: Map<Story, Int> = Map(),  // The hour at which each story's hold ends.
   approved: Set<Story> = Set(),
   sent: List<Sent> = [],
 }
@@ -66,9 +71,9 @@ fn toggle<T: Key + Plain>(edit set: Set<T>, item: T) -> Bool {
 
 fn Shift.id_of(self, page: Page) -> Int { @page_ids[Int(page)] }
 
-fn Shift.is_public(self, story: Story) -> Bool {
-  not @withdrawn.has(story) and not @held.has(story)
-}
+fn Shift.is_held(self, story: Story) -> Bool { (@releases.get(story) else 0) > @hour }
+
+fn Shift.is_public(self, story: Story) -> Bool { not @withdrawn.has(story) and not @is_held(story) }
 
 fn Shift.usable_picture(self, story: Story) -> Picture? {
   picture = try @pictures.get(story)
@@ -226,6 +231,16 @@ fn Shift.correct(edit self, story: Story, field: Str, value: Str) {
   @check_report(report, letter => letter.stories.has(story))
 }
 
+fn Shift.hold(edit self, story: Story, hours: Int) {
+  @releases[story] = @hour + hours
+  @correct(story, "held_until", "\"{shift_start + 1h * (@hour + hours)}\"")
+}
+
+fn Shift.release(edit self, story: Story) {
+  _ = @releases.swap_remove(story)
+  @correct(story, "held_until", "null")
+}
+
 fn Shift.arrange(edit self, wanted: Slot) {
   named = listed(wanted.choice) + wanted.backups
   rival = @slots.find_where(other => {
@@ -293,9 +308,14 @@ fn Shift.act(edit self, action: Action) {
   match action {
     :toggle_story(story) => @toggle_story(story)
     :toggle_picture(picture) => @toggle_picture(picture)
-    :toggle_hold(story) => {
-      until = if toggle(edit @held, story) { `"2030-01-01T00:00:00Z"` } else { "null" }
-      @correct(story, "held_until", until)
+    :toggle_hold(story) => if @is_held(story) { @release(story) } else { @hold(story, 25_000) }
+    :embargo(lengths) => for story in 1..=5 {
+      if lengths[story - 1] > 0 { @hold(story, lengths[story - 1]) }
+    }
+    :pass_time(hours) => for _ in 0..hours {
+      move_clock(1h)
+      @hour += 1
+      _ = @look()  // That only reads, so the server gets no chance to save anything.
     }
     :set_picture(story, picture) => {
       if picture is some(id) { @pictures[story] = id } else { _ = @pictures.swap_remove(story) }
@@ -358,4 +378,29 @@ test "a story that has left both a picture slot and a text slot comes back once"
     :toggle_picture(1),
     :toggle_story(1),
   ])
+}
+
+test "a backup keeps the slot that it got at its release, when a better one's hold ends" {
+  work([:toggle_hold(3), :toggle_hold(2), :embargo([3, 1, 1, 2, 0]), :pass_time(2)])
+}
+
+test "it still does once a change has come, and when the newsletter is sent" {
+  last = each(
+    Action.toggle_story(4),
+    :delete(:newsletter, 1),
+    text_slot(:newsletter, 1, none, [5]),
+    :send,
+  )
+  work([
+    :embargo([0, 2, 0, 0, 1]),
+    text_slot(:newsletter, 1, 4, [5]),
+    text_slot(:newsletter, 2, none, [2, 5]),
+    :pass_time(2),
+    last,
+  ])
+}
+
+test "a new gap or a new slot gets its best backup, even if a worse one was released first" {
+  last = each(Action.toggle_story(4), text_slot(:front, 1, none, [2, 3]))
+  work([:delete(:front, 2), :embargo([0, 2, 1, 0, 0]), :pass_time(2), last])
 }

@@ -44,8 +44,17 @@ pub fn naming(edit tx: Tx, ids: [StoryId]) -> List<Page> {
     """)
 }
 
-// In the page's order.
-pub fn slots_of(edit tx: Tx, page_id: PageId) -> List<Slot> {
+// All that a page's lineup depends on at one moment.
+pub data Contents { slots: List<Slot>, facts: Facts }
+
+pub fn contents(edit tx: Tx, id: PageId, now: Moment) -> Contents {
+  slots = stored_slots(edit tx, id)
+  facts = facts_for(edit tx, slots, now)
+  Contents { slots: layout.catch_up(slots, facts), facts }
+}
+
+// In the page's order, as they were last settled. A hold may have ended since.
+pub fn stored_slots(edit tx: Tx, page_id: PageId) -> List<Slot> {
   tx.all<Slot>("""
     select position, kind, choice_id, stand_ins, array(
       select story_id from {access.backups()}

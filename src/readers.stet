@@ -23,8 +23,8 @@ data PublicPage is Json { page: Page, cards: List<Card> }
 
 fn show_page(_: Anyone, edit tx: Tx, id: PageId) -> PublicPage {
   page = error.found(tx.find<Page>(access.public_pages(), id))
-  slots = pages.slots_of(edit tx, id)
-  PublicPage { page, cards: cards.of_page(slots, pages.facts_for(edit tx, slots, Clock.now())) }
+  contents = pages.contents(edit tx, id, Clock.now())
+  PublicPage { page, cards: cards.of_page(contents.slots, contents.facts) }
 }
 
 data PublicStory is Json { story: Article, related: PublicPage? }
@@ -36,7 +36,7 @@ fn show_story(_: Anyone, edit tx: Tx, id: StoryId) -> PublicStory {
   story = error.found(cards.of_story(id, body, facts.story(id), facts.now))
 
   box = pages.box_of(edit tx, id) else return PublicStory { story, related: none }
-  slots = pages.slots_of(edit tx, box.id)
-  box_cards = cards.of_box(id, slots, pages.facts_for(edit tx, slots, facts.now))
+  contents = pages.contents(edit tx, box.id, facts.now)
+  box_cards = cards.of_box(id, contents.slots, contents.facts)
   PublicStory { story, related: PublicPage { page: box, cards: box_cards } }
 }

@@ -26,9 +26,9 @@ pub fn change_page<E>(
   now: Moment,
   change: fn(edit Tx, PageToChange) fails E,
 ) {
-  _ = settle(editor, edit tx, id, now)
+  _ = settle(editor, edit tx, id, now, :before_change)
   change(edit tx, access.page_to_change(editor, id))
-  _ = settle(editor, edit tx, id, now)
+  _ = settle(editor, edit tx, id, now, :after_change)
 }
 
 pub fn change_story<E>(
@@ -61,14 +61,12 @@ type Subject = story(StoryId) | picture(PictureId)
 fn follow<E>(editor: Editor, edit tx: Tx, subject: Subject, change: fn(edit Tx) fails E) -> Report {
   stories = stories_of(edit tx, subject)
   (affected, now) = (pages.naming(edit tx, stories), Clock.now())
-
-  // A hold may have ended since a page was last settled, so that's recorded first.
-  lineups = affected.map(page => settle(editor, edit tx, page.id, now))
+  lineups = affected.map(page => settle(editor, edit tx, page.id, now, :before_change))
   change(edit tx)
 
   var changes = List<SlotChange>()
   for index, page in affected {
-    for position, after in settle(editor, edit tx, page.id, now) {
+    for position, after in settle(editor, edit tx, page.id, now, :after_change) {
       before = lineups[index].get(position) else panic("the change added a slot")
       if before?.id != after?.id { changes.push(SlotChange { page, position, before, after }) }
     }
@@ -101,20 +99,33 @@ fn newsletters_sent_with(edit tx: Tx, subject: Subject) -> List<Page> {
   )
 }
 
-// Saves the page's stand-ins, and returns what it shows at each position.
-fn settle(editor: Editor, edit tx: Tx, page_id: PageId, now: Moment) -> Map<Int, Headline?> {
-  slots = pages.slots_of(edit tx, page_id)
-  facts = pages.facts_for(edit tx, slots, now)
-  lineup = layout.line_up(slots, facts)
+// Before a change, there may be holds that have ended since the page was last settled. After it, a
+// new gap gets the best backup that's free now, however long the others have been.
+type Stage = before_change | after_change
 
+// Saves the page's stand-ins, and returns what it shows at each position.
+fn settle(
+  editor: Editor,
+  edit tx: Tx,
+  page_id: PageId,
+  now: Moment,
+  stage: Stage,
+) -> Map<Int, Headline?> {
+  stored = pages.stored_slots(edit tx, page_id)
+  facts = pages.facts_for(edit tx, stored, now)
+  slots = match stage {
+    :before_change => layout.settle(layout.catch_up(stored, facts), facts)
+    :after_change => layout.settle(stored, facts)
+  }
+
+  lineup = layout.line_up(slots, facts)
   var shown = Map<Int, Headline?>()
   for at, slot in slots {
     shown[slot.position] = lineup[at].map(id => Headline { id, headline: facts.story(id).headline })
-    stand_ins = slot.stand_ins_after(lineup[at], facts)
-    if stand_ins != slot.stand_ins {
+    if slot.stand_ins != stored[at].stand_ins {
       tx.execute("""
-        update {access.page_to_change(editor, page_id).slots} set stand_ins = {stand_ins}::bigint[]
-        where position = {slot.position}
+        update {access.page_to_change(editor, page_id).slots}
+        set stand_ins = {slot.stand_ins}::bigint[] where position = {slot.position}
         """)
     }
   }

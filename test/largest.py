@@ -45,8 +45,9 @@ def wait_until_up(copy):
     raise SystemExit("the server didn't start")
 
 
-def file_story(headline, picture=None, body=""):
-    return call("POST", "/stories", {"headline": headline, "body": body, "picture_id": picture})["id"]
+def file_story(headline, picture=None, body="", held_until=None):
+    story = {"headline": headline, "body": body, "picture_id": picture, "held_until": held_until}
+    return call("POST", "/stories", story)["id"]
 
 
 def new_page(kind, title="Today"):
@@ -66,7 +67,9 @@ def largest_pages():
     def largest_story(number):
         url = f"https://img.example/{number}/".ljust(2000, "a")
         picture = call("POST", "/pictures", {"url": url, "caption": WIDE * 2000, "credit": WIDE * 200})
-        return file_story(WIDE * 300, picture["id"], WIDE * (100_000 if number == 0 else 1))
+        # Each read goes back over the holds that have ended. Here they all have, the best one last.
+        release = time.strftime("%Y-%m-%dT%H:%M:%SZ", time.gmtime(1_000_000_000 - number))
+        return file_story(WIDE * 300, picture["id"], WIDE * (100_000 if number == 0 else 1), release)
 
     with ThreadPoolExecutor(4) as pool:
         stories = list(pool.map(largest_story, range(100 * 21)))
