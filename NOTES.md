@@ -6,6 +6,7 @@
 - **Does withdrawing a photograph withdraw its stories?** Here it doesn't. They leave the picture slots, and stay everywhere else without the picture.
 - **What if a story could return to two slots of one page?** It can be a text slot's backup while its picture is withdrawn. Here it goes back to the picture slot that it left, and the text slot is refilled, even if an editor listed that backup in the meantime. If they made it the text slot's choice, it stays there.
 - **Who delivers a newsletter?** Not this service. Sending one fixes what it carries and returns that, for a mailer to deliver at once.
+- **Is a pending newsletter a secret?** Here, what's in it is. So a story that's only in a newsletter can't be read, even from a preview's link, until that's sent. All pages are numbered in one sequence, so a gap in the public ones' ids shows that some newsletter, box or deleted page was made.
 - **Is the overnight editor a role apart?** Here it isn't. Any editor may arrange, withdraw and reinstate, with nobody else's consent.
 
 ## Rules that must always hold
@@ -16,13 +17,14 @@
 5. Reinstating a story returns it to the slots that nobody has edited since, and never overwrites an editor's later choice.
 6. A withdrawal lists every newsletter that has already carried the story or picture, and the record of what went out never changes.
 7. Only editors change what readers see.
+8. No public reply, count or refusal depends on a held or withdrawn story's words, or on what's in a pending newsletter.
 
 ## Other rules
 - Choosing a story takes it from any slot of that page where it's only a backup. It's refused if another slot has chosen it and is showing it. If that slot can't show it now, the later choice wins, and that slot is left with its backups.
 - An edit is refused if it names a withdrawn story, or in a picture slot one with no usable picture, even as a backup. It may name a held story, which takes its place at its release.
 - A slot with no choice is filled from its backups. To keep one empty, give it neither.
 - If two gaps want the same backup, the one that's first on the page gets it.
-- Readers can't open a story until an editor has named it in some slot, as a choice or a backup. It then stays open, unless it's withdrawn or held.
+- Readers can't open a story until an editor has named it in a slot of a front, a package or a box, as a choice or a backup, or has sent it in a newsletter. It then stays open, unless it's withdrawn or held.
 - Everyone in the newsroom can read everything, including held and withdrawn stories.
 - An address has one picture record, so that one withdrawal covers it. Addresses are compared exactly as they're written.
 - Withdrawing twice keeps the first reason. Reinstating clears it.

@@ -125,7 +125,7 @@ pub Stories is row_ids.Table {
 
 pub fn stories() -> sql.Rows<Stories> { Stories.rows().read_only() }
 
-// Those that an editor has named in a slot. They may still be withdrawn or held.
+// Those that an editor has named in a slot, or sent in a newsletter. They may be withdrawn or held.
 pub fn approved_stories() -> sql.Rows<Stories> { stories().where("is_approved") }
 
 // This is only for inserts, so it has no rows to update or delete.

@@ -111,8 +111,9 @@ fn set_slot(
     replace_slot(edit same, rows, id, slot)
   })
 
-  // Until now, no editor need have looked at these, so readers couldn't open them.
-  access.approve_stories(editor, edit tx, slot.stories())
+  // Until now, no editor need have looked at these, so readers couldn't open them. A newsletter's
+  // wait until it's sent, or readers could find out what's going to be in it.
+  if page.kind != :newsletter { access.approve_stories(editor, edit tx, slot.stories()) }
   view(edit tx, page, now)
 }
 

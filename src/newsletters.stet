@@ -44,6 +44,8 @@ fn send(editor: Editor, edit tx: Tx, id: PageId) -> Edition {
     }),
   )
 
+  access.approve_stories(editor, edit tx, carried.map(card => card.story_id))
+
   // With no slots, it has nothing for a later withdrawal to repair.
   repairs.change_page(
     editor,

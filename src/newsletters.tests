@@ -28,6 +28,20 @@ test "a pending newsletter is repaired, and goes out without what's withdrawn or
   })
 }
 
+test "a story that's only in a newsletter can be read once it has gone out, and not before" {
+  with_server(() => {
+    eve = hire("eve", "editor")
+    (scoop, spare) = (file_story(eve, "Scoop"), file_story(eve, "Spare"))
+    morning = new_page(eve, "newsletter")
+    place(eve, morning, 1, "text", scoop, [spare])
+    expect anonymous().get("/public/stories/{scoop}").status() == 404
+
+    _ = send_newsletter(eve, morning)
+    expect anonymous().get("/public/stories/{scoop}").text_at("story.headline") == "Scoop"
+    expect anonymous().get("/public/stories/{spare}").status() == 404
+  })
+}
+
 test "the record of what went out doesn't change" {
   with_server(() => {
     eve = hire("eve", "editor")

@@ -267,7 +267,7 @@ fn Shift.arrange(edit self, wanted: Slot) {
   _ = @remove_slot(wanted.page, wanted.position)
   @slots.push(wanted)
   @slots.sort_by(slot => (Int(slot.page), slot.position))
-  @approved.extend(named)
+  if wanted.page != :newsletter { @approved.extend(named) }
   _ = @look()
 }
 
@@ -297,6 +297,7 @@ fn Shift.send(edit self) {
       .filter_map(slot => @usable_picture(try slot.showing)),
   })
 
+  @approved.extend(slots.filter_map(slot => slot.showing))
   @slots.retain(slot => slot.page != :newsletter)
   @page_ids[Int(Page.newsletter)] = new_page(@editor, "newsletter")
   stories: List<Story> = [1, 2, 3, 4, 5]

@@ -1,0 +1,95 @@
+// Each of these runs the server in two worlds that differ in one secret, and fails if a reader can
+// tell them apart by any reply, count or refusal.
+import json
+import keys
+import server/scenarios { Reply, TestClient, anonymous }
+import server/two_worlds
+import ./newsroom {
+  file_picture, file_story, hire, new_page, place, post_box, put_slot, test_keys, with_server,
+  withdraw,
+}
+
+with scenarios
+with Keys, keys.KeyChecks = test_keys()
+
+// Puts the story on a front and in a box, as a choice and as a backup, and gives it a box too.
+fn place_everywhere(eve: TestClient, story: Int) {
+  (lead, spare) = (file_story(eve, "Lead"), file_story(eve, "Spare", file_picture(eve, "weir")))
+  for page in [new_page(eve, "front"), post_box(eve, lead).int_at("id")] {
+    place(eve, page, 1, "picture", story, [spare])
+    place(eve, page, 2, "text", none, [story])
+  }
+
+  place(eve, post_box(eve, story).int_at("id"), 1, "text", lead)
+}
+
+fn reword(eve: TestClient, story: Int, words: Str, picture: Int) -> Reply {
+  body = json.object().text("headline", words).text("body", words).int("picture_id", picture)
+  eve.patch("/stories/{story}", body.finish())
+}
+
+test "readers can't tell what a held or a withdrawn story says, or which picture it has" {
+  set_time_limit(5m)
+  is_held = each(true, false)
+  two_worlds.run(with_server, worlds => {
+    eve = hire("eve", "editor")
+    (court, bank) = (file_picture(eve, "court"), file_picture(eve, "bank"))
+    story = file_story(eve, "Draft", court, if is_held { "2030-01-01T00:00:00Z" } else { none })
+    place_everywhere(eve, story)
+    if not is_held { _ = withdraw(eve, "/stories/{story}") }
+
+    _ = worlds.secretly_either(
+      owner: eve,
+      outsiders: [anonymous()],
+      () => reword(eve, story, "Mayor charged", court),
+      () => reword(eve, story, "Bank to raise its rate", bank),
+    )
+  })
+}
+
+test "readers can't tell whether a story was held or withdrawn, or why" {
+  set_time_limit(5m)
+  two_worlds.run(with_server, worlds => {
+    eve = hire("eve", "editor")
+    story = file_story(eve, "Libel", file_picture(eve, "court"))
+    place_everywhere(eve, story)
+    _ = worlds.secretly_either(
+      owner: eve,
+      outsiders: [anonymous()],
+      () => eve.post("/stories/{story}/withdraw", `{"reason":"Wrong person named"}`),
+      () => eve.patch("/stories/{story}", `{"held_until":"2030-01-01T00:00:00Z"}`),
+    )
+  })
+}
+
+test "readers can't tell that a held story exists" {
+  set_time_limit(5m)
+  two_worlds.run(with_server, worlds => {
+    eve = hire("eve", "editor")
+    (home, vote) = (new_page(eve, "front"), file_story(eve, "Vote"))
+    place(eve, home, 1, "text", none, [vote])
+    _ = worlds.secretly(owner: eve, outsiders: [anonymous()], () => {
+      budget = file_story(eve, "Budget", held_until: "2030-01-01T00:00:00Z")
+      put_slot(eve, home, 1, "text", budget, [vote])
+    })
+
+    worlds.also_get(["/public/stories/{vote + 1}"])
+  })
+}
+
+test "readers can't tell that a newsletter is pending, or what's in it" {
+  set_time_limit(5m)
+  two_worlds.run(with_server, worlds => {
+    eve = hire("eve", "editor")
+    (vote, scoop, spare) =
+      (file_story(eve, "Vote"), file_story(eve, "Scoop"), file_story(eve, "Spare"))
+    for kind in ["front", "package"] { place(eve, new_page(eve, kind), 1, "text", vote) }
+    _ = worlds.secretly(owner: eve, outsiders: [anonymous()], () => {
+      morning = new_page(eve, "newsletter", "Morning")
+      place(eve, morning, 1, "text", vote)
+      put_slot(eve, morning, 2, "text", scoop, [spare])
+    })
+
+    worlds.also_get(["/public/pages?limit=1", "/public/pages?limit=2"])
+  })
+}
