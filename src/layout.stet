@@ -3,6 +3,8 @@
 // That isn't stored. A slot keeps what its editor asked for, and every read works out the lineup
 // from the stories as they are at that moment. So a hold ends on time with no job to run, and no
 // write, missed or out of order, can leave a withdrawn story on a page.
+part reinstating
+
 import json { Json }
 import sql { Row }
 import ./access { PictureId, StoryId }
@@ -61,10 +63,16 @@ pub spec fn has_no_repeats(lineup: [StoryId?]) -> Bool {
   }
 }
 
-spec fn is_claimed_elsewhere(slots: [Slot], at: Int, id: StoryId) -> Bool {
-  any other, slot in slots {
-    other != at and (slot.choice == id or slot.stand_ins.has(id))
-  }
+// Whether the slot `other` may take the story from a slot of this kind in which it's a stand-in.
+spec fn is_rival(other: Slot, kind: SlotKind, facts: Facts, id: StoryId) -> Bool {
+  is_eligible(facts, other.kind, id)
+    and (other.choice == id
+      or (other.stand_ins.has(id) and (other.kind == :picture or kind == :text)))
+}
+
+spec fn is_claimed_elsewhere(slots: [Slot], facts: Facts, at: Int, id: StoryId) -> Bool {
+  0 <= at < slots.size
+    and any other, slot in slots { other != at and is_rival(slot, slots[at].kind, facts, id) }
 }
 
 // ## Which stories fit a slot
@@ -120,10 +128,11 @@ pub fn line_up(slots: [Slot], facts: Facts) -> Lineup {
   }
 
   // A stand-in that's eligible only gives way to the slot's choice or an earlier stand-in, unless
-  // another slot has chosen it or has had it too.
+  // another slot that can show it has chosen it or has had it too.
   claim every at, slot in slots {
     every turn, stand_in in slot.stand_ins {
-      if is_eligible(facts, slot.kind, stand_in) and not is_claimed_elsewhere(slots, at, stand_in) {
+      if is_eligible(facts, slot.kind, stand_in)
+          and not is_claimed_elsewhere(slots, facts, at, stand_in) {
         result[at] is some(id) and (slot.choice == id or slot.stand_ins[..turn + 1].has(id))
       }
     }
@@ -211,11 +220,48 @@ spec fn is_filled(
 
 // ## Remembering who stood in
 
+pub spec fn is_same_edit(a: Slot, b: Slot) -> Bool {
+  a.position == b.position and a.kind == b.kind and a.choice == b.choice and a.backups == b.backups
+}
+
+spec fn are_all_pulled(ids: [StoryId], kind: SlotKind, facts: Facts) -> Bool {
+  every id in ids { not is_eligible(facts, kind, id) }
+}
+
+// What a slot's stand-ins have to be, `after` it has shown `shown`.
+spec fn is_recorded(slot: Slot, shown: StoryId?, facts: Facts, after: [StoryId]) -> Bool {
+  if shown is not none and shown == slot.choice { return after.is_empty() }
+
+  // Once a stand-in is back, those that came after it are forgotten. The rest stay, in order, while
+  // they can't be shown. No other story gets in, but the one that's showing, which comes last.
+  earlier = slot.stand_ins[..slot.stand_ins.find_where(id => shown == id) else slot.stand_ins.size]
+  (shown is none or after.last() == shown)
+    and every id in earlier { is_eligible(facts, slot.kind, id) or after.has(id) }
+    and every id in after {
+      shown == id or (earlier.has(id) and not is_eligible(facts, slot.kind, id))
+    }
+    and every count in 0..=earlier.size {
+      if are_all_pulled(earlier[..count], slot.kind, facts) { earlier[..count].is_prefix_of(after) }
+    }
+}
+
 // The same slots, with a record of the backups that they now show.
 pub fn settle(slots: [Slot], facts: Facts) -> List<Slot> {
+  claim result.size == slots.size
+  claim every at, slot in slots {
+    is_same_edit(slot, result[at])
+      and is_recorded(slot, line_up(slots, facts)[at], facts, result[at].stand_ins)
+  }
+
   lineup = line_up(slots, facts)
   var settled = List<Slot>()
   for at, slot in slots {
+    invariant settled.size == at
+    invariant every i in 0..at {
+      is_same_edit(slots[i], settled[i])
+        and is_recorded(slots[i], lineup[i], facts, settled[i].stand_ins)
+    }
+
     settled.push(Slot { ..slot, stand_ins: slot.stand_ins_after(lineup[at], facts) })
   }
 
@@ -224,6 +270,9 @@ pub fn settle(slots: [Slot], facts: Facts) -> List<Slot> {
 
 // What `stand_ins` becomes once the slot is showing `shown`.
 fn Slot.stand_ins_after(self, shown: StoryId?, facts: Facts) -> List<StoryId> {
+  proved require if shown is some(id) { is_eligible(facts, @kind, id) }
+  claim is_recorded(self, shown, facts, result)
+
   if shown is not none and shown == @choice { return [] }
   earlier = @stand_ins[..@stand_ins.find_where(id => shown == id) else @stand_ins.size]
 
@@ -241,6 +290,9 @@ fn Slot.stand_ins_after(self, shown: StoryId?, facts: Facts) -> List<StoryId> {
 // The slots have to have been settled since they or their stories last changed. Going back over a
 // hold that ended before then does no harm, since each story finds its place kept for it.
 pub fn catch_up(slots: [Slot], facts: Facts) -> List<Slot> {
+  claim result.size == slots.size
+  claim every at, slot in slots { is_same_edit(slot, result[at]) }
+
   releases = facts.past_releases()
   if releases.is_empty() { return slots }
 
