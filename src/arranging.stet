@@ -100,6 +100,18 @@ fn set_slot(
   position: Position,
   wanted: SlotEdit,
 ) -> PageView {
+  // What's saved is the editor's own choice and backups, once they've been checked.
+  claim before replace_slot(_, _, page_id, slot) {
+    page_id == id
+      and slot.position == position
+      and slot.kind == wanted.kind
+      and slot.choice == wanted.choice
+      and slot.backups == wanted.backups
+      and check_stories(slot: slot) returned _
+  }
+
+  claim if succeeds { replace_slot returned _ }
+
   (page, now) = (pages.find_unsent(edit tx, id), Clock.now())
   slot = Slot { position, kind: wanted.kind, choice: wanted.choice, backups: wanted.backups }
   check_stories(page, slot, pages.facts_for(edit tx, [slot], now))
@@ -133,8 +145,18 @@ fn replace_slot(edit tx: Tx, rows: PageToChange, page_id: PageId, slot: Slot) {
 // A slot may only name stories that fit it now, or will once their holds end. So a slot that's
 // edited after a withdrawal has no trace of that story, and reinstating can't bring it back there.
 fn check_stories(page: Page, slot: Slot, facts: Facts) {
+  claim succeeds == every at, id in slot.stories() {
+    facts.stories.get(id) is some(story)
+      and not story.is_withdrawn
+      and (slot.kind == :text or (story.picture is some(picture) and not picture.is_withdrawn))
+      and page.story_id != id
+      and not slot.stories()[..at].has(id)
+  }
+
   var seen = Set<StoryId>()
-  for id in slot.stories() {
+  for at, id in slot.stories() {
+    invariant every other: StoryId { seen.has(other) == slot.stories()[..at].has(other) }
+
     story = facts.stories.get(id) else fail no_such_story(id)
     if seen.has(id) {
       fail error.bad_request("story {id.value} is named twice", code: "named_twice")

@@ -28,7 +28,11 @@ pub data Slot {
 pub Slot is Row { choice as "choice_id" }
 
 // Every story that the slot might show.
-pub fn Slot.stories(self) -> List<StoryId> { @candidates(:choices) + @backups }
+pub fn Slot.stories(self) -> List<StoryId> {
+  claim every id: StoryId { result.has(id) == (@choice == id or @backups.has(id)) }
+
+  @candidates(:choices) + @backups
+}
 
 pub data Picture { id: PictureId, url: Text, caption: Text, credit: Text, is_withdrawn: Bool }
 pub Picture is Row
