@@ -43,6 +43,17 @@ spec fn is_fit_to_print(card: Card, slot: Slot, facts: Facts) -> Bool {
     }
 }
 
+// The cards are just what the lineup has, at the same positions.
+spec fn is_whole(cards: [Card], slots: [Slot], lineup: [StoryId?]) -> Bool {
+  lineup.size == slots.size
+    and cards.size == lineup.count(shown => shown is not none)
+    and every at, shown in lineup {
+      if shown is some(id) {
+        any card in cards { card.story_id == id and card.position == slots[at].position }
+      }
+    }
+}
+
 // A card for each slot that isn't empty, in the page's order.
 pub fn of_page(slots: [Slot], facts: Facts) -> List<Card> {
   claim every card in result {
@@ -53,13 +64,7 @@ pub fn of_page(slots: [Slot], facts: Facts) -> List<Card> {
     every j in 0..i { result[i].story_id != result[j].story_id }
   }
 
-  // The cards are just what the lineup has, at the same positions.
-  claim result.size == layout.line_up(slots, facts).count(shown => shown is not none)
-  claim every at, shown in layout.line_up(slots, facts) {
-    if shown is some(id) {
-      any card in result { card.story_id == id and card.position == slots[at].position }
-    }
-  }
+  claim is_whole(result, slots, layout.line_up(slots, facts))
 
   lineup = layout.line_up(slots, facts)
   var cards = List<Card>()
@@ -89,8 +94,19 @@ pub fn of_box(owner: StoryId, slots: [Slot], facts: Facts) -> List<Card> {
     every j in 0..i { result[i].story_id != result[j].story_id }
   }
 
+  // An edit can't name the owner. So a box has just what its lineup has, as any page does.
+  claim if every slot in slots { slot.choice != owner and not slot.backups.has(owner) } {
+    is_whole(result, slots, layout.line_up(slots, facts))
+  }
+
   var others = copy facts
   _ = others.stories.swap_remove(owner)
+  prove if every slot in slots { slot.choice != owner and not slot.backups.has(owner) } {
+    layout.line_up(slots, others) == layout.line_up(slots, facts)
+  } by {
+    layout.only_eligibility_matters(slots, others, facts)
+  }
+
   of_page(slots, others)
 }
 

@@ -3,7 +3,7 @@
 // That isn't stored. A slot keeps what its editor asked for, and every read works out the lineup
 // from the stories as they are at that moment. So a hold ends on time with no job to run, and no
 // write, missed or out of order, can leave a withdrawn story on a page.
-part reinstating
+part reinstating, rounds
 
 import json { Json }
 import sql { Row }
@@ -142,6 +142,9 @@ pub fn line_up(slots: [Slot], facts: Facts) -> Lineup {
     }
   }
 
+  // This one is for proofs that compare two calls.
+  claim result == after_rounds(slots, facts)
+
   var lineup: Lineup = slots.map(_ => none)
   fill_gaps(edit lineup, slots, facts, :choices)
 
@@ -170,8 +173,11 @@ fn fill_gaps(edit lineup: Lineup, slots: [Slot], facts: Facts, round: Round) {
   proved require has_no_repeats(lineup)
   claim lineup.size == slots.size and has_no_repeats(lineup)
   claim every at in 0..slots.size { is_filled(old lineup, lineup, slots, facts, round, at) }
+  claim lineup == after_turns(old lineup, slots, facts, round, slots.size)
 
   for at, slot in slots {
+    invariant lineup == after_turns(old lineup, slots, facts, round, at)
+
     // The slots before this one have had their turn, and the rest are as they were.
     invariant every i in 0..at { is_filled(old lineup, lineup, slots, facts, round, i) }
     invariant every i in at..slots.size { lineup[i] == (old lineup)[i] }
@@ -192,6 +198,8 @@ fn first_free(candidates: [StoryId], kind: SlotKind, lineup: [StoryId?], facts: 
       result is some(found) and candidates[..rank + 1].has(found)
     }
   }
+
+  claim result == first_fit(candidates, kind, lineup, facts)
 
   candidates.first_where(id => facts.allow(kind, id) and not lineup.has(id))
 }
