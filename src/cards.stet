@@ -1,8 +1,10 @@
 // What a reader is shown of a page or a story. Only this module can build these records.
+part secrets
+
 import json { Json }
 import sql { Row }
 import ./access { PictureId, StoryId }
-import ./layout { Facts, Slot, Story, is_public }
+import ./layout { Facts, Slot, Story, is_eligible, is_public }
 
 pub data Photo is Json, Row { id: PictureId, url: Text, caption: Text, credit: Text }
 
@@ -66,9 +68,13 @@ pub fn of_page(slots: [Slot], facts: Facts) -> List<Card> {
 
   claim is_whole(result, slots, layout.line_up(slots, facts))
 
+  // This one is for proofs that compare two calls.
+  claim result == cards_up_to(slots, layout.line_up(slots, facts), facts, slots.size)
+
   lineup = layout.line_up(slots, facts)
   var cards = List<Card>()
   for at, slot in slots {
+    invariant cards == cards_up_to(slots, lineup, facts, at)
     invariant every card in cards {
       any i in 0..at {
         lineup[i] == card.story_id and is_fit_to_print(card, slots[i], facts)
@@ -76,12 +82,15 @@ pub fn of_page(slots: [Slot], facts: Facts) -> List<Card> {
     }
 
     story_id = lineup[at] else continue
-    story = facts.story(story_id)
-    picture = if slot.kind == :picture { usable_photo(story) } else { none }
-    cards.push(Card { position: slot.position, story_id, headline: story.headline, picture })
+    cards.push(card_for(slot, story_id, facts.story(story_id)))
   }
 
   cards
+}
+
+fn card_for(slot: Slot, story_id: StoryId, story: Story) -> Card {
+  picture = if slot.kind == :picture { usable_photo(story) } else { none }
+  Card { position: slot.position, story_id, headline: story.headline, picture }
 }
 
 // A box is shown with its story, so that story is on the page already.
@@ -99,8 +108,9 @@ pub fn of_box(owner: StoryId, slots: [Slot], facts: Facts) -> List<Card> {
     is_whole(result, slots, layout.line_up(slots, facts))
   }
 
-  var others = copy facts
-  _ = others.stories.swap_remove(owner)
+  claim result == of_page(slots, without(facts, owner))
+
+  others = without(facts, owner)
   prove if every slot in slots { slot.choice != owner and not slot.backups.has(owner) } {
     layout.line_up(slots, others) == layout.line_up(slots, facts)
   } by {
@@ -110,8 +120,21 @@ pub fn of_box(owner: StoryId, slots: [Slot], facts: Facts) -> List<Card> {
   of_page(slots, others)
 }
 
+fn without(facts: Facts, id: StoryId) -> Facts {
+  var others = copy facts
+  _ = others.stories.swap_remove(id)
+  others
+}
+
 pub fn of_story(id: StoryId, body: Str, story: Story, now: Moment) -> Article? {
   claim (result is not none) == is_public(story, now)
+  claim if result is some(article) {
+    article.id == id
+      and article.headline == story.headline
+      and article.body == body
+      and article.picture == usable_photo(story)
+  }
+
   claim if result is some(article) and article.picture is some(photo) {
     is_usable_picture_of(story, photo)
   }
