@@ -9,6 +9,9 @@ limits src/main.stet
   only src/access may use server/tables
   nobody may use db.unchecked
 
+  // The public routes are all in one file, whose claims say what they reply.
+  only src/readers may use http.Anyone.admit, http.IfSignedIn.admit, http.Visitor.admit
+
   // Anything else that reads a page has to allow for the holds that have ended since it was saved.
   only src/repairs may use src/pages.stored_slots
 

@@ -28,6 +28,15 @@ data Edition is Json { page: Page, cards: List<Card> }
 // This takes turns with a withdrawal. So either the story is left out, or the withdrawal lists this
 // newsletter.
 fn send(editor: Editor, edit tx: Tx, id: PageId) -> Edition {
+  // The mailer gets the cards of this page, as it is now.
+  claim if succeeds {
+    any pages.contents(_, page_id, now) returned loaded {
+      page_id == id
+        and Clock.now returned now
+        and result.cards == cards.of_page(loaded.slots, loaded.facts)
+    }
+  }
+
   (page, now) = (pages.find_unsent(edit tx, id), Clock.now())
   if page.kind != :newsletter { fail error.not_found() }
 

@@ -48,6 +48,8 @@ pub fn naming(edit tx: Tx, ids: [StoryId]) -> List<Page> {
 pub data Contents { slots: List<Slot>, facts: Facts }
 
 pub fn contents(edit tx: Tx, id: PageId, now: Moment) -> Contents {
+  claim if succeeds { result.facts.now == now }
+
   slots = stored_slots(edit tx, id)
   facts = facts_for(edit tx, slots, now)
   Contents { slots: layout.catch_up(slots, facts), facts }
@@ -74,6 +76,8 @@ data StoryRow is Row {
 
 // Ids that are no story's are left out.
 pub fn facts_about(edit tx: Tx, ids: [StoryId], now: Moment) -> Facts {
+  claim if succeeds { result.now == now }
+
   rows = tx.all<StoryRow>("""
     select id, headline, withdrawn_at is not null as is_withdrawn, held_until, picture_id
     from {access.stories()} where id = any({ids})
