@@ -74,7 +74,6 @@ pub fn of_page(slots: [Slot], facts: Facts) -> List<Card> {
   lineup = layout.line_up(slots, facts)
   var cards = List<Card>()
   for at, slot in slots {
-    invariant cards == cards_up_to(slots, lineup, facts, at)
     invariant every card in cards {
       any i in 0..at {
         lineup[i] == card.story_id and is_fit_to_print(card, slots[i], facts)

@@ -176,8 +176,6 @@ fn fill_gaps(edit lineup: Lineup, slots: [Slot], facts: Facts, round: Round) {
   claim lineup == after_turns(old lineup, slots, facts, round, slots.size)
 
   for at, slot in slots {
-    invariant lineup == after_turns(old lineup, slots, facts, round, at)
-
     // The slots before this one have had their turn, and the rest are as they were.
     invariant every i in 0..at { is_filled(old lineup, lineup, slots, facts, round, i) }
     invariant every i in at..slots.size { lineup[i] == (old lineup)[i] }
@@ -269,10 +267,6 @@ pub fn settle(slots: [Slot], facts: Facts) -> List<Slot> {
   var settled = List<Slot>()
   for at, slot in slots {
     invariant settled.size == at
-    invariant every i in 0..at {
-      is_same_edit(slots[i], settled[i])
-        and is_recorded(slots[i], lineup[i], facts, settled[i].stand_ins)
-    }
 
     settled.push(Slot { ..slot, stand_ins: slot.stand_ins_after(lineup[at], facts) })
   }

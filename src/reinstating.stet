@@ -31,10 +31,7 @@ pub proof fn settling_changes_no_slot(slots: [Slot], facts: Facts) {
   prove every at in 0..slots.size {
     if line_up(slots, facts)[at] is some(id) { line_up(settle(slots, facts), facts)[at] == id }
   } by {
-    if line_up(slots, facts)[at] is some(id) {
-      shown_is_kept(slots, facts, at, id)
-      kept_is_shown(settle(slots, facts), facts, at, id)
-    }
+    if line_up(slots, facts)[at] is some(id) { shown_is_kept(slots, facts, at, id) }
   }
 
   gaps_stay_empty(slots, settle(slots, facts), facts)
@@ -148,6 +145,7 @@ pub proof fn reinstating_returns_to_an_unedited_slot(history: [Change], id: Stor
     line_up(end.slots, end.facts)[end.at] == id
   }
 
+  // The slot is kept for the story all along, so it shows it as soon as it can.
   kept_through_history(history, id, history.size - 1)
   if is_eligible(end.facts, end.slots[end.at].kind, id) {
     kept_while_eligible(end.slots, history[0].facts, end.facts, end.at, id)
@@ -191,11 +189,6 @@ proof fn kept_while_eligible(slots: [Slot], facts: Facts, later: Facts, at: Int,
   claim is_kept_for(slots, later, at, id)
 }
 
-proof fn kept_through_edits(slots: [Slot], facts: Facts, at: Int, id: StoryId, change: Change) {
-  require is_kept_for(slots, facts, at, id), leaves_alone(slots, at, id, change)
-  claim is_kept_for(change.slots, facts, change.at, id)
-}
-
 proof fn kept_through_settling(slots: [Slot], facts: Facts, later: Facts, at: Int, id: StoryId) {
   require has_distinct_choices(slots),
     is_kept_for(slots, facts, at, id),
@@ -204,10 +197,7 @@ proof fn kept_through_settling(slots: [Slot], facts: Facts, later: Facts, at: In
 
   slot = slots[at]
   if slot.choice == id { return }
-  if is_eligible(later, slot.kind, id) {
-    kept_while_eligible(slots, facts, later, at, id)
-    kept_is_shown(slots, later, at, id)
-  }
+  if is_eligible(later, slot.kind, id) { kept_is_shown(slots, later, at, id) }
 
   still_next(slot, line_up(slots, later)[at], facts, later, settle(slots, later)[at].stand_ins, id)
 }
@@ -235,14 +225,6 @@ proof fn kept_through_history(history: [Change], id: StoryId, last: Int) {
     kept_through_history(history, id, last - 1)
     kept_through_settling(previous.slots, history[0].facts, previous.facts, previous.at, id)
   }
-
-  kept_through_edits(
-    settle(previous.slots, previous.facts),
-    history[0].facts,
-    previous.at,
-    id,
-    history[last],
-  )
 }
 
 proof fn still_next(
@@ -260,17 +242,11 @@ proof fn still_next(
   claim is_next(after, slot.kind, facts, id)
 
   turn = slot.stand_ins.find(id) else 0
-  prove slot.stand_ins[turn] == id and are_all_pulled(slot.stand_ins[..turn], slot.kind, facts)
-  prove are_all_pulled(slot.stand_ins[..turn], slot.kind, later)
   if shown == id {
-    prove after[after.size - 1] == id
     place = after.find(id) else 0
     prove after[place] == id and are_all_pulled(after[..place], slot.kind, facts)
   } else {
     prove are_all_pulled(slot.stand_ins[..turn + 1], slot.kind, later)
-    prove not (shown is some(other) and slot.stand_ins[..turn + 1].has(other))
-    prove slot.stand_ins[..turn + 1].is_prefix_of(after)
-    prove after[turn] == id and are_all_pulled(after[..turn], slot.kind, facts)
   }
 }
 

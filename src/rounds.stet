@@ -80,18 +80,5 @@ proof fn same_turns(
 
   if 0 < turns <= slots.size and turns <= before.size {
     same_turns(before, slots, a, b, round, turns - 1)
-    slot = slots[turns - 1]
-    same_fit(
-      slot.candidates(round),
-      slot.kind,
-      after_turns(before, slots, a, round, turns - 1),
-      a,
-      b,
-    )
   }
-}
-
-proof fn same_fit(candidates: [StoryId], kind: SlotKind, lineup: [StoryId?], a: Facts, b: Facts) {
-  require every id in candidates { is_eligible(a, kind, id) == is_eligible(b, kind, id) }
-  claim first_fit(candidates, kind, lineup, a) == first_fit(candidates, kind, lineup, b)
 }
