@@ -29,6 +29,7 @@
 - An address has one picture record, so that one withdrawal covers it. Addresses are compared exactly as they're written.
 - Withdrawing twice keeps the first reason. Reinstating clears it.
 - A backup that's filling a slot stays there, even if a better one becomes free. It only gives way to the slot's choice, or to a backup that was pulled from that slot and has been reinstated. That includes one that took the slot when a hold ended.
+- Once a slot's choice or an earlier backup is back, the backups that were pulled from it in the meantime are just backups again. Reinstating one doesn't return it there.
 - A reinstated story also fills any empty slot that lists it as a backup.
 - Any accepted edit of a slot counts as editing it, even one that keeps the backup that it's showing. An edit of another slot on the page doesn't.
 - A hold and a withdrawal are separate, so ending one doesn't end the other. Holding a story that's already out takes it off its pages until its release.

@@ -45,7 +45,7 @@ Each role may also do what those above it may. A `?` marks a field that can be l
 | | `POST /pages` | `title`, and `kind`: `front`, `package`, `newsletter`, or `related` with a `story_id` |
 | | `PUT /pages/:id/slots/:position` | `kind` (`text` or `picture`), `choice?`, `backups?` (best first). Adds or replaces the slot |
 | | `DELETE /pages/:id`, `/pages/:id/slots/:position` | |
-| | `POST /newsletters/:id/send` | Marks that page as sent, and returns its cards for your mailer |
+| | `POST /newsletters/:id/send` | Marks that page as sent, opens its stories to readers, and returns its cards for your mailer |
 | | `POST /stories/:id/withdraw`, `/pictures/:id/withdraw` | `reason?`, so at least `{}`. Returns a report |
 | | `POST /stories/:id/reinstate`, `/pictures/:id/reinstate` | Returns a report |
 | Admin | `POST /accounts` | `name`, and `role`: `reporter`, `editor` or `admin` |
@@ -57,22 +57,51 @@ Positions go from 1 to 100, and a slot has up to 20 backups. In characters, a bo
 
 ## What's proved, and what's tested
 
-What a slot shows isn't stored. src/layout.stet works it out on each read, from the slots and the stories as they then are, and src/cards.stet turns that into what readers and newsletters get. For any slots and stories that they're given, it's **proved** that:
+What a slot shows isn't stored. src/layout.stet works it out on each read, from the slots and the stories as they then are, and src/cards.stet turns that into what readers and newsletters get. Before and after each change, the page is *settled*, which records the backups that are filling it.
+
+### Proved
+
+These hold for any slots and stories that the code is given. **No proof sees what a SQL statement reads or writes.**
+
+What readers get (src/layout.stet and src/cards.stet):
 
 - No card, box or story's own page has a story that's withdrawn or still held, or a withdrawn picture.
 - No page has the same story twice, and no box has its own story.
 - A picture slot's card has its story's own picture.
 - A slot only shows its editor's choice or one of its backups. If the choice is eligible, and no other slot has chosen it, the slot shows it.
 - A slot isn't empty while one of its backups is eligible and is off the page. A backup that's new to the slot is the best of those.
-- A backup that has filled a slot, and is eligible, only gives way to the slot's choice or to a backup that filled it earlier, unless another slot has chosen it or has had it too.
-- A front, a package or a newsletter gets a card for every slot that has a story. For a box, that's only tested.
+- A backup that's recorded as filling a slot, and is eligible, only gives way to the slot's choice or to a backup that filled it earlier, unless another slot that can show it has chosen it or has had it too.
+- A front, a package or a newsletter gets a card for every slot that has a story. So does a box that doesn't name its own story.
+- The public routes for a page and a story, and sending a newsletter, reply with just those cards and that story, for the rows that they loaded and the clock's time.
 
-**The database checks** on every write that no two slots of a page have the same choice, and that a sent newsletter and its items are never changed or deleted.
+Withdrawing and reinstating (src/reinstating.stet), on a page that's settled around each change, and where no two slots have the same choice:
 
-These are **only tested**:
+- Settling changes no slot, and pulling some stories or pictures moves no other story.
+- Putting back all that was pulled, with nothing in between, restores every slot.
+- A story returns to a slot that nobody has edited, however many withdrawals, holds and edits of other slots come in between. That leaves out two cases, where the story may rightly lose the slot: an editor chooses it for another slot of that page, or a story that the slot lists becomes eligible that wasn't at the start. Those are only tested.
+- A reinstated story only replaces another in a slot that has chosen it, or that it was pulled from.
+- An edit is only saved if it names no withdrawn story, no story twice, nothing without a usable picture in a picture slot, and not a box's own story. That check passes every other edit whose stories exist (src/arranging.stet).
 
-- Loading the right slots and stories from the database, and that the routes reply with those cards.
-- That an edit replaces all that a slot had, and that the backups which have filled it are recorded. So that reinstating returns a story to just the unedited slots is tested, by examples and by generated shifts of editing.
+Secrets (src/secrets.stet):
+
+- A page's or a box's cards are the same whatever a held or withdrawn story says, and whether or not it exists. Nor do they, or a story's own page, depend on a withdrawn picture. This starts from the loaded slots, so it leaves out the catching up on holds that's listed below.
+- Once such a story has been loaded, its route refuses with a plain 404 (src/readers.stet).
+
+### Enforced by the compiler
+
+- Only src/repairs.stet can get a slot, a story's content or a picture for changing, which takes an editor. It lends them out between two settlings. That it settles the right pages is only tested.
+- Every route for readers is in src/readers.stet.
+
+### Checked by the database, on every write
+
+- No two slots of a page have the same choice.
+- A sent newsletter and its items are never changed or deleted, and nor is the address, caption or credit of a picture that it showed. That no item is added later is only tested.
+
+### Only tested
+
+- Loading the right slots and stories, saving what settling recorded, and that an edit replaces all that a slot had. Generated shifts hold every reply to the rules, on a front, a box and a pending newsletter, with deleted slots, new pictures and holds that end by the clock (src/night_shift.tests).
+- Catching up on the holds that have ended since a page was settled, so that a backup keeps the slot that it got at its release. It's proved to leave each slot's choice and backups alone, and is compared with settling at every hour (src/layout.tests).
+- That no reply, count or refusal of the whole server tells a reader what's held, withdrawn or in a pending newsletter (src/secrets.tests). For newsletters and the list of pages, that's the only check. It leaves out how long a reply takes, and gaps in ids.
 - The reports, including the list of newsletters that have gone out.
-- Who may use each route, editors who act at the same time, and crashes and lost replies during a withdrawal.
-- The largest inputs, on two real copies of the server (test/largest.py). Editors' changes take turns, so others wait for a withdrawal. On four cores that took 0.02 s for a dozen pages, and 2 to 3 s for 5,000 (slow/busy-desk.sh).
+- Who may use each route, and that a reporter changes no row that readers are shown. Editors who act at the same time, and crashes and lost replies during a withdrawal.
+- The largest inputs, on two real copies of the server (test/largest.py). Editors' changes take turns, so others wait for a withdrawal. On four cores that took 0.02 s for a dozen pages, and 1 to 3 s for 5,000 (slow/busy-desk.sh).
