@@ -106,3 +106,18 @@ test "a newsletter that's sent during a withdrawal either leaves the story out o
     expect story_ids(replies[0], "cards").has(libel) == sent_newsletters(replies[1]).has(morning)
   })
 }
+
+test "a mailer that lost its reply isn't handed a story that has been withdrawn since" {
+  with_server(() => {
+    eve = hire("eve", "editor")
+    (libel, morning) = (file_story(eve, "Libel"), new_page(eve, "newsletter"))
+    place(eve, morning, 1, "text", libel)
+    mailer = eve.with_header("idempotency-key", "k")
+    lost = send_newsletter(mailer, morning)
+    expect send_newsletter(mailer, morning).body == lost.body
+
+    expect sent_newsletters(withdraw(eve, "/stories/{libel}")) == [morning]
+    retry = send_newsletter(mailer, morning)
+    expect retry.status() == 409 and not retry.contains("Libel")
+  })
+}
