@@ -49,7 +49,7 @@ data Slot {
   pulled: List<Story> = [],
 }
 
-data Sent { id: Int, stories: List<Story>, pictures: List<Picture> }
+data Sent { id: Int, hour: Int, reply: Text, stories: List<Story>, pictures: List<Picture> }
 
 data Shift {
   editor: TestClient,
@@ -109,6 +109,7 @@ fn Shift.look(edit self) -> List<(Int, Int)> {
 
   for at, was in before { @slots[at].pulled = @pulled_after(was, @slots[at].showing) }
   @check_readers()
+  for letter in @sent { @check_retry(letter) }
   changed
 }
 
@@ -196,6 +197,25 @@ fn Shift.check_readers(self) {
     }
 
     if story == box_owner { expect story_ids(reply, "related.cards") == @shown_on(:box) }
+  }
+}
+
+// Sends the newsletter under its own key, so that a second call is a retry of the first.
+fn Shift.mail(self, id: Int) -> Reply {
+  send_newsletter(@editor.with_header("idempotency-key", "send-{id}"), id)
+}
+
+// A mailer that lost its reply may ask again at any time, and delivers what it gets. So that's the
+// same edition while all of it may still go out, and otherwise nothing.
+fn Shift.check_retry(self, letter: Sent) {
+  retry = @mail(letter.id)
+  may_go_out = letter.stories.all(story => @is_public(story))
+    and letter.pictures.all(picture => not @withdrawn_pictures.has(picture))
+  is_key_kept = @hour < letter.hour + 24
+  if may_go_out and is_key_kept {
+    expect retry.body == letter.reply
+  } else {
+    expect retry.status() == 409 and not retry.contains("cards")
   }
 }
 
@@ -287,10 +307,13 @@ fn Shift.delete(edit self, page: Page, position: Position) {
 // Sends the pending newsletter, and starts the next.
 fn Shift.send(edit self) {
   id = @id_of(:newsletter)
-  expect story_ids(send_newsletter(@editor, id), "cards") == @shown_on(:newsletter)
+  edition = @mail(id)
+  expect story_ids(edition, "cards") == @shown_on(:newsletter)
   slots = @slots.filter(slot => slot.page == :newsletter)
   @sent.push(Sent {
     id,
+    hour: @hour,
+    reply: edition.body,
     stories: slots.filter_map(slot => slot.showing),
     pictures: slots
       .filter(slot => slot.is_picture)
@@ -405,3 +428,18 @@ test "a new gap or a new slot gets its best backup, even if a worse one was rele
   last = each(Action.toggle_story(4), text_slot(:front, 1, none, [2, 3]))
   work([:delete(:front, 2), :embargo([0, 2, 1, 0, 0]), :pass_time(2), last])
 }
+
+test "a send can be retried just while all that it carried may still go out" {
+  (pull, put_back) = each(
+    (Action.toggle_story(3), Action.toggle_story(3)),
+    (:toggle_story(1), :toggle_story(1)),
+    (:toggle_picture(2), :toggle_picture(2)),
+    (:toggle_picture(1), :toggle_picture(1)),  // Its story went out in a text slot.
+    (:embargo([1, 0, 0, 0, 0]), :pass_time(1)),
+    // The picture that went out is no longer the story's.
+    (:set_picture(3, 1), :toggle_picture(2)),
+  )
+  work([:send, pull, put_back])
+}
+
+test "a send can't be retried after a day" { work([:send] + List.filled(8, Action.pass_time(3))) }
