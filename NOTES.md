@@ -5,7 +5,7 @@
 - **What makes a backup approved?** Here, that an editor listed it for that slot. There's no second sign-off.
 - **Does withdrawing a photograph withdraw its stories?** Here it doesn't. They leave the picture slots, and stay everywhere else without the picture.
 - **What if a story could return to two slots of one page?** It can be a text slot's backup while its picture is withdrawn. Here it goes back to the picture slot that it left, and the text slot is refilled, even if an editor listed that backup in the meantime. If they made it the text slot's choice, it stays there.
-- **Who delivers a newsletter?** Not this service. Sending one fixes what it carries and returns that, for a mailer to deliver at once.
+- **Who delivers a newsletter?** Not this service. Sending one fixes what it carries and returns that, for a mailer to deliver at once. If the reply is lost and a story in it is pulled before the mailer retries, the retry is refused. The newsletter is then on record as sent though nobody got it, and an editor has to make another. The alternative is a second step, in which the mailer confirms delivery.
 - **Is a pending newsletter a secret?** Here, what's in it is. So a story that's only in a newsletter can't be read, even from a preview's link, until that's sent. All pages are numbered in one sequence, so a gap in the public ones' ids shows that some newsletter, box or deleted page was made.
 - **Is the overnight editor a role apart?** Here it isn't. Any editor may arrange, withdraw and reinstate, with nobody else's consent.
 

@@ -51,7 +51,9 @@ Each role may also do what those above it may. A `?` marks a field that can be l
 | Admin | `POST /accounts` | `name`, and `role`: `reporter`, `editor` or `admin` |
 | | `POST /accounts/:id/token` | Returns a new bearer token, and ends the last one |
 
-A list takes `limit` and `after`, which is the last reply's `next`. A write that's repeated with the same `idempotency-key` header gets its first reply, apart from a request for a token. `GET /healthz` is for a load balancer.
+A list takes `limit` and `after`, which is the last reply's `next`. `GET /healthz` is for a load balancer.
+
+A write that's repeated within a day with the same `idempotency-key` header gets its first reply, apart from a request for a token. It gets 409 `already_done` instead if that reply was over 1 MiB, or has a page that's since been deleted. So does a send, while anything that it carried is withdrawn or held. **A mailer should only deliver what a send replies,** since the record at `/newsletters/:id/sent` keeps withdrawn stories.
 
 Positions go from 1 to 100, and a slot has up to 20 backups. In characters, a body can have 100,000, a headline 300, a title or a credit 200, and a caption, a reason or a picture's https address 2,000.
 
@@ -102,6 +104,7 @@ Secrets (src/secrets.stet):
 - Loading the right slots and stories, saving what settling recorded, and that an edit replaces all that a slot had. Generated shifts hold every reply to the rules, on a front, a box and a pending newsletter, with deleted slots, new pictures and holds that end by the clock (src/night_shift.tests).
 - Catching up on the holds that have ended since a page was settled, so that a backup keeps the slot that it got at its release. It's proved to leave each slot's choice and backups alone, and is compared with settling at every hour (src/layout.tests).
 - That no reply, count or refusal of the whole server tells a reader what's held, withdrawn or in a pending newsletter (src/secrets.tests). For newsletters and the list of pages, that's the only check. It leaves out how long a reply takes, and gaps in ids.
+- That a retried send gets no cards while one of them is withdrawn or held, and otherwise gets the same ones.
 - The reports, including the list of newsletters that have gone out.
 - Who may use each route, and that a reporter changes no row that readers are shown. Editors who act at the same time, and crashes and lost replies during a withdrawal.
 - The largest inputs, on two real copies of the server (test/largest.py). Editors' changes take turns, so others wait for a withdrawal. On four cores that took 0.02 s for a dozen pages, and 1 to 3 s for 5,000 (slow/busy-desk.sh).

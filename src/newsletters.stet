@@ -5,7 +5,7 @@ import sql { Row }
 import server/db { Tx }
 import server/http { SignedIn }
 import server/verbs { Verbs }
-import ./access { Editor, PageId, PictureId, StoryId }
+import ./access { Editor, PageId, PictureId, Role, StoryId }
 import ./cards { Card, Photo }
 import ./pages { Page }
 import ./repairs
@@ -23,11 +23,46 @@ data SentItem is Row {
   picture_id: PictureId?,
 }
 
+fn items_of(edit tx: Tx, id: PageId) -> List<SentItem> {
+  tx.all<SentItem>("select * from {access.sent_items()} where page_id = {id} order by position")
+}
+
+// ## Sending
+
+// An editor who may be handed this newsletter's cards. A mailer that has lost its reply retries
+// with its key, and delivers what it gets. That's the first reply, for which `send` isn't run
+// again. But the caller is admitted again, so this is where a later withdrawal can stop it.
+check Sender { editor: Editor }
+
+data InPath { id: PageId }
+
+Sender is verbs.Caller<Text> {
+  checks = ["editor"]
+  role = Int(Role.editor)
+
+  fn admit(take by: SignedIn<Text>, given: InPath, edit tx: Tx) -> Sender {
+    editor = Editor.admit(by, (), edit tx)
+    if is_any_pulled(edit tx, items_of(edit tx, given.id)) { fail pages.already_sent() }
+    Sender { editor }
+  }
+}
+
+// A picture counts if it was shown, whichever picture that story has now.
+fn is_any_pulled(edit tx: Tx, items: [SentItem]) -> Bool {
+  facts = pages.facts_about(edit tx, items.map(item => item.story_id), Clock.now())
+  withdrawn_pictures = tx.all<PictureId>("""
+    select id from {access.pictures()}
+    where id = any({items.filter_map(item => item.picture_id)}) and withdrawn_at is not null
+    """)
+  items.any(item => facts.story(item.story_id).obstacle(:text, facts.now) is not none)
+    or not withdrawn_pictures.is_empty()
+}
+
 data Edition is Json { page: Page, cards: List<Card> }
 
 // This takes turns with a withdrawal. So either the story is left out, or the withdrawal lists this
 // newsletter.
-fn send(editor: Editor, edit tx: Tx, id: PageId) -> Edition {
+fn send(sender: Sender, edit tx: Tx, id: PageId) -> Edition {
   // The mailer gets the cards of this page, as it is now.
   claim if succeeds {
     any pages.contents(_, page_id, now) returned loaded {
@@ -37,6 +72,7 @@ fn send(editor: Editor, edit tx: Tx, id: PageId) -> Edition {
     }
   }
 
+  editor = sender.editor
   (page, now) = (pages.find_unsent(edit tx, id), Clock.now())
   if page.kind != :newsletter { fail error.not_found() }
 
@@ -67,6 +103,8 @@ fn send(editor: Editor, edit tx: Tx, id: PageId) -> Edition {
   Edition { page: Page { ..page, sent_at: now }, cards: carried }
 }
 
+// ## The record
+
 // These have the JSON of an Edition and its cards, but their stories may have been withdrawn since.
 data SentCard { position: Int, story_id: StoryId, headline: Text, picture: Photo? }
 data SentEdition is Json { page: Page, cards: List<SentCard> }
@@ -75,8 +113,7 @@ fn show_sent(_: SignedIn<Text>, edit tx: Tx, id: PageId) -> SentEdition {
   page = pages.find(edit tx, id)
   if page.sent_at is none { fail error.not_found() }
 
-  items =
-    tx.all<SentItem>("select * from {access.sent_items()} where page_id = {id} order by position")
+  items = items_of(edit tx, id)
   photos = tx.all<Photo>("""
     select id, url, caption, credit from {access.pictures()}
     where id = any({items.filter_map(item => item.picture_id)})

@@ -119,5 +119,21 @@ test "a mailer that lost its reply isn't handed a story that has been withdrawn 
     expect sent_newsletters(withdraw(eve, "/stories/{libel}")) == [morning]
     retry = send_newsletter(mailer, morning)
     expect retry.status() == 409 and not retry.contains("Libel")
+    expect retry.text_at("code") == "already_done"
+  })
+}
+
+test "of two mailers that send at once, one gets the cards, and so does its own retry" {
+  with_server(() => {
+    (eve, ned) = (hire("eve", "editor"), hire("ned", "editor"))
+    (vote, morning) = (file_story(eve, "Vote"), new_page(eve, "newsletter"))
+    place(eve, morning, 1, "text", vote)
+    mailers = [eve, eve, ned].map(editor => editor.with_header("idempotency-key", "k"))
+
+    replies =
+      simulate(only: [], () => tasks.map_index(3, i => send_newsletter(mailers[i], morning)))
+    statuses = replies.map(reply => reply.status())
+    expect statuses == [200, 200, 409] or statuses == [409, 409, 200]
+    expect replies[0].body == replies[1].body
   })
 }

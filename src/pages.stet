@@ -23,11 +23,12 @@ pub fn find(edit tx: Tx, id: PageId) -> Page { error.found(tx.find<Page>(access.
 
 pub fn find_unsent(edit tx: Tx, id: PageId) -> Page {
   page = find(edit tx, id)
-  if page.sent_at is not none {
-    fail error.conflict("that newsletter has gone out", code: "already_sent")
-  }
-
+  if page.sent_at is not none { fail already_sent() }
   page
+}
+
+pub fn already_sent() -> error.Error {
+  error.conflict("that newsletter has gone out", code: "already_sent")
 }
 
 pub fn box_of(edit tx: Tx, id: StoryId) -> Page? {
