@@ -22,6 +22,14 @@ test "only an admin hands out tokens, and a new token ends the last one" {
   })
 }
 
+test "the admin isn't told that ADMIN_TOKEN has been replaced while it still works" {
+  with_server(() => {
+    reply = admin().post("/accounts/1/token", "")
+    expect admin().get("/stories").status() == 200
+    expect reply.status() == 409 and reply.text_at("code") == "token_is_a_setting"
+  })
+}
+
 // ## Editors at work together
 
 test "two withdrawals at once don't put one backup on a page twice" {
