@@ -5,7 +5,7 @@ import server/scenarios { TestClient, anonymous, kill, start, wait }
 import server/test_db
 import ./newsroom {
   admin, file_picture, file_story, hire, new_page, place, post_box, post_picture, published,
-  put_slot, reinstate, send_newsletter, showing, test_keys, with_server, withdraw,
+  put_slot, reinstate, send_newsletter, showing, test_keys, with_server, with_token, withdraw,
 }
 
 with scenarios
@@ -27,6 +27,31 @@ test "the admin isn't told that ADMIN_TOKEN has been replaced while it still wor
     reply = admin().post("/accounts/1/token", "")
     expect admin().get("/stories").status() == 200
     expect reply.status() == 409 and reply.text_at("code") == "token_is_a_setting"
+  })
+}
+
+// The first admin, and then one account for each role.
+type Account = Int where 1 <= it <= 4
+type Replacements = List<Account> where it.size <= 5
+
+test "each account has just one token that works, which is the last that it was given" (
+  replacements: Replacements,
+) {
+  with_server(() => {
+    var current: List<TestClient> = [admin()], ended = List<TestClient>()
+    for role in ["admin", "editor", "reporter"] { current.push(hire(role, role)) }
+
+    for account in replacements {
+      reply = current[1].post("/accounts/{account}/token", "")
+      if reply.status() == 201 {
+        ended.push(replace(edit current[account - 1], with_token("new", reply.text_at("token"))))
+      } else {
+        expect account == 1 and reply.status() == 409
+      }
+
+      for client in current { expect client.get("/stories").status() == 200 }
+      for client in ended { expect client.get("/stories").status() == 401 }
+    }
   })
 }
 
