@@ -49,7 +49,7 @@ Each role may also do what those above it may. A `?` marks a field that can be l
 | | `POST /stories/:id/withdraw`, `/pictures/:id/withdraw` | `reason?`, so at least `{}`. Returns a report |
 | | `POST /stories/:id/reinstate`, `/pictures/:id/reinstate` | Returns a report |
 | Admin | `POST /accounts` | `name`, and `role`: `reporter`, `editor` or `admin` |
-| | `POST /accounts/:id/token` | Returns a new bearer token, and ends the last one |
+| | `POST /accounts/:id/token` | Returns a new bearer token, and ends the last one. It's refused for account 1, whose token is ADMIN_TOKEN. To replace that, change the setting and restart every copy |
 
 A list takes `limit` and `after`, which is the last reply's `next`. `GET /healthz` is for a load balancer.
 
@@ -97,6 +97,7 @@ Secrets (src/secrets.stet):
 ### Checked by the database, on every write
 
 - No two slots of a page have the same choice.
+- Account 1 has no stored token, so changing ADMIN_TOKEN ends its only one.
 - A sent newsletter and its items are never changed or deleted, and nor is the address, caption or credit of a picture that it showed. That no item is added later is only tested.
 
 ### Only tested
@@ -106,5 +107,5 @@ Secrets (src/secrets.stet):
 - That no reply, count or refusal of the whole server tells a reader what's held, withdrawn or in a pending newsletter (src/secrets.tests). For newsletters and the list of pages, that's the only check. It leaves out how long a reply takes, and gaps in ids.
 - That a retried send gets no cards while one of them is withdrawn or held, and otherwise gets the same ones.
 - The reports, including the list of newsletters that have gone out.
-- Who may use each route, and that a reporter changes no row that readers are shown. Editors who act at the same time, and crashes and lost replies during a withdrawal.
+- Who may use each route, that a new token ends the last, and that a reporter changes no row that readers are shown. Editors who act at the same time, and crashes and lost replies during a withdrawal.
 - The largest inputs, on two real copies of the server (test/largest.py). Editors' changes take turns, so others wait for a withdrawal. On four cores that took 0.02 s for a dozen pages, and 1 to 3 s for 5,000 (slow/busy-desk.sh).

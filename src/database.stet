@@ -129,5 +129,14 @@ pub Migrations is db.Schema {
           or not exists (select 1 from sent_item where picture_id = old.id)
         """,
     ),
+
+    // A stored token would outlast a change of ADMIN_TOKEN.
+    db.step(
+      "first_admin_has_no_stored_token",
+      """
+        update account set token_hash = null where id = 1;
+        alter table account add check (id <> 1 or token_hash is null)
+        """,
+    ),
   ]
 }
