@@ -63,31 +63,30 @@ What a slot shows isn't stored. src/layout.stet works it out on each read, from 
 
 ### Proved
 
-These hold for any slots and stories that the code is given. **No proof sees what a SQL statement reads or writes.**
+These hold for any slots and stories that the code is given. **Two things come before all of them, and are only tested:** what the SQL statements read and write, and catching up on the holds that have ended since a page was settled. A slip in catching up could make a slot forget which backup it had.
 
 What readers get (src/layout.stet and src/cards.stet):
 
 - No card, box or story's own page has a story that's withdrawn or still held, or a withdrawn picture.
 - No page has the same story twice, and no box has its own story.
-- A picture slot's card has its story's own picture.
+- A picture slot's card has the id and address of its story's own picture.
 - A slot only shows its editor's choice or one of its backups. If the choice is eligible, and no other slot has chosen it, the slot shows it.
 - A slot isn't empty while one of its backups is eligible and is off the page. A backup that's new to the slot is the best of those.
 - A backup that's recorded as filling a slot, and is eligible, only gives way to the slot's choice or to a backup that filled it earlier, unless another slot that can show it has chosen it or has had it too.
 - A front, a package or a newsletter gets a card for every slot that has a story. So does a box that doesn't name its own story.
-- The public routes for a page and a story, and sending a newsletter, reply with just those cards and that story, for the rows that they loaded and the clock's time.
+- Any cards in a public reply, or in the first reply to a send, are just those, at the clock's time. A story's route only answers if that story isn't withdrawn or held.
 
 Withdrawing and reinstating (src/reinstating.stet), on a page that's settled around each change, and where no two slots have the same choice:
 
 - Settling changes no slot, and pulling some stories or pictures moves no other story.
 - Putting back all that was pulled, with nothing in between, restores every slot.
-- A story returns to a slot that nobody has edited, however many withdrawals, holds and edits of other slots come in between. That leaves out two cases, where the story may rightly lose the slot: an editor chooses it for another slot of that page, or a story that the slot lists becomes eligible that wasn't at the start. Those are only tested.
-- A reinstated story only replaces another in a slot that has chosen it, or that it was pulled from.
+- A story returns to a slot that nobody has edited, however many withdrawals, holds and edits of other slots come in between. In two cases it may not: if an editor chooses it for another slot of that page, or if another of the slot's stories becomes eligible that wasn't at the start. NOTES.md asks about those, and they're only tested.
+- A reinstated story only replaces another in a slot that has chosen it, or that it was pulled from. That doesn't cover reinstating a picture that several stories share.
 - An edit is only saved if it names no withdrawn story, no story twice, nothing without a usable picture in a picture slot, and not a box's own story. That check passes every other edit whose stories exist (src/arranging.stet).
 
 Secrets (src/secrets.stet):
 
-- A page's or a box's cards are the same whatever a held or withdrawn story says, and whether or not it exists. Nor do they, or a story's own page, depend on a withdrawn picture. This starts from the loaded slots, so it leaves out the catching up on holds that's listed below.
-- Once such a story has been loaded, its route refuses with a plain 404 (src/readers.stet).
+- A page's or a box's cards are the same whatever a held or withdrawn story says, and whether or not it exists. Nor do they, or a story's own page, depend on a withdrawn picture.
 
 ### Enforced by the compiler
 
@@ -103,9 +102,10 @@ Secrets (src/secrets.stet):
 ### Only tested
 
 - Loading the right slots and stories, saving what settling recorded, and that an edit replaces all that a slot had. Generated shifts hold every reply to the rules, on a front, a box and a pending newsletter, with deleted slots, new pictures and holds that end by the clock (src/night_shift.tests).
-- Catching up on the holds that have ended since a page was settled, so that a backup keeps the slot that it got at its release. It's proved to leave each slot's choice and backups alone, and is compared with settling at every hour (src/layout.tests).
+- That a story stays closed until an editor has placed or sent it, that it then comes with its own body and its box, and that a held or withdrawn one gets the same 404 as one that doesn't exist. That a picture has the right caption and credit.
+- Catching up on holds, so that a backup keeps the slot that it got at its release. It's proved to leave each slot's choice and backups alone, and is compared with settling at every hour (src/layout.tests).
 - That no reply, count or refusal of the whole server tells a reader what's held, withdrawn or in a pending newsletter (src/secrets.tests). For newsletters and the list of pages, that's the only check. It leaves out how long a reply takes, and gaps in ids.
 - That a retried send gets no cards while one of them is withdrawn or held, and otherwise gets the same ones.
 - The reports, including the list of newsletters that have gone out.
 - Who may use each route, that a new token ends the last, and that a reporter changes no row that readers are shown. Editors who act at the same time, and crashes and lost replies during a withdrawal.
-- The largest inputs, on two real copies of the server (test/largest.py). Editors' changes take turns, so others wait for a withdrawal. On four cores that took 0.02 s for a dozen pages, and 1 to 3 s for 5,000 (slow/busy-desk.sh).
+- The largest inputs, on two real copies of the server (test/largest.py). Editors' changes take turns, so others wait for a withdrawal. On four cores that took 0.02 s for a dozen pages, and 1 to 3 s for 5,000 (slow/busy-desk.sh). NOTES.md says what happens far beyond that.
