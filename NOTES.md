@@ -1,10 +1,14 @@
 # Notes
 
 ## Open questions
+- **Should naming a story in a slot open it to readers, even if no public slot ever shows it?** Here it does, and story ids are easy to guess. So a sidebar in a held story's box can be read before that story's release, unless it's held too. So can an unused backup, and a held story that was taken off its page before its release. The alternative is to open a story only once a public slot has shown it.
 - **What makes a picture usable?** Here, that it's attached to the story and isn't withdrawn. Licences that run out aren't tracked, so an editor withdraws such a picture.
 - **What makes a backup approved?** Here, that an editor listed it for that slot. There's no second sign-off.
 - **Does withdrawing a photograph withdraw its stories?** Here it doesn't. They leave the picture slots, and stay everywhere else without the picture.
-- **What if a story could return to two slots of one page?** It can be a text slot's backup while its picture is withdrawn. Here it goes back to the picture slot that it left, and the text slot is refilled, even if an editor listed that backup in the meantime. If they made it the text slot's choice, it stays there.
+- **What if a story could return to two slots of one page?** It can be a text slot's backup while its picture is withdrawn. Here it goes back to the picture slot that it left, and the text slot is refilled, even if an editor listed that backup in the meantime. So reinstating a picture can empty a slot that was edited after its withdrawal. If they made it the text slot's choice, it stays there.
+- **Should a story always return to a slot that nobody has edited?** Here there are two exceptions. A slot loses its choice for good if an editor chooses that story for another slot while it's held or its picture is withdrawn, even if they then undo that. And a pulled backup has no way back once the slot's choice has returned, even if the choice is then pulled again.
+- **Should a withdrawal cover other spellings of a picture's address?** Here it doesn't, so a reporter can file a withdrawn image again by adding `#` or changing the host's case. That's also the only way to correct a caption or a credit, since a picture record can't be edited.
+- **Will one story or picture ever be named on many thousands of pages,** as a standing backup in every box would? A withdrawal takes about 10 s for 60,000 pages, and longer if the database is remote. After 30 s it gets 503, and nothing is withdrawn. Meanwhile other editors wait, and if 14 of their requests are waiting on one server, so do its readers.
 - **Who delivers a newsletter?** Not this service. Sending one fixes what it carries and returns that, for a mailer to deliver at once. If the reply is lost and a story in it is pulled before the mailer retries, the retry is refused. The newsletter is then on record as sent though nobody got it, and an editor has to make another. The alternative is a second step, in which the mailer confirms delivery.
 - **Is a pending newsletter a secret?** Here, what's in it is. So a story that's only in a newsletter can't be read, even from a preview's link, until that's sent. All pages are numbered in one sequence, so a gap in the public ones' ids shows that some newsletter, box or deleted page was made.
 - **Is the overnight editor a role apart?** Here it isn't. Any editor may arrange, withdraw and reinstate, with nobody else's consent.
@@ -26,7 +30,7 @@
 - If two gaps want the same backup, the one that's first on the page gets it.
 - Readers can't open a story until an editor has named it in a slot of a front, a package or a box, as a choice or a backup, or has sent it in a newsletter. It then stays open, unless it's withdrawn or held.
 - Everyone in the newsroom can read everything, including held and withdrawn stories.
-- An address has one picture record, so that one withdrawal covers it. Addresses are compared exactly as they're written.
+- An address has one picture record, so that one withdrawal covers it.
 - Withdrawing twice keeps the first reason. Reinstating clears it.
 - A backup that's filling a slot stays there, even if a better one becomes free. It only gives way to the slot's choice, or to a backup that was pulled from that slot and has been reinstated. That includes one that took the slot when a hold ended.
 - Once a slot's choice or an earlier backup is back, the backups that were pulled from it in the meantime are just backups again. Reinstating one doesn't return it there.
