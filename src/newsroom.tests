@@ -101,6 +101,11 @@ pub fn published(page: Int) -> List<Int> {
   story_ids(anonymous().get("/public/pages/{page}"), "cards")
 }
 
+// The status that a reader gets for each story, in turn.
+pub fn reads(stories: [Int]) -> List<Int> {
+  stories.map(story => anonymous().get("/public/stories/{story}").status())
+}
+
 pub fn reinstate(editor: TestClient, path: Str) -> Reply { editor.post("{path}/reinstate", "") }
 
 // Each change in a report, as in "Today 1: Flood > Vote".

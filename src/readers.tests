@@ -1,8 +1,8 @@
 import keys
-import server/scenarios { anonymous, wait }
+import server/scenarios { TestClient, anonymous, wait }
 import ./newsroom {
   changes, post_box, put_slot, reinstate, story_ids, file_picture, file_story, hire, new_page,
-  place, published, test_keys, with_server, withdraw,
+  place, published, reads, send_newsletter, test_keys, with_server, withdraw,
 }
 
 with scenarios
@@ -104,5 +104,90 @@ test "a story has one box, and isn't in it" {
     expect eve.post("/pages", `{"kind":"front","title":"More","story_id":1}`).status() == 400
     expect put_slot(eve, box, 1, "text", flood).text_at("code") == "already_on_page"
     expect put_slot(eve, box, 1, "text", none, [flood]).text_at("code") == "already_on_page"
+  })
+}
+
+// ## When a story opens
+
+fn file_held(editor: TestClient, headline: Str, hold: Duration) -> Int {
+  file_story(editor, headline, held_until: "{Clock.now() + hold}")
+}
+
+fn new_front(editor: TestClient, choice: Int, backups: [Int] = []) -> Int {
+  front = new_page(editor, "front")
+  place(editor, front, 1, "text", choice, backups)
+  front
+}
+
+fn give_box(editor: TestClient, owner: Int, choice: Int, backups: [Int] = []) {
+  place(editor, post_box(editor, owner).int_at("id"), 1, "text", choice, backups)
+}
+
+test "a held story's sidebar opens with it, and then stays open" {
+  with_server(() => {
+    eve = hire("eve", "editor")
+    (held, sidebar) = (file_held(eve, "H", 20h), file_story(eve, "S"))
+    _ = new_front(eve, held)
+    give_box(eve, held, sidebar)
+    expect reads([held, sidebar]) == [404, 404]
+
+    _ = eve.patch("/stories/{held}", `{"held_until":null}`)
+    expect reads([held, sidebar]) == [200, 200]
+    _ = withdraw(eve, "/stories/{held}")
+    expect reads([held, sidebar]) == [404, 200]
+  })
+}
+
+test "a backup opens once it's needed, even if nobody looks" {
+  with_server(() => {
+    eve = hire("eve", "editor")
+    (a, b, c) = (file_story(eve, "A"), file_story(eve, "B"), file_story(eve, "C"))
+    _ = new_front(eve, a, [b, c])
+    expect reads([a, b, c]) == [200, 404, 404]
+
+    _ = withdraw(eve, "/stories/{a}")
+    _ = reinstate(eve, "/stories/{a}")
+    expect reads([a, b, c]) == [200, 200, 404]
+  })
+}
+
+test "a held story that's taken off its page doesn't open at its release" {
+  with_server(() => {
+    eve = hire("eve", "editor")
+    held = file_held(eve, "H", 2s)
+    front = new_front(eve, held)
+    expect eve.delete(each("/pages/{front}/slots/1", "/pages/{front}")).status() == 204
+    wait(3s)
+    expect reads([held]) == [404]
+  })
+}
+
+test "a hold that ends by the clock opens a chain of boxes, whatever request comes first" {
+  is_front_deleted = each(false, true)
+  with_server(() => {
+    eve = hire("eve", "editor")
+    (h, s, t) = (file_held(eve, "H", 2s), file_story(eve, "S"), file_story(eve, "T"))
+    front = new_front(eve, h)
+    give_box(eve, h, s)
+    give_box(eve, s, t)
+    expect reads([t, s, h]) == [404, 404, 404]
+
+    wait(3s)
+    if is_front_deleted { expect eve.delete("/pages/{front}").status() == 204 }
+    expect reads([t, s, h]) == [200, 200, 200]
+  })
+}
+
+test "two stories in each other's boxes don't open until a newsletter carries one" {
+  with_server(() => {
+    eve = hire("eve", "editor")
+    (a, b, morning) = (file_story(eve, "A"), file_story(eve, "B"), new_page(eve, "newsletter"))
+    give_box(eve, a, b)
+    give_box(eve, b, a)
+    place(eve, morning, 1, "text", a)
+    expect reads([a, b]) == [404, 404]
+
+    _ = send_newsletter(eve, morning)
+    expect reads([a, b]) == [200, 200]
   })
 }
