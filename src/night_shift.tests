@@ -60,7 +60,7 @@ data Shift {
   withdrawn_pictures: Set<Picture> = Set(),
   hour: Int = 0,                      // Since the shift began.
   releases: Map<Story, Int> = Map(),  // The hour at which each story's hold ends.
-  approved: Set<Story> = Set(),
+  opened: Set<Story> = Set(),
   sent: List<Sent> = [],
 }
 
@@ -74,6 +74,8 @@ fn Shift.id_of(self, page: Page) -> Int { @page_ids[Int(page)] }
 fn Shift.is_held(self, story: Story) -> Bool { (@releases.get(story) else 0) > @hour }
 
 fn Shift.is_public(self, story: Story) -> Bool { not @withdrawn.has(story) and not @is_held(story) }
+
+fn Shift.is_readable(self, story: Story) -> Bool { @is_public(story) and @opened.has(story) }
 
 fn Shift.usable_picture(self, story: Story) -> Picture? {
   picture = try @pictures.get(story)
@@ -92,6 +94,10 @@ fn Shift.shown_on(self, page: Page) -> List<Int> {
   @slots.filter(slot => slot.page == page).filter_map(slot => slot.showing.map(story => Int(story)))
 }
 
+fn Shift.open_stories_on(edit self, page: Page) {
+  @opened.extend(@slots.filter(slot => slot.page == page).filter_map(slot => slot.showing))
+}
+
 // ## The rules
 
 // Reads every page, checks it against what it showed last time, and returns the slots that have
@@ -108,6 +114,8 @@ fn Shift.look(edit self) -> List<(Int, Int)> {
   }
 
   for at, was in before { @slots[at].pulled = @pulled_after(was, @slots[at].showing) }
+  @open_stories_on(:front)
+  if @is_readable(box_owner) { @open_stories_on(:box) }
   @check_readers()
   for letter in @sent { @check_retry(letter) }
   changed
@@ -185,7 +193,7 @@ fn Shift.check_readers(self) {
   expect anonymous().get("/public/pages/{@id_of(:newsletter)}").status() == 404
   for story in 1..=5 {
     reply = anonymous().get("/public/stories/{story}")
-    if not (@is_public(story) and @approved.has(story)) {
+    if not @is_readable(story) {
       expect reply.status() == 404
       continue
     }
@@ -287,7 +295,6 @@ fn Shift.arrange(edit self, wanted: Slot) {
   _ = @remove_slot(wanted.page, wanted.position)
   @slots.push(wanted)
   @slots.sort_by(slot => (Int(slot.page), slot.position))
-  if wanted.page != :newsletter { @approved.extend(named) }
   _ = @look()
 }
 
@@ -320,7 +327,7 @@ fn Shift.send(edit self) {
       .filter_map(slot => @usable_picture(try slot.showing)),
   })
 
-  @approved.extend(slots.filter_map(slot => slot.showing))
+  @open_stories_on(:newsletter)
   @slots.retain(slot => slot.page != :newsletter)
   @page_ids[Int(Page.newsletter)] = new_page(@editor, "newsletter")
   stories: List<Story> = [1, 2, 3, 4, 5]
