@@ -299,7 +299,7 @@ pub fn catch_up(slots: [Slot], facts: Facts) -> List<Slot> {
   claim result.size == slots.size
   claim every at, slot in slots { is_same_edit(slot, result[at]) }
 
-  releases = facts.past_releases()
+  releases = facts.releases_where(release => release <= facts.now)
   if releases.is_empty() { return slots }
 
   var caught_up: List<Slot> = slots, then = copy facts, lineup: Lineup = slots.map(_ => none)
@@ -314,11 +314,11 @@ pub fn catch_up(slots: [Slot], facts: Facts) -> List<Slot> {
   caught_up
 }
 
-// Each hold that has ended, and its story, earliest first.
-fn Facts.past_releases(self) -> List<(Moment, StoryId)> {
+// The end of each such hold, and its story, earliest first.
+fn Facts.releases_where(self, is_wanted: fn(Moment) -> Bool) -> List<(Moment, StoryId)> {
   @stories
     .filter_map((id, story) => (try story.held_until, id))
-    .filter(((release, _)) => release <= @now)
+    .filter(((release, _)) => is_wanted(release))
     .sorted_by(((release, _)) => release)
 }
 
@@ -331,4 +331,33 @@ fn is_awaited(id: StoryId, slots: [Slot], lineup: [StoryId?], facts: Facts) -> B
   }
 
   false
+}
+
+// ## Holds that have yet to end
+
+// A time for which a page shows a story. At `ends_at` it has gone.
+pub data Run { story_id: StoryId, starts_at: Moment, ends_at: Moment? }
+
+// All that a settled page will show from now on, unless it or its stories are changed.
+pub fn forecast(slots: [Slot], facts: Facts) -> List<Run> {
+  var settled: List<Slot> = slots, then = copy facts, lineup = line_up(slots, facts)
+  var runs = lineup.filter_map(id => Run { story_id: try id, starts_at: facts.now, ends_at: none })
+  for (release, released) in facts.releases_where(release => release > facts.now) {
+    then.now = release
+    if not is_awaited(released, settled, lineup, then) { continue }
+
+    before = replace(edit lineup, line_up(settled, then))
+    settled = settle(settled, then)
+    for edit run in runs {
+      if run.ends_at is none and not lineup.has(run.story_id) { run.ends_at = release }
+    }
+
+    for shown in lineup {
+      if shown is some(story_id) and not before.has(story_id) {
+        runs.push(Run { story_id, starts_at: release, ends_at: none })
+      }
+    }
+  }
+
+  runs
 }
