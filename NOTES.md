@@ -1,7 +1,6 @@
 # Notes
 
 ## Open questions
-- **Should naming a story in a slot open it to readers, even if no public slot ever shows it?** Here it does, and story ids are easy to guess. So a sidebar in a held story's box can be read before that story's release, unless it's held too. So can an unused backup, and a held story that was taken off its page before its release. The alternative is to open a story only once a public slot has shown it.
 - **What makes a picture usable?** Here, that it's attached to the story and isn't withdrawn. Licences that run out aren't tracked, so an editor withdraws such a picture.
 - **What makes a backup approved?** Here, that an editor listed it for that slot. There's no second sign-off.
 - **Does withdrawing a photograph withdraw its stories?** Here it doesn't. They leave the picture slots, and stay everywhere else without the picture.
@@ -22,13 +21,17 @@
 6. A withdrawal lists every newsletter that has already carried the story or picture, and the record of what went out never changes.
 7. Only editors change what readers see.
 8. No public reply, count or refusal depends on a held or withdrawn story's words, or on what's in a pending newsletter.
+9. Readers can't open a story that no public slot has shown and no newsletter has carried, apart from those that an earlier version opened.
+10. Every card on a public page or box is for a story that readers can open at that moment.
 
 ## Other rules
 - Choosing a story takes it from any slot of that page where it's only a backup. It's refused if another slot has chosen it and is showing it. If that slot can't show it now, the later choice wins, and that slot is left with its backups.
 - An edit is refused if it names a withdrawn story, or in a picture slot one with no usable picture, even as a backup. It may name a held story, which takes its place at its release.
 - A slot with no choice is filled from its backups. To keep one empty, give it neither.
 - If two gaps want the same backup, the one that's first on the page gets it.
-- Readers can't open a story until an editor has named it in a slot of a front, a package or a box, as a choice or a backup, or has sent it in a newsletter. It then stays open, unless it's withdrawn or held.
+- A story opens the first time that readers could see its card: on a front, on a package, in the box of a story that they can read at that moment, or in a newsletter as it's sent. Nobody has to fetch the page, and it doesn't matter what brought the card there. That includes a hold that ends by the clock, and a chain of boxes of any length.
+- Until it opens, a story gets the same 404 as one that doesn't exist. It then stays open, even on no page, except while it's withdrawn or held.
+- A story that an earlier version opened, by its being named in a slot, stays open. If it's still held, it can be read from its release, even on no page.
 - Everyone in the newsroom can read everything, including held and withdrawn stories.
 - An address has one picture record, so that one withdrawal covers it.
 - Withdrawing twice keeps the first reason. Reinstating clears it.

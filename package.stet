@@ -17,3 +17,6 @@ limits src/main.stet
 
   // Whatever can change a page's lineup is lent out by one file, which settles that page.
   only src/repairs may use src/access.page_to_change, src/access.story_to_change, src/access.picture_to_change
+
+  // One file decides when a story opens to readers.
+  only src/openings may use src/access.open_stories, src/access.open_due_stories, src/access.schedule_stories, src/access.runs_for_editor

@@ -125,12 +125,20 @@ pub Stories is row_ids.Table {
 
 pub fn stories() -> sql.Rows<Stories> { Stories.rows().read_only() }
 
-// Those that an editor has named in a slot, or sent in a newsletter. They may be withdrawn or held.
-pub fn approved_stories() -> sql.Rows<Stories> { stories().where("is_approved") }
+// A story has opened to readers if it `is_approved`, or if its `opens_at` has come. It never has
+// both. Even then, it may be withdrawn or held.
+pub fn open_or_due_stories() -> sql.Rows<Stories> {
+  stories().where("is_approved or opens_at is not null")
+}
+
+// Until `open_due_stories` is called, this also has those that have opened by the clock.
+pub fn closed_stories() -> sql.Rows<Stories> { stories().where("not is_approved") }
 
 // This is only for inserts, so it has no rows to update or delete.
 pub fn stories_filed_by(caller: SignedIn<Text>) -> sql.Writable<Stories, sql.Everyone> {
-  Stories.rows().where("false").restrict_to("filed_by = {account_id(caller)} and not is_approved")
+  Stories.rows()
+    .where("false")
+    .restrict_to("filed_by = {account_id(caller)} and not is_approved and opens_at is null")
 }
 
 pub type StoryToChange = sql.Writable<Stories, sql.Everyone>
@@ -139,11 +147,25 @@ pub fn story_to_change(_: Editor, id: StoryId) -> StoryToChange {
   Stories.rows().where("id = {id}")
 }
 
-// Lets readers open these stories. No lineup depends on that, so there's no page to settle.
-pub fn approve_stories(_: Editor, edit tx: Tx, ids: [StoryId]) {
+// Only src/openings may call these three. No lineup depends on them, so there's no page to settle.
+pub fn open_stories(_: Editor, edit tx: Tx, ids: [StoryId]) {
+  tx.execute("""
+    update {Stories.rows()} set is_approved = true, opens_at = null
+    where id = any({ids}) and not is_approved
+    """)
+}
+
+pub fn open_due_stories(_: Editor, edit tx: Tx, now: Moment) {
   tx.execute(
-    "update {Stories.rows()} set is_approved = true where id = any({ids}) and not is_approved"
+    "update {Stories.rows()} set is_approved = true, opens_at = null where opens_at <= {now}"
   )
+}
+
+pub fn schedule_stories(_: Editor, edit tx: Tx, ids: [StoryId], opens_at: Moment?) {
+  tx.execute("""
+    update {Stories.rows()} set opens_at = {opens_at}
+    where id = any({ids}) and opens_at is distinct from {opens_at}
+    """)
 }
 
 // ## Pages
@@ -187,6 +209,14 @@ pub fn page_to_change(_: Editor, id: PageId) -> PageToChange {
     backups: Backups.rows().restrict_to("page_id = {id}"),
   }
 }
+
+// ## What pages are going to show
+
+pub type Runs {}
+Runs is tables.Shared { name = "run" }
+
+pub fn runs() -> sql.Rows<Runs> { Runs.rows().read_only() }
+pub fn runs_for_editor(_: Editor) -> sql.Writable<Runs, sql.Everyone> { Runs.rows() }
 
 // ## What newsletters have carried
 

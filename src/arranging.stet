@@ -82,7 +82,8 @@ fn no_such_story(id: StoryId) -> error.Error {
 }
 
 fn delete_page(editor: Editor, edit tx: Tx, id: PageId) {
-  _ = pages.find_unsent(edit tx, id)
+  page = pages.find_unsent(edit tx, id)
+  repairs.clear_page(editor, edit tx, page, Clock.now())
   tx.must_change("delete from {access.pages_for_editor(editor)} where id = {id}")
 }
 
@@ -115,7 +116,7 @@ fn set_slot(
   (page, now) = (pages.find_unsent(edit tx, id), Clock.now())
   slot = Slot { position, kind: wanted.kind, choice: wanted.choice, backups: wanted.backups }
   check_stories(page, slot, pages.facts_for(edit tx, [slot], now))
-  repairs.change_page(editor, edit tx, id, now, (same, rows) => {
+  repairs.change_page(editor, edit tx, page, now, (same, rows) => {
     if slot.choice is some(choice) {
       free_for_choosing(edit same, rows, view(edit same, page, now), position, choice)
     }
@@ -123,9 +124,6 @@ fn set_slot(
     replace_slot(edit same, rows, id, slot)
   })
 
-  // Until now, no editor need have looked at these, so readers couldn't open them. A newsletter's
-  // wait until it's sent, or readers could find out what's going to be in it.
-  if page.kind != :newsletter { access.approve_stories(editor, edit tx, slot.stories()) }
   view(edit tx, page, now)
 }
 
@@ -199,8 +197,8 @@ fn free_for_choosing(
 }
 
 fn delete_slot(editor: Editor, edit tx: Tx, id: PageId, position: Position) {
-  _ = pages.find_unsent(edit tx, id)
-  repairs.change_page(editor, edit tx, id, Clock.now(), (same, rows) => {
+  page = pages.find_unsent(edit tx, id)
+  repairs.change_page(editor, edit tx, page, Clock.now(), (same, rows) => {
     same.must_change("delete from {rows.slots} where position = {position}")
   })
 }

@@ -138,5 +138,24 @@ pub Migrations is db.Schema {
         alter table account add check (id <> 1 or token_hash is null)
         """,
     ),
+
+    // Each story that a front, a package or a box names has opened already, so none needs a run. An
+    // older build would open stories too soon, and leave the runs out of date.
+    db.step(
+      "add_openings",
+      """
+        alter table story add opens_at timestamptz, add check (opens_at is null or not is_approved);
+        create index story_by_opening on story (opens_at) where opens_at is not null;
+        create table run (
+          page_id bigint not null references page,
+          owner_id bigint references story,
+          story_id bigint not null references story,
+          starts_at timestamptz not null,
+          ends_at timestamptz,
+          primary key (page_id, story_id, starts_at));
+        create index run_by_owner on run (owner_id) where owner_id is not null;
+        create index run_by_story on run (story_id)
+        """,
+    ).block_rollback(),
   ]
 }

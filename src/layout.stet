@@ -337,6 +337,7 @@ fn is_awaited(id: StoryId, slots: [Slot], lineup: [StoryId?], facts: Facts) -> B
 
 // A time for which a page shows a story. At `ends_at` it has gone.
 pub data Run { story_id: StoryId, starts_at: Moment, ends_at: Moment? }
+pub Run is Row
 
 // All that a settled page will show from now on, unless it or its stories are changed.
 pub fn forecast(slots: [Slot], facts: Facts) -> List<Run> {

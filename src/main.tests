@@ -180,10 +180,10 @@ fn set_up_desk(name: Str) -> Customer {
 
     // All that readers are shown comes from these rows.
     never_changes: [
-      ([reporter], "select * from story where is_approved"),
+      ([reporter], "select * from story where (is_approved or opens_at is not null)"),
       (
         [reporter],
-        "select * from picture where id in (select picture_id from story where is_approved)",
+        "select * from picture where id in (select picture_id from story where (is_approved or opens_at is not null))",
       ),
       ([reporter], "select * from page"),
       ([reporter], "select * from slot"),

@@ -7,6 +7,7 @@ import server/http { SignedIn }
 import server/verbs { Verbs }
 import ./access { Editor, PageId, PictureId, Role, StoryId }
 import ./cards { Card, Photo }
+import ./openings
 import ./pages { Page }
 import ./repairs
 
@@ -89,16 +90,10 @@ fn send(sender: Sender, edit tx: Tx, id: PageId) -> Edition {
     }),
   )
 
-  access.approve_stories(editor, edit tx, carried.map(card => card.story_id))
+  openings.after_sending(editor, edit tx, carried.map(card => card.story_id))
 
   // With no slots, it has nothing for a later withdrawal to repair.
-  repairs.change_page(
-    editor,
-    edit tx,
-    id,
-    now,
-    (same, rows) => same.execute("delete from {rows.slots} where page_id = {id}"),
-  )
+  repairs.clear_page(editor, edit tx, page, now)
   tx.must_change("update {access.pages_for_editor(editor)} set sent_at = {now} where id = {id}")
   Edition { page: Page { ..page, sent_at: now }, cards: carried }
 }

@@ -1,6 +1,7 @@
 // The public routes, which need no sign-in.
 import error
 import json { Json }
+import sql { Row }
 import server/db { Tx }
 import server/http { Anyone }
 import server/owned
@@ -39,7 +40,9 @@ fn show_page(_: Anyone, edit tx: Tx, id: PageId) -> PublicPage {
 
 data PublicStory is Json { story: Article, related: PublicPage? }
 
-// A story that's withdrawn or held gets the same 404 as one that doesn't exist.
+data OpenOrDue is Row { id: StoryId, body: Text, opens_at: Moment? }
+
+// A story that's withdrawn, held or yet to open gets the same 404 as one that doesn't exist.
 fn show_story(_: Anyone, edit tx: Tx, id: StoryId) -> PublicStory {
   claim if succeeds {
     any pages.facts_about(_, _, now) returned loaded {
@@ -67,9 +70,10 @@ fn show_story(_: Anyone, edit tx: Tx, id: StoryId) -> PublicStory {
     }
   }
 
-  body = error.found(tx.one<Text>("select body from {access.approved_stories()} where id = {id}"))
+  stored = error.found(tx.find<OpenOrDue>(access.open_or_due_stories(), id))
   facts = pages.facts_about(edit tx, [id], Clock.now())
-  story = error.found(cards.of_story(id, body, facts.story(id), facts.now))
+  story = error.found(cards.of_story(id, stored.body, facts.story(id), facts.now))
+  if stored.opens_at is some(opening) and facts.now < opening { fail error.not_found() }
 
   box = pages.box_of(edit tx, id) else return PublicStory { story, related: none }
   contents = pages.contents(edit tx, box.id, facts.now)

@@ -1,5 +1,5 @@
-// Follows a change through the pages that it affects: records which backups now stand in, and says
-// which slots have changed and which newsletters have gone out.
+// Follows a change through the pages that it affects: records which backups now stand in and which
+// stories open, and says which slots have changed and which newsletters have gone out.
 //
 // Other modules can only write to a slot, a story or a picture inside one of the three `change_`
 // functions, so they can't forget to settle a page.
@@ -8,7 +8,8 @@ import json { Json }
 import server/db { Tx }
 import ./access { Editor, PageId, PageToChange, PictureId, PictureToChange, StoryId, StoryToChange }
 import ./layout
-import ./pages { Page }
+import ./openings { Forecast }
+import ./pages { Contents, Page }
 
 pub data Headline is Json { id: StoryId, headline: Text }
 
@@ -22,13 +23,20 @@ pub data Report is Json { changes: List<SlotChange>, sent_newsletters: List<Page
 pub fn change_page<E>(
   editor: Editor,
   edit tx: Tx,
-  id: PageId,
+  page: Page,
   now: Moment,
   change: fn(edit Tx, PageToChange) fails E,
 ) {
-  _ = settle(editor, edit tx, id, now, :before_change)
-  change(edit tx, access.page_to_change(editor, id))
-  _ = settle(editor, edit tx, id, now, :after_change)
+  _ = settle(editor, edit tx, page.id, now, :before_change)
+  change(edit tx, access.page_to_change(editor, page.id))
+  settled = settle(editor, edit tx, page.id, now, :after_change)
+  openings.after_change(editor, edit tx, [forecast(page, settled)], [])
+}
+
+pub fn clear_page(editor: Editor, edit tx: Tx, page: Page, now: Moment) {
+  change_page(editor, edit tx, page, now, (same, rows) => {
+    same.execute("delete from {rows.slots} where page_id = {page.id}")
+  })
 }
 
 pub fn change_story<E>(
@@ -61,17 +69,20 @@ type Subject = story(StoryId) | picture(PictureId)
 fn follow<E>(editor: Editor, edit tx: Tx, subject: Subject, change: fn(edit Tx) fails E) -> Report {
   stories = stories_of(edit tx, subject)
   (affected, now) = (pages.naming(edit tx, stories), Clock.now())
-  lineups = affected.map(page => settle(editor, edit tx, page.id, now, :before_change))
+  lineups = affected.map(page => headlines(settle(editor, edit tx, page.id, now, :before_change)))
   change(edit tx)
 
-  var changes = List<SlotChange>()
+  var changes = List<SlotChange>(), forecasts = List<Forecast>()
   for index, page in affected {
-    for position, after in settle(editor, edit tx, page.id, now, :after_change) {
+    settled = settle(editor, edit tx, page.id, now, :after_change)
+    forecasts.push(forecast(page, settled))
+    for position, after in headlines(settled) {
       before = lineups[index].get(position) else panic("the change added a slot")
       if before?.id != after?.id { changes.push(SlotChange { page, position, before, after }) }
     }
   }
 
+  openings.after_change(editor, edit tx, forecasts, stories)
   Report { changes, sent_newsletters: newsletters_sent_with(edit tx, subject) }
 }
 
@@ -103,14 +114,8 @@ fn newsletters_sent_with(edit tx: Tx, subject: Subject) -> List<Page> {
 // new gap gets the best backup that's free now, however long the others have been.
 type Stage = before_change | after_change
 
-// Saves the page's stand-ins, and returns what it shows at each position.
-fn settle(
-  editor: Editor,
-  edit tx: Tx,
-  page_id: PageId,
-  now: Moment,
-  stage: Stage,
-) -> Map<Int, Headline?> {
+// Saves the page's stand-ins, and returns it as it's now stored.
+fn settle(editor: Editor, edit tx: Tx, page_id: PageId, now: Moment, stage: Stage) -> Contents {
   stored = pages.stored_slots(edit tx, page_id)
   facts = pages.facts_for(edit tx, stored, now)
   slots = match stage {
@@ -118,10 +123,7 @@ fn settle(
     :after_change => layout.settle(stored, facts)
   }
 
-  lineup = layout.line_up(slots, facts)
-  var shown = Map<Int, Headline?>()
   for at, slot in slots {
-    shown[slot.position] = lineup[at].map(id => Headline { id, headline: facts.story(id).headline })
     if slot.stand_ins != stored[at].stand_ins {
       tx.execute("""
         update {access.page_to_change(editor, page_id).slots}
@@ -130,5 +132,21 @@ fn settle(
     }
   }
 
+  Contents { slots, facts }
+}
+
+// What the page shows at each position.
+fn headlines(contents: Contents) -> Map<Int, Headline?> {
+  Contents { slots, facts } = contents
+  lineup = layout.line_up(slots, facts)
+  var shown = Map<Int, Headline?>()
+  for at, slot in slots {
+    shown[slot.position] = lineup[at].map(id => Headline { id, headline: facts.story(id).headline })
+  }
+
   shown
+}
+
+fn forecast(page: Page, settled: Contents) -> Forecast {
+  Forecast { page, runs: layout.forecast(settled.slots, settled.facts) }
 }
