@@ -1,6 +1,7 @@
 #!/usr/bin/env python3
 """Runs two copies of the built server on one database, with the largest inputs that the limits
-allow, and pulls a story from hundreds of pages while other editors keep working."""
+allow. It pulls a story from hundreds of pages while other editors keep working, and opens a chain of
+as many boxes."""
 import http.client
 import json
 import os
@@ -13,25 +14,27 @@ from concurrent.futures import ThreadPoolExecutor
 PORTS = [int(os.environ["PORT"]), int(os.environ["PORT"]) + 1]
 PAGES = int(os.environ.get("PAGES", 300))
 TOKEN = secrets.token_hex(16)
+FAR_OFF = 10_000_000_000  # In seconds since 1970.
 WIDE = "\N{NEWSPAPER}"  # Four bytes, and twelve once JSON has escaped it.
 
 
-def call(method, path, body=None, copy=0):
+def call(method, path, body=None, copy=0, refusal=None):
     connection = http.client.HTTPConnection("127.0.0.1", PORTS[copy], timeout=60)
     try:
         headers = {"authorization": f"Bearer {TOKEN}", "content-type": "application/json"}
         connection.request(method, path, None if body is None else json.dumps(body), headers)
         reply = connection.getresponse()
         text = reply.read()
-        assert reply.status < 300, f"{method} {path}: {reply.status} {text[:300]}"
+        is_expected = reply.status == refusal if refusal else reply.status < 300
+        assert is_expected, f"{method} {path}: {reply.status} {text[:300]}"
         return json.loads(text) if text else None
     finally:
         connection.close()
 
 
-def timed(method, path, body=None):
+def timed(method, path, body=None, refusal=None):
     began = time.monotonic()
-    reply = call(method, path, body)
+    reply = call(method, path, body, refusal=refusal)
     print(f"{method} {path}: {time.monotonic() - began:.2f} s")
     return reply
 
@@ -43,6 +46,10 @@ def wait_until_up(copy):
         except ConnectionError:
             time.sleep(0.1)
     raise SystemExit("the server didn't start")
+
+
+def utc(seconds):
+    return time.strftime("%Y-%m-%dT%H:%M:%SZ", time.gmtime(seconds))
 
 
 def file_story(headline, picture=None, body="", held_until=None):
@@ -68,7 +75,7 @@ def largest_pages():
         url = f"https://img.example/{number}/".ljust(2000, "a")
         picture = call("POST", "/pictures", {"url": url, "caption": WIDE * 2000, "credit": WIDE * 200})
         # Each read goes back over the holds that have ended. Here they all have, the best one last.
-        release = time.strftime("%Y-%m-%dT%H:%M:%SZ", time.gmtime(1_000_000_000 - number))
+        release = utc(1_000_000_000 - number)
         return file_story(WIDE * 300, picture["id"], WIDE * (100_000 if number == 0 else 1), release)
 
     with ThreadPoolExecutor(4) as pool:
@@ -91,10 +98,11 @@ def largest_pages():
 
 def pull_from_a_busy_desk():
     libel, backup, other = (file_story(name) for name in ["Libel", "Backup", "Other"])
-    pages = [new_page("front") for _ in range(PAGES)]
+    pages = [new_page("package") for _ in range(PAGES)]
     for page in pages:
         place(page, 1, "text", libel, [backup])
 
+    timed("GET", f"/public/stories/{backup}", refusal=404)
     is_done = threading.Event()
 
     def keep_editing(page):
@@ -106,6 +114,7 @@ def pull_from_a_busy_desk():
         editors = [pool.submit(keep_editing, page) for page in [pages[0], pages[PAGES // 2], pages[-1]]]
         try:
             assert len(timed("POST", f"/stories/{libel}/withdraw", {})["changes"]) == PAGES
+            timed("GET", f"/public/stories/{backup}")
             assert all(published(page)[0] == backup for page in pages)
             assert len(timed("POST", f"/stories/{libel}/reinstate")["changes"]) == PAGES
             assert all(published(page)[0] == libel for page in pages)
@@ -113,6 +122,30 @@ def pull_from_a_busy_desk():
             is_done.set()
         for editor in editors:
             editor.result()
+
+
+def open_a_long_chain():
+    chain = [file_story("Lead", held_until=utc(FAR_OFF))] + [file_story("Next") for _ in range(PAGES)]
+    place(new_page("front"), 1, "text", chain[0], [])
+    for owner, story in zip(chain, chain[1:]):
+        box = call("POST", "/pages", {"kind": "related", "title": "More", "story_id": owner})
+        place(box["id"], 1, "text", story, [])
+
+    timed("GET", f"/public/stories/{chain[-1]}", refusal=404)
+    timed("PATCH", f"/stories/{chain[0]}", {"held_until": utc(time.time() + 2)})
+    time.sleep(2)
+    timed("GET", f"/public/stories/{chain[-1]}")
+
+
+def hold_a_whole_page():
+    # Each change looks ahead to the holds that have yet to end. Here none has, and the best is last.
+    stories = [file_story("Held", held_until=utc(FAR_OFF - number)) for number in range(100 * 21)]
+    front = new_page("front")
+    for slot in range(100):
+        named = stories[slot * 21:(slot + 1) * 21]
+        place(front, slot + 1, "text", named[0], named[1:])
+
+    assert timed("POST", f"/stories/{stories[0]}/withdraw", {})["changes"] == []
 
 
 servers = [
@@ -128,6 +161,8 @@ try:
         wait_until_up(copy)
     pull_from_a_busy_desk()
     largest_pages()
+    open_a_long_chain()
+    hold_a_whole_page()
 finally:
     for server in servers:
         server.terminate()
