@@ -1,5 +1,10 @@
 import keys
-import server/scenarios { TestClient, anonymous, wait }
+import tasks
+import server/db { Schema }
+import server/scenarios { TestClient, anonymous, move_clock, set_peer, wait }
+import server/test_db
+import ./database
+import ./main
 import ./newsroom {
   changes, post_box, put_slot, reinstate, story_ids, file_picture, file_story, hire, new_page,
   place, published, reads, send_newsletter, test_keys, with_server, withdraw,
@@ -189,5 +194,102 @@ test "two stories in each other's boxes don't open until a newsletter carries on
 
     _ = send_newsletter(eve, morning)
     expect reads([a, b]) == [200, 200]
+  })
+}
+
+test "a backup that came and went by the clock opens only if readers could get to its box" {
+  (lead_hold, status) = each((90m, 200), (2h, 404))
+  with_server(() => {
+    (eve, start) = (hire("eve", "editor"), Clock.now())
+    [lead, backup, choice] = [lead_hold, 1h, 2h].map(
+      hold => file_story(eve, "Held", held_until: "{start + hold}")
+    ) else panic("three")
+    _ = new_front(eve, lead)
+    give_box(eve, lead, choice, [backup])
+
+    move_clock(3h)
+    expect reads([backup, choice]) == [status, 200]
+  })
+}
+
+test "two stories in each other's boxes don't open once their way in has gone" {
+  with_server(() => {
+    eve = hire("eve", "editor")
+    (held, sidebar) = (file_held(eve, "H", 1h), file_story(eve, "S"))
+    front = new_front(eve, held)
+    give_box(eve, held, sidebar)
+    give_box(eve, sidebar, held)
+    expect eve.delete("/pages/{front}").status() == 204
+
+    move_clock(2h)
+    expect reads([held, sidebar]) == [404, 404]
+  })
+}
+
+test "a story that has just been placed is open on a server whose clock is behind" {
+  with_server(() => {
+    eve = hire("eve", "editor")
+    flood = file_story(eve, "Flood")
+    front = new_front(eve, flood)
+    move_clock(-1m)
+    expect published(front) == [flood] and reads([flood]) == [200]
+  })
+}
+
+test "a story that opens during a slow withdrawal counts as having opened" {
+  with_server(() => {
+    eve = hire("eve", "editor")
+    held = file_held(eve, "H", 1s)
+    fronts = List.filled_by(10, _ => new_front(eve, held))
+
+    set_peer("sql", :slow(50ms))
+    statuses = tasks.map_index(2, i => {
+      if i == 0 { return withdraw(eve, "/stories/{held}").status() }
+      wait(1s)
+      reads([held])[0]
+    })
+
+    expect statuses == [200, 200]
+    set_peer("sql", :ok)
+    for front in fronts { expect eve.delete("/pages/{front}").status() == 204 }
+    expect reads([held]) == [404]
+    _ = reinstate(eve, "/stories/{held}")
+    expect reads([held]) == [200]
+  })
+}
+
+test "editors who each add a link of a chain at once open all of it" {
+  with_server(() => {
+    editors = ["eve", "ned", "ida"].map(name => hire(name, "editor"))
+    chain = ["A", "B", "C"].map(name => file_story(editors[0], name))
+    var places = chain[..2].map(owner => post_box(editors[0], owner).int_at("id"))
+    places.insert(0, new_page(editors[0], "front"))
+
+    _ = simulate(
+      only: [],
+      () => tasks.map_index(3, i => place(editors[i], places[i], 1, "text", chain[i])),
+    )
+    expect reads(chain) == [200, 200, 200]
+  })
+}
+
+// Story 1 is held, and is a front's choice. 2 stands in for it, 3 isn't needed, and 4 is on no
+// page.
+const rows_before_openings: Sql = """
+  insert into story (headline, body, held_until, filed_by, is_approved) values
+    ('Held', '', '2027-03-01T10:00:00Z', 1, true), ('Stand-in', '', null, 1, true),
+    ('Spare', '', null, 1, true), ('Draft', '', null, 1, false);
+  insert into page (kind, title) values ('front', 'Home');
+  insert into slot (page_id, position, kind, choice_id, stand_ins) values (1, 1, 'text', 1, array[2]);
+  insert into backup (page_id, position, rank, story_id) values (1, 1, 1, 2), (1, 1, 2, 3)
+  """
+
+test "stories that an earlier version opened stay open, and their boxes open others" {
+  steps = database.Migrations.steps[..18]
+  test_db.run(main.main, steps, inserts: [rows_before_openings], () => {
+    give_box(hire("eve", "editor"), 1, 4)
+    expect reads([1, 2, 3, 4]) == [404, 200, 200, 404]
+    move_clock(1h)
+    expect reads([1, 2, 3, 4]) == [200, 200, 200, 200]
   })
 }

@@ -77,6 +77,23 @@ test "readers can't tell that a held story exists" {
   })
 }
 
+test "readers can't tell that a held story has a sidebar, or that a slot has a spare backup" {
+  set_time_limit(5m)
+  two_worlds.run(with_server, worlds => {
+    eve = hire("eve", "editor")
+    (home, vote) = (new_page(eve, "front"), file_story(eve, "Vote"))
+    budget = file_story(eve, "Budget", held_until: "2030-01-01T00:00:00Z")
+    (sidebar, spare) = (file_story(eve, "Sidebar"), file_story(eve, "Spare"))
+    place(eve, home, 1, "text", budget, [vote])
+    _ = worlds.secretly(owner: eve, outsiders: [anonymous()], () => {
+      place(eve, home, 1, "text", budget, [vote, spare])
+      put_slot(eve, post_box(eve, budget).int_at("id"), 1, "text", sidebar)
+    })
+
+    worlds.also_get(["/public/stories/{sidebar}", "/public/stories/{spare}"])
+  })
+}
+
 test "readers can't tell that a newsletter is pending, or what's in it" {
   set_time_limit(5m)
   two_worlds.run(with_server, worlds => {
