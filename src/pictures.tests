@@ -1,4 +1,6 @@
 import keys
+import random
+import tasks
 import server/scenarios
 import ./newsroom { hire, post_picture, test_keys, with_server, withdraw }
 
@@ -40,3 +42,66 @@ test "another spelling of an address is refused, even once the picture is withdr
 }
 
 expect not is_web_address(each("", "https://", "http://a.example/b", "https://a.example/b c"))
+
+// ## Every spelling
+
+// Addresses are built from these, so the test knows their parts without reading one.
+const users: List<Text> = ["", "ann@", "Ann@", "ann:Pw@x@", "ann:Pw@X@"]
+const hosts: List<Text> = ["img.example", "cdn.example", "img.example.", "[2001:db8::a]"]
+const ports: List<Text> = ["", ":443"]
+
+const paths: List<Text> = [
+  "",
+  "/",
+  "/a.jpg",
+  "/A.jpg",
+  "/a@2x.jpg",
+  "/a@2X.jpg",
+  "/a%23b",
+  "/a%23c",
+  "?by=a@b",
+  "?by=a@B",
+  `\a.jpg`,
+  `\A.jpg`,
+  "/https://a.example",
+  "/https://A.example",
+]
+
+const fragments: List<Text> = ["", "#", "#2", "#a#B", "#@X/y?z"]
+
+test "a picture is refused just if its address has been filed, in any spelling" (seed: u64) {
+  var rng = random.new(seed)
+  with_server(() => {
+    rae = hire("rae", "reporter")
+    choices = [users, hosts, ports, paths, fragments]
+    var picks = [0; 5], filed = Set<Text>()
+    for _ in 0..40 {
+      // One part changes at a time, so that most addresses are close to an earlier one.
+      changed = rng.below(5)
+      picks[changed] = rng.below(choices[changed].size)
+      (user, host, rest) = (users[picks[0]], hosts[picks[1]], ports[picks[2]] + paths[picks[3]])
+      spelled_host = if rng.chance(0.5) { host.upper_ascii() } else { host }
+      url = "https://{user}{spelled_host}{rest}{fragments[picks[4]]}"
+
+      (reply, image) = (post_picture(rae, url), "{user}{host}{rest}")
+      if filed.has(image) {
+        expect reply.status() == 409 and reply.text_at("code") == "already_filed"
+      } else {
+        expect reply.status() == 201 and reply.text_at("url") == url
+      }
+
+      filed.add(image)
+    }
+  })
+}
+
+test "of reporters who file one image at once, one gets the record" {
+  with_server(() => {
+    reporters = ["rae", "sam", "tom"].map(name => hire(name, "reporter"))
+    statuses = simulate(only: [], () => tasks.map_index(3, i => {
+      post_picture(reporters[i], "https://img.example/a.jpg#{i}").status()
+    }))
+
+    expect statuses.sorted() == [201, 409, 409]
+  })
+}
