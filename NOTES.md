@@ -6,7 +6,6 @@
 - **Does withdrawing a photograph withdraw its stories?** Here it doesn't. They leave the picture slots, and stay everywhere else without the picture.
 - **What if a story could return to two slots of one page?** It can be a text slot's backup while its picture is withdrawn. Here it goes back to the picture slot that it left, and the text slot is refilled, even if an editor listed that backup in the meantime. So reinstating a picture can empty a slot that was edited after its withdrawal. If they made it the text slot's choice, it stays there.
 - **Should a story always return to a slot that nobody has edited?** Here there are two exceptions. A slot loses its choice for good if an editor chooses that story for another slot while it's held or its picture is withdrawn, even if they then undo that. And a pulled backup has no way back once the slot's choice has returned, even if the choice is then pulled again.
-- **Should a withdrawal cover other spellings of a picture's address?** Here it doesn't, so a reporter can file a withdrawn image again by adding `#` or changing the host's case. That's also the only way to correct a caption or a credit, since a picture record can't be edited.
 - **Will one story or picture ever be named on many thousands of pages,** as a standing backup in every box would? A withdrawal takes about 10 s for 60,000 pages, and longer if the database is remote. After 30 s it gets 503, and nothing is withdrawn. Meanwhile other editors wait, and if 14 of their requests are waiting on one server, so do its readers.
 - **Who delivers a newsletter?** Not this service. Sending one fixes what it carries and returns that, for a mailer to deliver at once. If the reply is lost and a story in it is pulled before the mailer retries, the retry is refused. The newsletter is then on record as sent though nobody got it, and an editor has to make another. The alternative is a second step, in which the mailer confirms delivery.
 - **Is a pending newsletter a secret?** Here, what's in it is. So a story that's only in a newsletter can't be read, even from a preview's link, until that's sent. All pages are numbered in one sequence, so a gap in the public ones' ids shows that some newsletter, box or deleted page was made.
@@ -23,6 +22,7 @@
 8. No public reply, count or refusal depends on a held or withdrawn story's words, or on what's in a pending newsletter.
 9. Readers can't open a story that no public slot has shown and no newsletter has carried, apart from those that an earlier version opened.
 10. Every card on a public page or box is for a story that readers can open at that moment.
+11. No picture is filed whose address is the same as another's, even if that one is withdrawn.
 
 ## Other rules
 - Choosing a story takes it from any slot of that page where it's only a backup. It's refused if another slot has chosen it and is showing it. If that slot can't show it now, the later choice wins, and that slot is left with its backups.
@@ -33,7 +33,7 @@
 - Until it opens, a story gets the same 404 as one that doesn't exist. It then stays open, even on no page, except while it's withdrawn or held.
 - A story that an earlier version opened, by its being named in a slot, stays open. If it's still held, it can be read from its release, even on no page.
 - Everyone in the newsroom can read everything, including held and withdrawn stories.
-- An address has one picture record, so that one withdrawal covers it.
+- Two addresses are the same if they match once everything from the first `#` is dropped and the host is in lower case. The host doesn't include a user name or a port, and a backslash ends it, as in a browser.
 - Withdrawing twice keeps the first reason. Reinstating clears it.
 - A backup that's filling a slot stays there, even if a better one becomes free. It only gives way to the slot's choice, or to a backup that was pulled from that slot and has been reinstated. That includes one that took the slot when a hold ended.
 - Once a slot's choice or an earlier backup is back, the backups that were pulled from it in the meantime are just backups again. Reinstating one doesn't return it there.

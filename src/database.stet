@@ -157,5 +157,28 @@ pub Migrations is db.Schema {
         create index run_by_story on run (story_id)
         """,
     ).block_rollback(),
+
+    // Two addresses are the same if `image_address` gives the same text. Its three parts are what
+    // comes before the host, the host, and the rest. A browser reads a backslash as a slash.
+    //
+    // Of the records that already share an address, only the first is in the index. Marking the
+    // others sets off `sent_picture_is_final`, which has to be checked before the index is made.
+    db.step(
+      "one_record_for_an_image",
+      """
+        create function image_address(url text) returns text language sql immutable as $$
+          select part[1] || lower(part[2] collate "C") || part[3]
+          from regexp_match(
+            split_part(url, '#', 1),
+            '^(https://(?:[^/?\\\\]*@)?)([[][^]/?\\\\]*]|[^:/?\\\\]*)(.*)$') as part
+        $$;
+        alter table picture add is_duplicate boolean not null default false;
+        set constraints all immediate;
+        update picture set is_duplicate = true
+          from (select id, min(id) over (partition by image_address(url)) as first_id from picture) filed
+          where filed.id = picture.id and filed.id <> filed.first_id;
+        create unique index picture_by_address on picture (image_address(url)) where not is_duplicate
+        """,
+    ),
   ]
 }

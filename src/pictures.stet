@@ -45,13 +45,14 @@ fn show_picture(_: SignedIn<Text>, id: PictureId) -> Picture {
   error.found(db.find<Picture>(access.pictures(), id))
 }
 
-// An address has one record, so that withdrawing it reaches every story that shows the image.
+// An address has one record, so that withdrawing it reaches every story that shows the image. The
+// index `picture_by_address` sees to that, and knows which spellings are the same address.
 fn add_picture(caller: SignedIn<Text>, edit tx: Tx, new: NewPicture) -> Created<Picture> {
   Created(
     tx.execute_one<Picture>("""
       insert into {access.pictures_filed_by(caller)} (url, caption, credit, filed_by)
       values ({new.url}, {new.caption}, {new.credit}, {access.account_id(caller)})
-      on conflict (url) do nothing returning *
+      on conflict do nothing returning *
       """)
       else fail error.conflict("that picture has been filed already", code: "already_filed")
   )

@@ -1,7 +1,11 @@
 import keys
 import random
 import tasks
+import server/db { Schema }
 import server/scenarios
+import server/test_db
+import ./database
+import ./main
 import ./newsroom { hire, post_picture, test_keys, with_server, withdraw }
 
 with scenarios
@@ -103,5 +107,31 @@ test "of reporters who file one image at once, one gets the record" {
     }))
 
     expect statuses.sorted() == [201, 409, 409]
+  })
+}
+
+// The second spelling of a.jpg has gone out in a newsletter, so the database guards that record.
+const rows_with_two_spellings: Sql = """
+  insert into picture (url, caption, credit, filed_by) values
+    ('https://img.example/a.jpg#1', '', '', 1), ('https://IMG.example/a.jpg#2', '', '', 1),
+    ('https://IMG.example/b.jpg#x', '', '', 1);
+  insert into story (headline, body, picture_id, filed_by) values ('Flood', '', 2, 1);
+  insert into page (kind, title, sent_at) values ('newsletter', 'Morning', now());
+  insert into sent_item (page_id, position, story_id, headline, picture_id) values (1, 1, 1, 'Flood', 2)
+  """
+
+test "an earlier version's records are all kept as they were, and none can be filed again" {
+  steps = database.Migrations.steps[..18]
+  test_db.run(main.main, steps, inserts: [rows_with_two_spellings], () => {
+    eve = hire("eve", "editor")
+    expect eve.get("/pictures").int_at("items.size") == 3
+    expect eve.get("/pictures/2").text_at("url") == "https://IMG.example/a.jpg#2"
+    expect withdraw(eve, "/pictures/1").status() == 200
+    expect not eve.get("/pictures/2").contains("withdrawn")
+    expect withdraw(eve, "/pictures/2").int_at("sent_newsletters.size") == 1
+
+    for url in ["img.example/a.jpg", "IMG.example/a.jpg#2", "img.example/b.jpg"] {
+      expect post_picture(eve, "https://{url}").text_at("code") == "already_filed"
+    }
   })
 }
