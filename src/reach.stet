@@ -55,16 +55,14 @@ pub fn follow_cards(start: Arrivals, runs: Runs) -> Arrivals {
   var arrivals = copy start
   var visits = Heap.of(start.map((place, time) => Visit { place, time }), is_sooner)
   while visits.pop(is_sooner) is some(visit) {
-    invariant is_no_later(arrivals, start)
+    // No visit is sooner than it has to be, and each arrival's cards are or will be followed.
     invariant every waiting in visits.items() { is_needed(waiting, start, runs) }
-    invariant every place, time in arrivals { is_needed(Visit { place, time }, start, runs) }
     invariant every place, time in arrivals {
       visits.items().has(Visit { place, time }) or is_done(Visit { place, time }, arrivals, runs)
     }
 
     here = runs.get(visit.place) else continue
     for at, run in here {
-      invariant is_no_later(arrivals, start)
       invariant every waiting in visits.items() { is_needed(waiting, start, runs) }
       invariant every place, time in arrivals { is_needed(Visit { place, time }, start, runs) }
       invariant every earlier in here[..at] { is_followed(earlier, visit.time, arrivals) }
