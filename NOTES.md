@@ -1,15 +1,7 @@
 # Notes
 
 ## Open questions
-- **What makes a picture usable?** Here, that it's attached to the story and isn't withdrawn. Licences that run out aren't tracked, so an editor withdraws such a picture.
-- **What makes a backup approved?** Here, that an editor listed it for that slot. There's no second sign-off.
-- **Does withdrawing a photograph withdraw its stories?** Here it doesn't. They leave the picture slots, and stay everywhere else without the picture.
-- **What if a story could return to two slots of one page?** It can be a text slot's backup while its picture is withdrawn. Here it goes back to the picture slot that it left, and the text slot is refilled, even if an editor listed that backup in the meantime. So reinstating a picture can empty a slot that was edited after its withdrawal. If they made it the text slot's choice, it stays there.
-- **Should a story always return to a slot that nobody has edited?** Here there are two exceptions. A slot loses its choice for good if an editor chooses that story for another slot while it's held or its picture is withdrawn, even if they then undo that. And a pulled backup has no way back once the slot's choice has returned, even if the choice is then pulled again.
-- **Will one story or picture ever be named on many thousands of pages,** as a standing backup in every box would? A withdrawal takes about 10 s for 60,000 pages, and longer if the database is remote. After 30 s it gets 503, and nothing is withdrawn. Meanwhile other editors wait, and if 14 of their requests are waiting on one server, so do its readers.
-- **Who delivers a newsletter?** Not this service. Sending one fixes what it carries and returns that, for a mailer to deliver at once. If the reply is lost and a story in it is pulled before the mailer retries, the retry is refused. The newsletter is then on record as sent though nobody got it, and an editor has to make another. The alternative is a second step, in which the mailer confirms delivery.
-- **Is a pending newsletter a secret?** Here, what's in it is. So a story that's only in a newsletter can't be read, even from a preview's link, until that's sent. All pages are numbered in one sequence, so a gap in the public ones' ids shows that some newsletter, box or deleted page was made.
-- **Is the overnight editor a role apart?** Here it isn't. Any editor may arrange, withdraw and reinstate, with nobody else's consent.
+- **Does it matter if a hold ends in the instant that a change is being saved?** Here a change counts from its last step, and readers get it at the commit. That's usually milliseconds later, but about 2 s on a chain of 100,000 boxes. If a story's hold ends in between, and the change takes it off its page, it can be read until the commit and is then closed. Copies of the server whose clocks differ can disagree for as long, around a release. The alternative is for readers to wait for editors' changes.
 
 ## Rules that must always hold
 1. A story that's withdrawn, or held for later, never appears in public or in a newsletter that goes out. Nor does a withdrawn picture.
@@ -33,7 +25,7 @@
 - Until it opens, a story gets the same 404 as one that doesn't exist. It then stays open, even on no page, except while it's withdrawn or held.
 - A story that an earlier version opened, by its being named in a slot, stays open. If it's still held, it can be read from its release, even on no page.
 - Everyone in the newsroom can read everything, including held and withdrawn stories.
-- Two addresses are the same if they match once everything from the first `#` is dropped and the host is in lower case. The host doesn't include a user name or a port, and a backslash ends it, as in a browser.
+- When pictures' addresses are compared, the host doesn't include a user name or a port, and a backslash ends it, as in a browser.
 - Withdrawing twice keeps the first reason. Reinstating clears it.
 - A backup that's filling a slot stays there, even if a better one becomes free. It only gives way to the slot's choice, or to a backup that was pulled from that slot and has been reinstated. That includes one that took the slot when a hold ended.
 - Once a slot's choice or an earlier backup is back, the backups that were pulled from it in the meantime are just backups again. Reinstating one doesn't return it there.
@@ -45,3 +37,15 @@
 - A picture's withdrawal lists the newsletters that showed it in a picture slot. A story's lists those that carried it in any slot.
 - Titles and story bodies are free text, so a withdrawal doesn't touch their mentions of a story. Nor does it remove an image from wherever it's hosted.
 - Every reply says `cache-control: no-store`, since a cached page would outlast a withdrawal.
+
+### Settled by the owner
+- A picture is usable if it's attached to the story and isn't withdrawn. Licences that run out aren't tracked, so an editor withdraws such a picture.
+- A backup is approved if an editor listed it for that slot. There's no second sign-off.
+- Withdrawing a photograph doesn't withdraw its stories. They leave the picture slots, and stay everywhere else without the picture.
+- A backup isn't an editor's choice. So a story leaves a text slot where it's only a backup when its picture is reinstated, and goes back to the picture slot that it left.
+- A story doesn't return to an unedited slot in two cases. A slot loses its choice for good if an editor chooses that story for another slot while it's held or its picture is withdrawn, even if they then undo that. And a pulled backup has no way back once the slot's choice has returned, even if the choice is then pulled again.
+- A picture record can't be edited, even to correct its caption or credit.
+- No story or picture needs to be named on more than a few thousand pages.
+- This service doesn't deliver newsletters, and the mailer doesn't confirm delivery. If a send's reply is lost and anything in it is pulled before the mailer retries, the retry is refused. The newsletter is then on record as sent though nobody got it, and an editor has to make another.
+- What's in a pending newsletter is a secret. So a story that's only there can't be read, even from a preview's link, until that's sent. All pages are numbered in one sequence, so a gap in the public ones' ids shows that some newsletter, box or deleted page was made.
+- The overnight editor isn't a role apart. Any editor may arrange, withdraw and reinstate, with nobody else's consent.

@@ -4,7 +4,7 @@ An HTTP publishing service on Postgres. Reporters file stories and pictures, and
 
 ## Running it
 
-`stet build` writes the program to tmp/main. It needs Postgres 14 or later, and creates its own tables. Several copies can share a database.
+`stet build` writes the program to tmp/main. It needs Postgres 14 or later, and creates its own tables. Several copies can share a database. To upgrade from a version that opened stories as soon as they were named, stop all of its copies first. It won't start again on that database.
 
     export ADMIN_TOKEN=$(openssl rand -hex 16)
     kit/bin/with-database tmp/main &
@@ -36,7 +36,7 @@ Each role may also do what those above it may. A `?` marks a field that can be l
 | Who | Route | Body, and what it does |
 |-|-|-|
 | Anyone | `GET /public/pages`, `/public/pages/:id` | Fronts and packages, with a card for each slot that has a story |
-| | `GET /public/stories/:id` | A story, with its related box |
+| | `GET /public/stories/:id` | A story, with its related box. It's 404 until readers could have seen its card, and while it's withdrawn or held |
 | Reporter | `POST /pictures` | `url`, `caption`, `credit` |
 | | `POST /stories` | `headline`, `body`, `picture_id?`, `held_until?` (an RFC 3339 time) |
 | | `GET /pictures`, `/stories`, `/pages`, and each with `/:id` | A page's slots have their `choice`, their `backups` and what they're `showing` |
@@ -54,6 +54,14 @@ Each role may also do what those above it may. A `?` marks a field that can be l
 A list takes `limit` and `after`, which is the last reply's `next`. `GET /healthz` is for a load balancer.
 
 A write that's repeated within a day with the same `idempotency-key` header gets its first reply, apart from a request for a token. It gets 409 `already_done` instead if that reply was over 1 MiB, or has a page that's since been deleted. So does a send, while anything that it carried is withdrawn or held. **A mailer should only deliver what a send replies,** since the record at `/newsletters/:id/sent` keeps withdrawn stories.
+
+Reinstating a picture takes its story back to the picture slot that it left, and out of any text slot of that page where it's only a backup, even one that was edited in the meantime. **To keep it in the text slot, make it that slot's choice.**
+
+## Limits
+
+A picture gets 409 `already_filed` if its address matches another record's, once everything from the first `#` is dropped and the host is in lower case. A record keeps its address as it was filed. **Any other difference makes another picture, which has to be withdrawn by itself,** even if it's the same image. That includes `?w=800`, `:443`, a `%` escape and the path's case. Two spellings that an earlier version accepted also stay as two records.
+
+A story or a picture can be named on up to a few thousand pages. More aren't refused, but a withdrawal takes about 10 s for 60,000, and longer if the database is remote. After 30 s it gets 503, and nothing is withdrawn. Meanwhile other editors wait, and if 14 of their requests are waiting on one server, so do its readers.
 
 Positions go from 1 to 100, and a slot has up to 20 backups. In characters, a body can have 100,000, a headline 300, a title or a credit 200, and a caption, a reason or a picture's https address 2,000.
 
@@ -84,6 +92,13 @@ Withdrawing and reinstating (src/reinstating.stet), on a page that's settled aro
 - A reinstated story only replaces another in a slot that has chosen it, or that it was pulled from. That doesn't cover reinstating a picture that several stories share.
 - An edit is only saved if it names no withdrawn story, no story twice, nothing without a usable picture in a picture slot, and not a box's own story. That check passes every other edit whose stories exist (src/arranging.stet).
 
+Opening stories (src/reach.stet), given when each page will show each card, and when the other stories can be read:
+
+- Each story is given a time to open that's no later than readers can first see its card, along any chain of boxes.
+- None is given an earlier time, and one whose card they can't come to is given none. So stories in each other's boxes don't open each other.
+
+Working out those cards' times, choosing the stories that a change affects, and saving and obeying the answers are only tested.
+
 Secrets (src/secrets.stet):
 
 - A page's or a box's cards are the same whatever a held or withdrawn story says, and whether or not it exists. Nor do they, or a story's own page, depend on a withdrawn picture.
@@ -91,21 +106,25 @@ Secrets (src/secrets.stet):
 ### Enforced by the compiler
 
 - Only src/repairs.stet can get a slot, a story's content or a picture for changing, which takes an editor. It lends them out between two settlings. That it settles the right pages is only tested.
+- Only src/openings.stet can call the functions that open a story, or set when it opens.
 - Every route for readers is in src/readers.stet.
 
 ### Checked by the database, on every write
 
 - No two slots of a page have the same choice.
+- No picture is filed with the same address as another, by the rule under Limits.
 - Account 1 has no stored token, so changing ADMIN_TOKEN ends its only one.
 - A sent newsletter and its items are never changed or deleted, and nor is the address, caption or credit of a picture that it showed. That no item is added later is only tested.
 
 ### Only tested
 
 - Loading the right slots and stories, saving what settling recorded, and that an edit replaces all that a slot had. Generated shifts hold every reply to the rules, on a front, a box and a pending newsletter, with deleted slots, new pictures and holds that end by the clock (src/night_shift.tests).
-- That a story stays closed until an editor has placed or sent it, that it then comes with its own body and its box, and that a held or withdrawn one gets the same 404 as one that doesn't exist. That a picture has the right caption and credit.
+- That readers of the whole server can open just the stories whose cards they could have seen, so that no card leads to a 404. A reader follows every link after each step of a generated night (src/openings.tests), and what a page is forecast to show is compared with later reads (src/layout.tests). NOTES.md asks about a hold that ends just as a change is saved.
+- Which addresses count as the same, and that an upgrade keeps the open stories and every picture record.
+- That a story comes with its own body and its box, and that a closed, held or withdrawn one gets the same 404 as one that doesn't exist. That a picture has the right caption and credit.
 - Catching up on holds, so that a backup keeps the slot that it got at its release. It's proved to leave each slot's choice and backups alone, and is compared with settling at every hour (src/layout.tests).
 - That no reply, count or refusal of the whole server tells a reader what's held, withdrawn or in a pending newsletter (src/secrets.tests). For newsletters and the list of pages, that's the only check. It leaves out how long a reply takes, and gaps in ids.
 - That a retried send gets no cards while one of them is withdrawn or held, and otherwise gets the same ones.
 - The reports, including the list of newsletters that have gone out.
 - Who may use each route, that a new token ends the last, and that a reporter changes no row that readers are shown. Editors who act at the same time, and crashes and lost replies during a withdrawal.
-- The largest inputs, on two real copies of the server (test/largest.py). Editors' changes take turns, so others wait for a withdrawal. On four cores that took 0.02 s for a dozen pages, and 1 to 3 s for 5,000 (slow/busy-desk.sh). NOTES.md says what happens far beyond that.
+- The largest inputs, on two real copies of the server (test/largest.py). Editors' changes take turns, so others wait for a withdrawal. On four cores that took 0.02 s for a dozen pages, and 1 to 3 s for 5,000 (slow/busy-desk.sh). Opening a chain of 5,000 boxes took under 0.1 s, and a story's read took under 0.01 s throughout.
