@@ -1,7 +1,7 @@
 # Notes
 
 ## Open questions
-- **Does it matter if a hold ends in the instant that a change is being saved?** Here a change counts from its last step, and readers get it at the commit. That's usually milliseconds later, but about 2 s on a chain of 100,000 boxes. If a story's hold ends in between, and the change takes it off its page, it can be read until the commit and is then closed. Copies of the server whose clocks differ can disagree for as long, around a release. The alternative is for readers to wait for editors' changes.
+None.
 
 ## Rules that must always hold
 1. A story that's withdrawn, or held for later, never appears in public or in a newsletter that goes out. Nor does a withdrawn picture.
@@ -15,6 +15,9 @@
 9. Readers can't open a story that no public slot has shown and no newsletter has carried, apart from those that an earlier version opened.
 10. Every card on a public page or box is for a story that readers can open at that moment.
 11. No picture is filed whose address is the same as another's, even if that one is withdrawn.
+12. Whatever is withdrawn has exactly one pull that hasn't ended, and what a pull recorded at its withdrawal never changes.
+13. The handover has exactly the pulls that haven't ended and have an `empty` slot or an uncorrected newsletter at that moment.
+14. Adding a stopgap changes no other slot, and never costs a pulled story its way back.
 
 ## Other rules
 - Choosing a story takes it from any slot of that page where it's only a backup. It's refused if another slot has chosen it and is showing it. If that slot can't show it now, the later choice wins, and that slot is left with its backups.
@@ -26,16 +29,20 @@
 - A story that an earlier version opened, by its being named in a slot, stays open. If it's still held, it can be read from its release, even on no page.
 - Everyone in the newsroom can read everything, including held and withdrawn stories.
 - When pictures' addresses are compared, the host doesn't include a user name or a port, and a backslash ends it, as in a browser.
-- Withdrawing twice keeps the first reason. Reinstating clears it.
+- Withdrawing twice keeps the first reason. Reinstating clears it from the story or picture, and its pull keeps it.
 - A backup that's filling a slot stays there, even if a better one becomes free. It only gives way to the slot's choice, or to a backup that was pulled from that slot and has been reinstated. That includes one that took the slot when a hold ended.
 - Once a slot's choice or an earlier backup is back, the backups that were pulled from it in the meantime are just backups again. Reinstating one doesn't return it there.
 - A reinstated story also fills any empty slot that lists it as a backup.
-- Any accepted edit of a slot counts as editing it, even one that keeps the backup that it's showing. An edit of another slot on the page doesn't.
+- Any accepted edit of a slot counts as editing it, even one that keeps the backup that it's showing. A stopgap doesn't, and nor does an edit of another slot on the page, even one that takes this slot's choice.
 - A hold and a withdrawal are separate, so ending one doesn't end the other. Holding a story that's already out takes it off its pages until its release.
 - A story has at most one related box, which is only public with that story, and can't name it.
 - A newsletter is never public, before or after it's sent. It goes out once, with its empty slots left out, and then has no slots and can't be edited or deleted.
 - A picture's withdrawal lists the newsletters that showed it in a picture slot. A story's lists those that carried it in any slot.
 - Titles and story bodies are free text, so a withdrawal doesn't touch their mentions of a story. Nor does it remove an image from wherever it's hosted.
+- A pull only follows the slots that its withdrawal changed. If its story was a spare backup, or was held, a slot that's empty for want of it isn't in that pull.
+- A stopgap stays among the slot's backups once the pulled story is back, until the slot is edited.
+- The pull of something that an earlier version withdrew has the headline at the upgrade as its label, since no earlier one was kept.
+- A correction can't be changed or removed. One for a page that doesn't exist, or isn't a sent newsletter, gets `not_listed`.
 - Every reply says `cache-control: no-store`, since a cached page would outlast a withdrawal.
 
 ### Settled by the owner
@@ -49,3 +56,4 @@
 - This service doesn't deliver newsletters, and the mailer doesn't confirm delivery. If a send's reply is lost and anything in it is pulled before the mailer retries, the retry is refused. The newsletter is then on record as sent though nobody got it, and an editor has to make another.
 - What's in a pending newsletter is a secret. So a story that's only there can't be read, even from a preview's link, until that's sent. All pages are numbered in one sequence, so a gap in the public ones' ids shows that some newsletter, box or deleted page was made.
 - The overnight editor isn't a role apart. Any editor may arrange, withdraw and reinstate, with nobody else's consent.
+- A hold that ends while a change is being saved doesn't matter, and readers don't wait for editors. So if that change takes the story off its page, the story can be read until the commit, and is then closed.
