@@ -228,3 +228,18 @@ pub fn sent_items() -> sql.Rows<SentItems> { SentItems.rows().read_only() }
 pub fn sent_items_for_editor(_: Editor) -> sql.Writable<SentItems, sql.Everyone> {
   SentItems.rows()
 }
+
+// ## Pulls
+
+pub type Pulls {}
+pub type PullId = Id<Pulls>
+Pulls is tables.Shared { name = "pull" }
+
+pub Pulls is row_ids.Table {
+  Key = Int
+  fn column() -> row_ids.Column { Pulls.whole().ids_in("id") }
+}
+
+pub fn pulls() -> sql.Rows<Pulls> { Pulls.rows().read_only() }
+pub fn open_pulls() -> sql.Rows<Pulls> { pulls().where("reinstated_at is null") }
+pub fn pulls_for_editor(_: Editor) -> sql.Writable<Pulls, sql.Everyone> { Pulls.rows() }

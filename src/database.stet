@@ -180,5 +180,61 @@ pub Migrations is db.Schema {
         create unique index picture_by_address on picture (image_address(url)) where not is_duplicate
         """,
     ),
+
+    // Pulls are listed by their ids, so those that are added here get them in the order of their
+    // times. An older build would withdraw and reinstate without them.
+    db.step(
+      "create_pull",
+      """
+        create table pull (
+          id bigserial primary key,
+          story_id bigint references story,
+          picture_id bigint references picture,
+          label text not null,
+          reason text not null,
+          withdrawn_at timestamptz not null,
+          withdrawn_by bigint not null references account,
+          reinstated_at timestamptz,
+          reinstated_by bigint references account,
+          check (num_nulls(story_id, picture_id) = 1),
+          check (num_nulls(reinstated_at, reinstated_by) in (0, 2)));
+        create unique index open_pull_by_story on pull (story_id) where reinstated_at is null;
+        create unique index open_pull_by_picture on pull (picture_id) where reinstated_at is null;
+        insert into pull (story_id, picture_id, label, reason, withdrawn_at, withdrawn_by)
+          select id, null, headline, withdrawal_reason, withdrawn_at, withdrawn_by
+          from story where withdrawn_at is not null
+          union all
+          select null, id, caption, withdrawal_reason, withdrawn_at, withdrawn_by
+          from picture where withdrawn_at is not null
+          order by withdrawn_at, 1, 2
+        """,
+    ).block_rollback(),
+    db_rules.always(
+      "withdrawn_story_has_a_pull",
+      "story",
+      """
+        (withdrawn_at is not null)
+          = exists (select 1 from pull where story_id = story.id and reinstated_at is null)
+        """,
+    ),
+    db_rules.always(
+      "withdrawn_picture_has_a_pull",
+      "picture",
+      """
+        (withdrawn_at is not null)
+          = exists (select 1 from pull where picture_id = picture.id and reinstated_at is null)
+        """,
+    ),
+    db_rules.on_update(
+      "pull_can_only_end",
+      "pull",
+      """
+        old.reinstated_at is null
+          and (new.id, new.story_id, new.picture_id, new.label, new.reason, new.withdrawn_at, new.withdrawn_by)
+            is not distinct from
+            (old.id, old.story_id, old.picture_id, old.label, old.reason, old.withdrawn_at, old.withdrawn_by)
+        """,
+    ),
+    db_rules.on_delete("pull_is_kept", "pull", "false"),
   ]
 }

@@ -14,6 +14,7 @@ import ./arranging
 import ./database
 import ./newsletters
 import ./pictures
+import ./pulls
 import ./readers
 import ./stories
 import ./withdrawals
@@ -23,6 +24,7 @@ fn add_routes(edit router: http.Router<Text>) {
   pictures.add_routes(edit router)
   stories.add_routes(edit router)
   withdrawals.add_routes(edit router)
+  pulls.add_routes(edit router)
   arranging.add_routes(edit router)
   readers.add_routes(edit router)
   newsletters.add_routes(edit router)

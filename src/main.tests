@@ -178,7 +178,7 @@ fn set_up_desk(name: Str) -> Customer {
       (editor, "POST /accounts/*"),
     ],
 
-    // All that readers are shown comes from these rows.
+    // All that readers are shown comes from these rows, and so does the record of pulls.
     never_changes: [
       ([reporter], "select * from story where (is_approved or opens_at is not null)"),
       (
@@ -188,6 +188,7 @@ fn set_up_desk(name: Str) -> Customer {
       ([reporter], "select * from page"),
       ([reporter], "select * from slot"),
       ([reporter], "select * from backup"),
+      ([reporter], "select * from pull"),
     ],
   }
 }
@@ -213,7 +214,7 @@ test "a stranger can't read the newsroom's own routes, which show what's held an
     _ = set_up_desk("city")
     for path in [
       "/stories", "/stories/1", "/pictures", "/pictures/1", "/pages", "/pages/1",
-      "/newsletters/4/sent",
+      "/newsletters/4/sent", "/pulls", "/pulls/1",
     ] {
       expect admin().get(path).status() == 200 and anonymous().get(path).status() == 401
     }

@@ -137,3 +137,8 @@ pub fn sent_newsletters(report: Reply) -> List<Int> {
     at => report.int_at("sent_newsletters.{at}.id"),
   )
 }
+
+// The ids in one page of a list.
+pub fn item_ids(list: Reply) -> List<Int> {
+  List.filled_by(list.int_at("items.size"), at => list.int_at("items.{at}.id"))
+}

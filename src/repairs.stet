@@ -62,7 +62,7 @@ pub fn change_picture<E>(
   )
 }
 
-type Subject = story(StoryId) | picture(PictureId)
+pub type Subject = story(StoryId) | picture(PictureId)
 
 // Makes a change to a story or a picture, which mustn't add or remove a slot. Fails with 404 if
 // there's no such subject.

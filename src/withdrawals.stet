@@ -1,9 +1,11 @@
 // Editors withdraw stories and pictures, and reinstate them. Doing either twice changes nothing.
+import format { Flat }
 import json { Json }
 import server/db { Tx }
 import server/http
 import server/verbs { Verbs }
-import ./access { Editor, PictureId, StoryId }
+import ./access { Editor, PictureId, PullId, StoryId }
+import ./pulls
 import ./repairs { Report }
 
 pub fn add_routes(edit router: http.Router<Text>) {
@@ -16,34 +18,49 @@ pub fn add_routes(edit router: http.Router<Text>) {
 type Reason = Text where it.char_count() <= 2000
 data Withdrawal is Json { reason: Reason = "" }
 
-fn withdraw_story(editor: Editor, edit tx: Tx, id: StoryId, withdrawal: Withdrawal) -> Report {
-  repairs.change_story(editor, edit tx, id, (same, story) => same.execute("""
+data Withdrawn is Json { report: Flat<Report>, pull_id: PullId }
+
+data Reinstated { report: Flat<Report>, pull_id: PullId? }
+Reinstated is Json { writes_null = true }
+
+// SQL's now() is from before the editor's turn came, so it could put pulls' times out of order.
+fn withdraw_story(editor: Editor, edit tx: Tx, id: StoryId, withdrawal: Withdrawal) -> Withdrawn {
+  report = repairs.change_story(editor, edit tx, id, (same, story) => same.execute("""
     update {story}
-    set withdrawn_at = now(), withdrawn_by = {access.account_id(editor.caller)},
+    set withdrawn_at = {Clock.now()}, withdrawn_by = {access.account_id(editor.caller)},
       withdrawal_reason = {withdrawal.reason}
     where id = {id} and withdrawn_at is null
     """))
+  Withdrawn { pull_id: pulls.start(editor, edit tx, :story(id)), report: Flat(report) }
 }
 
-fn reinstate_story(editor: Editor, edit tx: Tx, id: StoryId) -> Report {
-  repairs.change_story(editor, edit tx, id, (same, story) => same.execute("""
+fn reinstate_story(editor: Editor, edit tx: Tx, id: StoryId) -> Reinstated {
+  report = repairs.change_story(editor, edit tx, id, (same, story) => same.execute("""
     update {story}
     set withdrawn_at = null, withdrawn_by = null, withdrawal_reason = null where id = {id}
     """))
+  Reinstated { report: Flat(report), pull_id: pulls.end(editor, edit tx, :story(id)) }
 }
 
-fn withdraw_picture(editor: Editor, edit tx: Tx, id: PictureId, withdrawal: Withdrawal) -> Report {
-  repairs.change_picture(editor, edit tx, id, (same, picture) => same.execute("""
+fn withdraw_picture(
+  editor: Editor,
+  edit tx: Tx,
+  id: PictureId,
+  withdrawal: Withdrawal,
+) -> Withdrawn {
+  report = repairs.change_picture(editor, edit tx, id, (same, picture) => same.execute("""
     update {picture}
-    set withdrawn_at = now(), withdrawn_by = {access.account_id(editor.caller)},
+    set withdrawn_at = {Clock.now()}, withdrawn_by = {access.account_id(editor.caller)},
       withdrawal_reason = {withdrawal.reason}
     where id = {id} and withdrawn_at is null
     """))
+  Withdrawn { pull_id: pulls.start(editor, edit tx, :picture(id)), report: Flat(report) }
 }
 
-fn reinstate_picture(editor: Editor, edit tx: Tx, id: PictureId) -> Report {
-  repairs.change_picture(editor, edit tx, id, (same, picture) => same.execute("""
+fn reinstate_picture(editor: Editor, edit tx: Tx, id: PictureId) -> Reinstated {
+  report = repairs.change_picture(editor, edit tx, id, (same, picture) => same.execute("""
     update {picture}
     set withdrawn_at = null, withdrawn_by = null, withdrawal_reason = null where id = {id}
     """))
+  Reinstated { report: Flat(report), pull_id: pulls.end(editor, edit tx, :picture(id)) }
 }

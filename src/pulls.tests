@@ -1,0 +1,123 @@
+import keys
+import tasks
+import server/db { Schema }
+import server/scenarios { Reply, move_clock }
+import server/test_db
+import ./database
+import ./main
+import ./newsroom {
+  file_picture, file_story, hire, item_ids, reinstate, test_keys, with_server, withdraw,
+}
+
+with scenarios
+with Keys, keys.KeyChecks = test_keys()
+
+// ## The record
+
+test "a pull keeps who withdrew what and why, and the next withdrawal starts another" {
+  with_server(() => {
+    (eve, ned) = (hire("eve", "editor"), hire("ned", "editor"))
+    _ = file_story(eve, "Flood", file_picture(eve, "quay"))
+    (path, label, subject, other) = each(
+      ("/stories/1", "Flood", "story_id", "picture_id"),
+      ("/pictures/1", "The quay", "picture_id", "story_id"),
+    )
+
+    expect reinstate(eve, path).json_at("pull_id") == "null"
+    expect eve.get("/pulls/1").status() == 404
+    expect eve.post("{path}/withdraw", `{"reason":"Legal"}`).int_at("pull_id") == 1
+    expect ned.post("{path}/withdraw", `{"reason":"Again"}`).int_at("pull_id") == 1
+    open = eve.get("/pulls/1")
+    expect open.json_at("reinstated_at") == "null" and open.json_at("reinstated_by") == "null"
+    withdrawn_at = eve.get(path).text_at("withdrawn_at")
+
+    expect eve.patch("/stories/1", `{"headline":"Tide"}`).status() == 200
+    move_clock(1h)
+    expect reinstate(ned, path).int_at("pull_id") == 1
+    expect reinstate(eve, path).json_at("pull_id") == "null"
+    expect withdraw(ned, path).int_at("pull_id") == 2
+    ended = eve.get("/pulls/1")
+    expect ended.text_at("reinstated_at").starts_with("2027-03-01T10:00")
+    expect ended.int_at("reinstated_by") == 3
+    for pull in [open, ended] {
+      expect pull.int_at(subject) == 1 and pull.json_at(other) == "null"
+      expect pull.text_at("label") == label and pull.text_at("reason") == "Legal"
+      expect pull.text_at("withdrawn_at") == withdrawn_at and pull.int_at("withdrawn_by") == 2
+    }
+
+    first = eve.get("/pulls?limit=1")
+    expect item_ids(first) == [2]
+    expect item_ids(eve.get("/pulls?after={first.text_at("next")}")) == [1]
+  })
+}
+
+test "editors who withdraw one story at once get the same pull" {
+  with_server(() => {
+    editors = [hire("eve", "editor"), hire("ned", "editor")]
+    path = "/stories/{file_story(editors[0], "Libel")}"
+    reports = simulate(only: [], () => tasks.map_index(2, i => withdraw(editors[i], path)))
+    expect reports.map(report => report.int_at("pull_id")) == [1, 1]
+    expect item_ids(editors[0].get("/pulls")) == [1]
+  })
+}
+
+test "the database keeps one open pull for whatever is withdrawn, and won't rewrite it" {
+  with_server(() => {
+    eve = hire("eve", "editor")
+    for name in ["a", "b"] { _ = file_story(eve, name, file_picture(eve, name)) }
+    for path in ["/stories/1", "/pictures/1", "/stories/2"] { _ = withdraw(eve, path) }
+    _ = reinstate(eve, "/stories/2")
+
+    expect is_refused(
+      "update story set withdrawn_at = now(), withdrawn_by = 1, withdrawal_reason = ''"
+    )
+    expect is_refused(
+      "update picture set withdrawn_at = now(), withdrawn_by = 1, withdrawal_reason = ''"
+    )
+    expect is_refused("update pull set reinstated_at = now(), reinstated_by = 1 where id = 1")
+    expect is_refused("update pull set reinstated_at = now(), reinstated_by = 1 where id = 2")
+    expect is_refused("""
+      insert into pull (story_id, label, reason, withdrawn_at, withdrawn_by) values (1, '', '', now(), 1)
+      """)
+    expect is_refused("update pull set reason = 'Other' where id = 1")
+    expect is_refused("update pull set reinstated_by = 1 where id = 3")
+    expect is_refused("delete from pull where id = 3")
+    expect not is_refused("update story set headline = 'Other'")
+  })
+}
+
+fn is_refused(statement: sql.Statement) -> Bool {
+  with db.Pool = db.new_pool(), db.Db = test_db.of_scene() {
+    _ = db.execute(statement) catch error.Error(_) { return true }
+  }
+
+  false
+}
+
+// Story 2 was withdrawn first, then the picture, and then story 1.
+const rows_before_pulls: Sql = """
+  insert into account (name, role) values ('eve', 'editor');
+  insert into picture (url, caption, credit, filed_by, withdrawn_at, withdrawn_by, withdrawal_reason)
+    values ('https://img.example/a.jpg', 'The quay', '', 1, '2027-02-02T00:00:00Z', 1, 'Licence');
+  insert into story (headline, body, filed_by, withdrawn_at, withdrawn_by, withdrawal_reason) values
+    ('Libel', '', 1, '2027-02-03T00:00:00Z', 2, 'Legal'), ('Hoax', '', 1, '2027-02-01T00:00:00Z', 1, ''),
+    ('Vote', '', 1, null, null, null);
+  insert into page (kind, title) values ('front', 'Home');
+  insert into slot (page_id, position, kind, choice_id) values (1, 1, 'text', 1)
+  """
+
+test "whatever an earlier version withdrew gets a pull, in the order of their times" {
+  steps = database.Migrations.steps[..20]
+  test_db.run(main.main, steps, inserts: [rows_before_pulls], () => {
+    ned = hire("ned", "editor")
+    expect item_ids(ned.get("/pulls")) == [3, 2, 1]
+    (quay, libel) = (ned.get("/pulls/2"), ned.get("/pulls/3"))
+    expect quay.text_at("label") == "The quay" and quay.text_at("reason") == "Licence"
+    expect libel.text_at("label") == "Libel" and libel.text_at("reason") == "Legal"
+    expect libel.text_at("withdrawn_at") == "2027-02-03T00:00:00.000Z"
+    expect libel.int_at("withdrawn_by") == 2
+
+    expect withdraw(ned, "/pictures/1").int_at("pull_id") == 2
+    expect reinstate(ned, "/stories/1").int_at("pull_id") == 3
+  })
+}
