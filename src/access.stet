@@ -243,3 +243,13 @@ pub Pulls is row_ids.Table {
 pub fn pulls() -> sql.Rows<Pulls> { Pulls.rows().read_only() }
 pub fn open_pulls() -> sql.Rows<Pulls> { pulls().where("reinstated_at is null") }
 pub fn pulls_for_editor(_: Editor) -> sql.Writable<Pulls, sql.Everyone> { Pulls.rows() }
+
+pub type PullChanges {}
+PullChanges is tables.Shared { name = "pull_change" }
+
+pub fn pull_changes() -> sql.Rows<PullChanges> { PullChanges.rows().read_only() }
+
+// Those of a pull that has ended are final.
+pub fn open_pull_changes(_: Editor) -> sql.Writable<PullChanges, sql.Everyone> {
+  PullChanges.rows().where("final_state is null")
+}

@@ -8,6 +8,7 @@ import server/verbs { Verbs }
 import ./access { Editor, PageId, PageToChange, StoryId }
 import ./layout { Facts, Slot, SlotKind }
 import ./pages { Page, PageKind }
+import ./pull_changes
 import ./repairs
 
 pub fn add_routes(edit router: http.Router<Text>) {
@@ -84,6 +85,7 @@ fn no_such_story(id: StoryId) -> error.Error {
 fn delete_page(editor: Editor, edit tx: Tx, id: PageId) {
   page = pages.find_unsent(edit tx, id)
   repairs.clear_page(editor, edit tx, page, Clock.now())
+  pull_changes.mark_page_gone(editor, edit tx, id)
   tx.must_change("delete from {access.pages_for_editor(editor)} where id = {id}")
 }
 
@@ -124,6 +126,7 @@ fn set_slot(
     replace_slot(edit same, rows, id, slot)
   })
 
+  pull_changes.mark_slot_edited(editor, edit tx, id, position)
   view(edit tx, page, now)
 }
 
@@ -201,4 +204,6 @@ fn delete_slot(editor: Editor, edit tx: Tx, id: PageId, position: Position) {
   repairs.change_page(editor, edit tx, page, Clock.now(), (same, rows) => {
     same.must_change("delete from {rows.slots} where position = {position}")
   })
+
+  pull_changes.mark_slot_gone(editor, edit tx, id, position)
 }

@@ -236,5 +236,34 @@ pub Migrations is db.Schema {
         """,
     ),
     db_rules.on_delete("pull_is_kept", "pull", "false"),
+
+    // A change outlasts its page, so it has no foreign key to that.
+    db.step(
+      "create_pull_change",
+      """
+        create table pull_change (
+          pull_id bigint not null references pull,
+          page_id bigint not null,
+          position integer not null,
+          before_id bigint references story,
+          reported text not null,
+          fate text not null,
+          final_state text,
+          final_showing_id bigint references story,
+          primary key (pull_id, page_id, position));
+        create index open_pull_change_by_slot on pull_change (page_id, position)
+          where final_state is null
+        """,
+    ),
+    db_rules.on_update(
+      "pull_change_is_as_reported",
+      "pull_change",
+      """
+        old.final_state is null
+          and (new.pull_id, new.page_id, new.position, new.before_id, new.reported)
+            is not distinct from (old.pull_id, old.page_id, old.position, old.before_id, old.reported)
+        """,
+    ),
+    db_rules.on_delete("pull_change_is_kept", "pull_change", "false"),
   ]
 }

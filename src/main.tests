@@ -189,6 +189,7 @@ fn set_up_desk(name: Str) -> Customer {
       ([reporter], "select * from slot"),
       ([reporter], "select * from backup"),
       ([reporter], "select * from pull"),
+      ([reporter], "select * from pull_change"),
     ],
   }
 }

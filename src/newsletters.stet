@@ -9,6 +9,7 @@ import ./access { Editor, PageId, PictureId, Role, StoryId }
 import ./cards { Card, Photo }
 import ./openings
 import ./pages { Page }
+import ./pull_changes
 import ./repairs
 
 pub fn add_routes(edit router: http.Router<Text>) {
@@ -94,6 +95,7 @@ fn send(sender: Sender, edit tx: Tx, id: PageId) -> Edition {
 
   // With no slots, it has nothing for a later withdrawal to repair.
   repairs.clear_page(editor, edit tx, page, now)
+  pull_changes.mark_page_gone(editor, edit tx, id)
   tx.must_change("update {access.pages_for_editor(editor)} set sent_at = {now} where id = {id}")
   Edition { page: Page { ..page, sent_at: now }, cards: carried }
 }

@@ -1,7 +1,9 @@
 // Helpers for the scenes, which run the real server beside an empty database, on a simulated
 // network and clock. The clock starts on 2027-03-01, just after 09:00 UTC.
+import error
 import json
 import keys { FakeKeys }
+import sql
 import server/db { Schema }
 import server/scenarios { Reply, TestClient, anonymous, as_user }
 import server/test_db
@@ -141,4 +143,20 @@ pub fn sent_newsletters(report: Reply) -> List<Int> {
 // The ids in one page of a list.
 pub fn item_ids(list: Reply) -> List<Int> {
   List.filled_by(list.int_at("items.size"), at => list.int_at("items.{at}.id"))
+}
+
+// The state of each of a pull's changes and what its slot is showing, as in "filled 2".
+pub fn states(reply: Reply, list: Str = "changes") -> List<Text> {
+  List.filled_by(reply.int_at("{list}.size"), at => {
+    "{reply.text_at("{list}.{at}.state")} {reply.json_at("{list}.{at}.showing")}"
+  })
+}
+
+// Sends a write straight to the scene's database.
+pub fn is_refused(statement: sql.Statement) -> Bool {
+  with db.Pool = db.new_pool(), db.Db = test_db.of_scene() {
+    _ = db.execute(statement) catch error.Error(_) { return true }
+  }
+
+  false
 }

@@ -58,12 +58,18 @@ pub fn contents(edit tx: Tx, id: PageId, now: Moment) -> Contents {
 
 // In the page's order, as they were last settled. A hold may have ended since.
 pub fn stored_slots(edit tx: Tx, page_id: PageId) -> List<Slot> {
-  tx.all<Slot>("""
-    select position, kind, choice_id, stand_ins, array(
+  load_slots(edit tx, access.slots().where("page_id = {page_id}")).map(placed => placed.slot)
+}
+
+data PlacedSlot is Row { page_id: PageId, slot: Slot }
+
+fn load_slots(edit tx: Tx, rows: sql.Rows<access.Slots>) -> List<PlacedSlot> {
+  tx.all<PlacedSlot>("""
+    select page_id, position, kind, choice_id, stand_ins, array(
       select story_id from {access.backups()}
       where backup.page_id = slot.page_id and backup.position = slot.position order by rank
     ) as backups
-    from {access.slots()} where page_id = {page_id} order by position
+    from {rows} order by page_id, position
     """)
 }
 
@@ -83,14 +89,15 @@ pub fn facts_about(edit tx: Tx, ids: [StoryId], now: Moment) -> Facts {
     select id, headline, withdrawn_at is not null as is_withdrawn, held_until, picture_id
     from {access.stories()} where id = any({ids})
     """)
-  pictures = Map.of(
-    tx.all<Picture>("""
-      select id, url, caption, credit, withdrawn_at is not null as is_withdrawn
-      from {access.pictures()} where id = any({rows.filter_map(row => row.picture_id)})
-      """),
-    picture => (picture.id, picture),
-  )
+  pictures = tx.all<Picture>("""
+    select id, url, caption, credit, withdrawn_at is not null as is_withdrawn
+    from {access.pictures()} where id = any({rows.filter_map(row => row.picture_id)})
+    """)
+  facts_from(rows, pictures, now)
+}
 
+fn facts_from(rows: [StoryRow], their_pictures: [Picture], now: Moment) -> Facts {
+  pictures = Map.of(their_pictures, picture => (picture.id, picture))
   var stories = Map<StoryId, Story>()
   for row in rows {
     stories[row.id] = Story {
@@ -106,4 +113,43 @@ pub fn facts_about(edit tx: Tx, ids: [StoryId], now: Moment) -> Facts {
 
 pub fn facts_for(edit tx: Tx, slots: [Slot], now: Moment) -> Facts {
   facts_about(edit tx, slots.flat_map(slot => slot.stories()), now)
+}
+
+// ## Many pages at once
+
+// Even if they're all full, this many fit in a request's memory.
+const pages_per_batch = 100
+
+// The story in each slot of these pages that has one, by its page and its position. That's what
+// `contents` would give for each, in far fewer statements.
+pub fn shown_on(edit tx: Tx, ids: [PageId], now: Moment) -> Map<(PageId, Int), StoryId> {
+  var shown = Map<(PageId, Int), StoryId>()
+  for batch in Set.of(ids).keys().chunks(pages_per_batch) {
+    rows = load_slots(edit tx, access.slots().where("page_id = any({batch})"))
+    named = wordless_facts(edit tx, Set.of(rows.flat_map(row => row.slot.stories())).keys(), now)
+    for on_page in rows.chunks_by(row => row.page_id) {
+      // Catching up goes through every hold that it's given, so it only gets this page's stories.
+      slots = on_page.map(row => row.slot)
+      stories = Map.of(slots.flat_map(slot => slot.stories()), id => (id, copy named.story(id)))
+      facts = Facts { now, stories }
+      for at, story in layout.line_up(layout.catch_up(slots, facts), facts) {
+        if story is some(id) { shown[(on_page[at].page_id, slots[at].position)] = id }
+      }
+    }
+  }
+
+  shown
+}
+
+// Facts whose texts are all empty. No lineup depends on those, and one page's can take 25 MB.
+fn wordless_facts(edit tx: Tx, ids: [StoryId], now: Moment) -> Facts {
+  rows = tx.all<StoryRow>("""
+    select id, '' as headline, withdrawn_at is not null as is_withdrawn, held_until, picture_id
+    from {access.stories()} where id = any({ids})
+    """)
+  pictures = tx.all<Picture>("""
+    select id, '' as url, '' as caption, '' as credit, withdrawn_at is not null as is_withdrawn
+    from {access.pictures()} where id = any({rows.filter_map(row => row.picture_id)})
+    """)
+  facts_from(rows, pictures, now)
 }

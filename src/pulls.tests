@@ -6,7 +6,7 @@ import server/test_db
 import ./database
 import ./main
 import ./newsroom {
-  file_picture, file_story, hire, item_ids, reinstate, test_keys, with_server, withdraw,
+  file_picture, file_story, hire, is_refused, item_ids, reinstate, test_keys, with_server, withdraw,
 }
 
 with scenarios
@@ -84,14 +84,6 @@ test "the database keeps one open pull for whatever is withdrawn, and won't rewr
     expect is_refused("delete from pull where id = 3")
     expect not is_refused("update story set headline = 'Other'")
   })
-}
-
-fn is_refused(statement: sql.Statement) -> Bool {
-  with db.Pool = db.new_pool(), db.Db = test_db.of_scene() {
-    _ = db.execute(statement) catch error.Error(_) { return true }
-  }
-
-  false
 }
 
 // Story 2 was withdrawn first, then the picture, and then story 1.

@@ -1,11 +1,10 @@
 // Editors withdraw stories and pictures, and reinstate them. Doing either twice changes nothing.
-import format { Flat }
 import json { Json }
 import server/db { Tx }
 import server/http
 import server/verbs { Verbs }
-import ./access { Editor, PictureId, PullId, StoryId }
-import ./pulls
+import ./access { Editor, PictureId, StoryId }
+import ./pulls { Reinstated, Withdrawn }
 import ./repairs { Report }
 
 pub fn add_routes(edit router: http.Router<Text>) {
@@ -18,11 +17,6 @@ pub fn add_routes(edit router: http.Router<Text>) {
 type Reason = Text where it.char_count() <= 2000
 data Withdrawal is Json { reason: Reason = "" }
 
-data Withdrawn is Json { report: Flat<Report>, pull_id: PullId }
-
-data Reinstated { report: Flat<Report>, pull_id: PullId? }
-Reinstated is Json { writes_null = true }
-
 // SQL's now() is from before the editor's turn came, so it could put pulls' times out of order.
 fn withdraw_story(editor: Editor, edit tx: Tx, id: StoryId, withdrawal: Withdrawal) -> Withdrawn {
   report = repairs.change_story(editor, edit tx, id, (same, story) => same.execute("""
@@ -31,7 +25,7 @@ fn withdraw_story(editor: Editor, edit tx: Tx, id: StoryId, withdrawal: Withdraw
       withdrawal_reason = {withdrawal.reason}
     where id = {id} and withdrawn_at is null
     """))
-  Withdrawn { pull_id: pulls.start(editor, edit tx, :story(id)), report: Flat(report) }
+  pulls.start(editor, edit tx, :story(id), report)
 }
 
 fn reinstate_story(editor: Editor, edit tx: Tx, id: StoryId) -> Reinstated {
@@ -39,7 +33,7 @@ fn reinstate_story(editor: Editor, edit tx: Tx, id: StoryId) -> Reinstated {
     update {story}
     set withdrawn_at = null, withdrawn_by = null, withdrawal_reason = null where id = {id}
     """))
-  Reinstated { report: Flat(report), pull_id: pulls.end(editor, edit tx, :story(id)) }
+  pulls.end(editor, edit tx, :story(id), report)
 }
 
 fn withdraw_picture(
@@ -54,7 +48,7 @@ fn withdraw_picture(
       withdrawal_reason = {withdrawal.reason}
     where id = {id} and withdrawn_at is null
     """))
-  Withdrawn { pull_id: pulls.start(editor, edit tx, :picture(id)), report: Flat(report) }
+  pulls.start(editor, edit tx, :picture(id), report)
 }
 
 fn reinstate_picture(editor: Editor, edit tx: Tx, id: PictureId) -> Reinstated {
@@ -62,5 +56,5 @@ fn reinstate_picture(editor: Editor, edit tx: Tx, id: PictureId) -> Reinstated {
     update {picture}
     set withdrawn_at = null, withdrawn_by = null, withdrawal_reason = null where id = {id}
     """))
-  Reinstated { report: Flat(report), pull_id: pulls.end(editor, edit tx, :picture(id)) }
+  pulls.end(editor, edit tx, :picture(id), report)
 }

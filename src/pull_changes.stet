@@ -1,0 +1,123 @@
+// The slots that a pull's withdrawal changed, and what has become of each.
+//
+// Edits and deletions are recorded as they're made. What a slot shows can change by the clock, so
+// that's worked out on each read, until the pull ends.
+import format { Flat }
+import json { Json }
+import sql { Row }
+import server/db { Tx }
+import server/row_ids
+import ./access { Editor, PageId, PullId, StoryId }
+import ./pages
+import ./repairs { SlotChange }
+
+// What editors have done to the slot since the withdrawal.
+type Fate = untouched | edited | gone
+Fate is Row
+
+pub type State = gone | edited | as_before | empty | filled
+pub State is Json
+State is Row
+
+fn state_of(fate: Fate, before: StoryId?, showing: StoryId?) -> State {
+  match fate {
+    :gone => :gone
+    :edited => :edited
+    :untouched if showing == before => :as_before
+    :untouched if showing is none => :empty
+    :untouched => :filled
+  }
+}
+
+data StoredChange is Row {
+  pull_id: PullId,
+  page_id: PageId,
+  position: Int,
+  before_id: StoryId?,
+  reported: json.AsText<SlotChange>,
+  fate: Fate = :untouched,
+
+  // These are set as the pull ends.
+  final_state: State? = none,
+  final_showing_id: StoryId? = none,
+}
+
+pub data PullChange { reported: Flat<SlotChange>, state: State, showing: StoryId? }
+pub PullChange is Json { writes_null = true }
+
+// It's part of its pull and outlasts its page, so a deleted page mustn't stop a repeated request.
+pub PullChange is row_ids.Searchable { skip reported }
+
+// ## Recording
+
+pub fn record(editor: Editor, edit tx: Tx, pull_id: PullId, changes: [SlotChange]) {
+  _ = tx.insert_all(
+    access.open_pull_changes(editor),
+    changes.map(change => StoredChange {
+      pull_id,
+      page_id: change.page.id,
+      position: change.position,
+      before_id: change.before?.id,
+      reported: json.AsText(change),
+    }),
+  )
+}
+
+pub fn mark_slot_edited(editor: Editor, edit tx: Tx, page_id: PageId, position: Int) {
+  tx.execute("""
+    update {access.open_pull_changes(editor)} set fate = 'edited'
+    where page_id = {page_id} and position = {position} and fate = 'untouched'
+    """)
+}
+
+pub fn mark_slot_gone(editor: Editor, edit tx: Tx, page_id: PageId, position: Int) {
+  tx.execute("""
+    update {access.open_pull_changes(editor)} set fate = 'gone'
+    where page_id = {page_id} and position = {position} and fate <> 'gone'
+    """)
+}
+
+pub fn mark_page_gone(editor: Editor, edit tx: Tx, page_id: PageId) {
+  tx.execute("""
+    update {access.open_pull_changes(editor)} set fate = 'gone'
+    where page_id = {page_id} and fate <> 'gone'
+    """)
+}
+
+// Fixes each of the pull's changes as it is now, and returns them.
+pub fn finalize(editor: Editor, edit tx: Tx, pull_id: PullId, now: Moment) -> List<PullChange> {
+  changes = of_pull(edit tx, pull_id, now)
+  for PullChange { reported, state, showing } in changes {
+    SlotChange { page, position, .. } = reported.value
+    tx.execute("""
+      update {access.open_pull_changes(editor)}
+      set final_state = {state}, final_showing_id = {showing}
+      where pull_id = {pull_id} and page_id = {page.id} and position = {position}
+      """)
+  }
+
+  changes
+}
+
+// ## Reading
+
+// In the order of the withdrawal's report.
+pub fn of_pull(edit tx: Tx, pull_id: PullId, now: Moment) -> List<PullChange> {
+  rows = tx.all<StoredChange>(
+    "select * from {access.pull_changes()} where pull_id = {pull_id} order by page_id, position"
+  )
+  followed = rows.filter_map(row => if row.final_state is none { row.page_id } else { none })
+  shown = pages.shown_on(edit tx, followed, now)
+  rows.map(row => row.view(shown.get((row.page_id, row.position))))
+}
+
+// `shown` is the story that's at this position now, which may be in a new slot.
+fn StoredChange.view(self, shown: StoryId?) -> PullChange {
+  reported = Flat(@reported.value)
+  if @final_state is some(state) {
+    return PullChange { reported, state, showing: @final_showing_id }
+  }
+
+  showing = if @fate == :gone { none } else { shown }
+  PullChange { reported, state: state_of(@fate, @before_id, showing), showing }
+}
