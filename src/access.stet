@@ -253,3 +253,12 @@ pub fn pull_changes() -> sql.Rows<PullChanges> { PullChanges.rows().read_only() 
 pub fn open_pull_changes(_: Editor) -> sql.Writable<PullChanges, sql.Everyone> {
   PullChanges.rows().where("final_state is null")
 }
+
+pub type PullNewsletters {}
+PullNewsletters is tables.Shared { name = "pull_newsletter" }
+
+pub fn pull_newsletters() -> sql.Rows<PullNewsletters> { PullNewsletters.rows().read_only() }
+
+pub fn pull_newsletters_for_editor(_: Editor) -> sql.Writable<PullNewsletters, sql.Everyone> {
+  PullNewsletters.rows()
+}

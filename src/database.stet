@@ -265,5 +265,31 @@ pub Migrations is db.Schema {
         """,
     ),
     db_rules.on_delete("pull_change_is_kept", "pull_change", "false"),
+
+    // Nothing goes out with what's withdrawn, so these are what each earlier withdrawal listed.
+    db.step(
+      "create_pull_newsletter",
+      """
+        create table pull_newsletter (
+          pull_id bigint not null references pull,
+          page_id bigint not null references page,
+          note text,
+          corrected_by bigint references account,
+          corrected_at timestamptz,
+          primary key (pull_id, page_id),
+          check (num_nulls(note, corrected_by, corrected_at) in (0, 3)));
+        create index pull_newsletter_by_page on pull_newsletter (page_id);
+        insert into pull_newsletter (pull_id, page_id)
+          select pull.id, page_id from pull join sent_item using (story_id)
+          union
+          select pull.id, page_id from pull join sent_item using (picture_id)
+        """,
+    ),
+    db_rules.on_update(
+      "pull_newsletter_is_corrected_once",
+      "pull_newsletter",
+      "old.note is null and new.pull_id = old.pull_id and new.page_id = old.page_id",
+    ),
+    db_rules.on_delete("pull_newsletter_is_kept", "pull_newsletter", "false"),
   ]
 }

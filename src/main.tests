@@ -4,8 +4,9 @@ import server/request_search
 import server/scenarios { TestClient, anonymous, kill, start, wait }
 import server/test_db
 import ./newsroom {
-  admin, file_picture, file_story, hire, new_page, place, post_box, post_picture, published,
-  put_slot, reinstate, send_newsletter, showing, test_keys, with_server, with_token, withdraw,
+  admin, correct, file_picture, file_story, hire, new_page, place, post_box, post_picture,
+  published, put_slot, reinstate, send_newsletter, showing, test_keys, with_server, with_token,
+  withdraw,
 }
 
 with scenarios
@@ -165,7 +166,7 @@ fn set_up_desk(name: Str) -> Customer {
   }
 
   for path in ["/stories/{lead}", "/pictures/{picture}"] {
-    _ = withdraw(editor, path)
+    _ = correct(editor, withdraw(editor, path).int_at("pull_id"), sent)
     _ = reinstate(editor, path)
   }
 
@@ -190,6 +191,7 @@ fn set_up_desk(name: Str) -> Customer {
       ([reporter], "select * from backup"),
       ([reporter], "select * from pull"),
       ([reporter], "select * from pull_change"),
+      ([reporter], "select * from pull_newsletter"),
     ],
   }
 }

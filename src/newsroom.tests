@@ -160,3 +160,19 @@ pub fn is_refused(statement: sql.Statement) -> Bool {
 
   false
 }
+
+// Sends a new newsletter that has just this story, and returns its id.
+pub fn send_story(editor: TestClient, story: Int) -> Int {
+  letter = new_page(editor, "newsletter")
+  place(editor, letter, 1, "text", story)
+  expect send_newsletter(editor, letter).status() == 200
+  letter
+}
+
+pub fn correct(client: TestClient, pull: Int, newsletter: Int, note: Str = "Dealt with") -> Reply {
+  body = json.object().int("newsletter_id", newsletter).text("note", note).finish()
+  client.post("/pulls/{pull}/corrections", body)
+}
+
+// The status and the code, as in "409 withdrawn".
+pub fn refusal(reply: Reply) -> Text { "{reply.status()} {reply.text_at("code")}" }

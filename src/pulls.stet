@@ -9,12 +9,14 @@ import server/owned
 import server/row
 import server/verbs { Verbs }
 import ./access { Editor, PictureId, PullId, StoryId }
+import ./corrections { NewCorrection, SentNewsletter }
 import ./pull_changes { PullChange }
 import ./repairs { Report, Subject }
 
 pub fn add_routes(edit router: http.Router<Text>) {
   router.query("GET /pulls", list_pulls)
   router.query("GET /pulls/:id", show_pull)
+  router.change("POST /pulls/:id/corrections", add_correction)
 }
 
 data Pull is Row {
@@ -43,6 +45,7 @@ pub fn start(editor: Editor, edit tx: Tx, subject: Subject, take report: Report)
 
   pull_id = add_pull(editor, edit tx, subject)
   pull_changes.record(editor, edit tx, pull_id, report.changes)
+  corrections.record_owed(editor, edit tx, pull_id, report.sent_newsletters)
   Withdrawn { report: Flat(report), pull_id }
 }
 
@@ -90,14 +93,34 @@ fn open_pull_of(edit tx: Tx, subject: Subject) -> PullId? {
   tx.one<PullId>("select id from {pulls}")
 }
 
-// ## Reading
+// ## One pull
 
-data PullView is Json { pull: Flat<Pull>, changes: List<PullChange> }
+data PullView is Json {
+  pull: Flat<Pull>,
+  changes: List<PullChange>,
+  sent_newsletters: List<SentNewsletter>,
+}
+
+fn find(edit tx: Tx, id: PullId) -> Pull { error.found(tx.find<Pull>(access.pulls(), id)) }
+
+fn view(edit tx: Tx, pull: Pull) -> PullView {
+  changes = pull_changes.of_pull(edit tx, pull.id, Clock.now())
+  sent_newsletters = corrections.newsletters_of(edit tx, pull.id)
+  PullView { pull: Flat(pull), changes, sent_newsletters }
+}
 
 fn show_pull(_: SignedIn<Text>, edit tx: Tx, id: PullId) -> PullView {
-  pull = error.found(tx.find<Pull>(access.pulls(), id))
-  PullView { pull: Flat(pull), changes: pull_changes.of_pull(edit tx, id, Clock.now()) }
+  pull = find(edit tx, id)
+  view(edit tx, pull)
 }
+
+fn add_correction(editor: Editor, edit tx: Tx, id: PullId, new: NewCorrection) -> PullView {
+  pull = find(edit tx, id)
+  corrections.add(editor, edit tx, id, new)
+  view(edit tx, pull)
+}
+
+// ## Lists
 
 fn list_pulls(_: SignedIn<Text>, edit tx: Tx, paging: owned.Wanted<100>) -> db.Page<Pull> {
   tx.page<Pull>(access.pulls(), "id desc", paging.page())

@@ -6,7 +6,8 @@ import server/test_db
 import ./database
 import ./main
 import ./newsroom {
-  file_picture, file_story, hire, is_refused, item_ids, reinstate, test_keys, with_server, withdraw,
+  file_picture, file_story, hire, is_refused, item_ids, reinstate, sent_newsletters, test_keys,
+  with_server, withdraw,
 }
 
 with scenarios
@@ -95,7 +96,10 @@ const rows_before_pulls: Sql = """
     ('Libel', '', 1, '2027-02-03T00:00:00Z', 2, 'Legal'), ('Hoax', '', 1, '2027-02-01T00:00:00Z', 1, ''),
     ('Vote', '', 1, null, null, null);
   insert into page (kind, title) values ('front', 'Home');
-  insert into slot (page_id, position, kind, choice_id) values (1, 1, 'text', 1)
+  insert into slot (page_id, position, kind, choice_id) values (1, 1, 'text', 1);
+  insert into page (kind, title, sent_at) values ('newsletter', 'Late', now()), ('newsletter', 'Early', '2027-01-01');
+  insert into sent_item (page_id, position, story_id, headline, picture_id) values
+    (2, 1, 1, 'Libel', 1), (2, 2, 3, 'Vote', 1), (3, 1, 1, 'Libel', null)
   """
 
 test "whatever an earlier version withdrew gets a pull, in the order of their times" {
@@ -107,7 +111,9 @@ test "whatever an earlier version withdrew gets a pull, in the order of their ti
     expect quay.text_at("label") == "The quay" and quay.text_at("reason") == "Licence"
     expect libel.text_at("label") == "Libel" and libel.text_at("reason") == "Legal"
     expect libel.text_at("withdrawn_at") == "2027-02-03T00:00:00.000Z"
-    expect libel.int_at("withdrawn_by") == 2
+    expect libel.int_at("withdrawn_by") == 2 and libel.json_at("changes") == "[]"
+    expect sent_newsletters(libel) == [3, 2] and sent_newsletters(quay) == [2]
+    expect sent_newsletters(ned.get("/pulls/1")) == []
 
     expect withdraw(ned, "/pictures/1").int_at("pull_id") == 2
     expect reinstate(ned, "/stories/1").int_at("pull_id") == 3
