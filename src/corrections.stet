@@ -58,3 +58,14 @@ pub fn newsletters_of(edit tx: Tx, pull_id: PullId) -> List<SentNewsletter> {
     """)
   rows.map(row => SentNewsletter { page: Flat(row.page), correction: row.correction() })
 }
+
+data Owed is Row { pull_id: PullId, newsletters: Int }
+
+// How many newsletters have no correction in each of these pulls, unless it has none.
+pub fn count_owed(edit tx: Tx, ids: [PullId]) -> Map<PullId, Int> {
+  rows = tx.all<Owed>("""
+    select pull_id, count(*) as newsletters from {access.pull_newsletters()}
+    where pull_id = any({ids}) and note is null group by pull_id
+    """)
+  Map.of(rows, row => (row.pull_id, row.newsletters))
+}

@@ -5,8 +5,8 @@ import server/scenarios { TestClient, anonymous, kill, start, wait }
 import server/test_db
 import ./newsroom {
   admin, correct, file_picture, file_story, hire, new_page, place, post_box, post_picture,
-  published, put_slot, reinstate, send_newsletter, showing, test_keys, with_server, with_token,
-  withdraw,
+  published, put_slot, reinstate, send_newsletter, send_story, showing, test_keys, with_server,
+  with_token, withdraw,
 }
 
 with scenarios
@@ -170,6 +170,11 @@ fn set_up_desk(name: Str) -> Customer {
     _ = reinstate(editor, path)
   }
 
+  (libel, package) = (file_story(reporter, "{name} libel"), new_page(editor, "package", name))
+  place(editor, package, 1, "text", libel)
+  _ = send_story(editor, libel)
+  _ = withdraw(editor, "/stories/{libel}")
+
   Customer {
     people: [editor, reporter],
     staff: [admin()],
@@ -217,7 +222,7 @@ test "a stranger can't read the newsroom's own routes, which show what's held an
     _ = set_up_desk("city")
     for path in [
       "/stories", "/stories/1", "/pictures", "/pictures/1", "/pages", "/pages/1",
-      "/newsletters/4/sent", "/pulls", "/pulls/1",
+      "/newsletters/4/sent", "/pulls", "/pulls/1", "/handover",
     ] {
       expect admin().get(path).status() == 200 and anonymous().get(path).status() == 401
     }

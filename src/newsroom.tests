@@ -176,3 +176,20 @@ pub fn correct(client: TestClient, pull: Int, newsletter: Int, note: Str = "Deal
 
 // The status and the code, as in "409 withdrawn".
 pub fn refusal(reply: Reply) -> Text { "{reply.status()} {reply.text_at("code")}" }
+
+// Each pull in the handover, as its id, its `empty_slots` and its `uncorrected`.
+pub fn handover(client: TestClient) -> List<(Int, Int, Int)> {
+  listed_counts(client.get("/handover"))
+}
+
+pub fn listed_counts(list: Reply) -> List<(Int, Int, Int)> {
+  List.filled_by(list.int_at("items.size"), at => counts_of(list, "items.{at}."))
+}
+
+pub fn counts_of(pull: Reply, prefix: Str = "") -> (Int, Int, Int) {
+  (
+    pull.int_at("{prefix}id"),
+    pull.int_at("{prefix}empty_slots"),
+    pull.int_at("{prefix}uncorrected"),
+  )
+}

@@ -121,3 +121,31 @@ fn StoredChange.view(self, shown: StoryId?) -> PullChange {
   showing = if @fate == :gone { none } else { shown }
   PullChange { reported, state: state_of(@fate, @before_id, showing), showing }
 }
+
+// A pull's changes that differ only in their pages, of which there may be thousands.
+data AlikeChanges is Row {
+  pull_id: PullId,
+  position: Int,
+  before_id: StoryId?,
+  page_ids: List<PageId>,
+}
+
+// How many changes are `empty` in each of these pulls, unless it has none or has ended.
+pub fn count_empty(edit tx: Tx, ids: [PullId], now: Moment) -> Map<PullId, Int> {
+  groups = tx.all<AlikeChanges>("""
+    select pull_id, position, before_id, array_agg(page_id) as page_ids from {access.pull_changes()}
+    where pull_id = any({ids}) and final_state is null and fate = 'untouched'
+    group by pull_id, position, before_id
+    """)
+  shown = pages.shown_on(edit tx, groups.flat_map(group => group.page_ids), now)
+
+  var counts = Map<PullId, Int>()
+  for AlikeChanges { pull_id, position, before_id, page_ids } in groups {
+    for page_id in page_ids {
+      state = state_of(:untouched, before_id, shown.get((page_id, position)))
+      if state == :empty { counts.increment(pull_id) }
+    }
+  }
+
+  counts
+}

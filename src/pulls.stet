@@ -17,6 +17,7 @@ pub fn add_routes(edit router: http.Router<Text>) {
   router.query("GET /pulls", list_pulls)
   router.query("GET /pulls/:id", show_pull)
   router.change("POST /pulls/:id/corrections", add_correction)
+  router.query("GET /handover", show_handover)
 }
 
 data Pull is Row {
@@ -32,6 +33,17 @@ data Pull is Row {
 }
 
 Pull is Json { writes_null = true }
+
+data Summary is Json { pull: Flat<Pull>, empty_slots: Int, uncorrected: Int }
+
+// A pull that has ended leaves nothing to hand over.
+fn Pull.summary(self, empty_slots: Int, uncorrected: Int) -> Summary {
+  if @reinstated_at is not none {
+    return Summary { pull: Flat(self), empty_slots: 0, uncorrected: 0 }
+  }
+
+  Summary { pull: Flat(self), empty_slots, uncorrected }
+}
 
 // ## Starting and ending
 
@@ -96,7 +108,7 @@ fn open_pull_of(edit tx: Tx, subject: Subject) -> PullId? {
 // ## One pull
 
 data PullView is Json {
-  pull: Flat<Pull>,
+  summary: Flat<Summary>,
   changes: List<PullChange>,
   sent_newsletters: List<SentNewsletter>,
 }
@@ -106,7 +118,11 @@ fn find(edit tx: Tx, id: PullId) -> Pull { error.found(tx.find<Pull>(access.pull
 fn view(edit tx: Tx, pull: Pull) -> PullView {
   changes = pull_changes.of_pull(edit tx, pull.id, Clock.now())
   sent_newsletters = corrections.newsletters_of(edit tx, pull.id)
-  PullView { pull: Flat(pull), changes, sent_newsletters }
+  summary = pull.summary(
+    changes.count(change => change.state == :empty),
+    sent_newsletters.count(newsletter => newsletter.correction is none),
+  )
+  PullView { summary: Flat(summary), changes, sent_newsletters }
 }
 
 fn show_pull(_: SignedIn<Text>, edit tx: Tx, id: PullId) -> PullView {
@@ -122,6 +138,32 @@ fn add_correction(editor: Editor, edit tx: Tx, id: PullId, new: NewCorrection) -
 
 // ## Lists
 
-fn list_pulls(_: SignedIn<Text>, edit tx: Tx, paging: owned.Wanted<100>) -> db.Page<Pull> {
-  tx.page<Pull>(access.pulls(), "id desc", paging.page())
+// The pulls that have an empty slot or an uncorrected newsletter, and how many.
+data Counts { empty_slots: Map<PullId, Int>, uncorrected: Map<PullId, Int> }
+
+fn count(edit tx: Tx, ids: [PullId]) -> Counts {
+  empty_slots = pull_changes.count_empty(edit tx, ids, Clock.now())
+  Counts { empty_slots, uncorrected: corrections.count_owed(edit tx, ids) }
+}
+
+fn summarize(page: db.Page<Pull>, counts: Counts) -> db.Page<Summary> {
+  items = page.items.map(pull => {
+    pull.summary(counts.empty_slots.get(pull.id) else 0, counts.uncorrected.get(pull.id) else 0)
+  })
+
+  db.Page { items, next: page.next }
+}
+
+fn list_pulls(_: SignedIn<Text>, edit tx: Tx, paging: owned.Wanted<100>) -> db.Page<Summary> {
+  page = tx.page<Pull>(access.pulls(), "id desc", paging.page())
+  summarize(page, count(edit tx, page.items.map(pull => pull.id)))
+}
+
+// A hold's end can fill a slot or empty one with no request, so this looks at every open pull.
+fn show_handover(_: SignedIn<Text>, edit tx: Tx, paging: owned.Wanted<100>) -> db.Page<Summary> {
+  open = tx.all<PullId>("select id from {access.open_pulls()}")
+  counts = count(edit tx, open)
+  unfinished = counts.empty_slots.keys() + counts.uncorrected.keys()
+  page = tx.page<Pull>(access.pulls().where("id = any({unfinished})"), "id desc", paging.page())
+  summarize(page, counts)
 }

@@ -1,13 +1,14 @@
 import keys
 import tasks
 import server/db { Schema }
-import server/scenarios { Reply, move_clock }
+import server/scenarios { Reply, move_clock, wait }
 import server/test_db
 import ./database
 import ./main
 import ./newsroom {
-  file_picture, file_story, hire, is_refused, item_ids, reinstate, sent_newsletters, test_keys,
-  with_server, withdraw,
+  counts_of, file_picture, file_story, handover, hire, is_refused, item_ids, listed_counts,
+  new_page, place, reinstate, send_story, sent_newsletters, states, test_keys, with_server,
+  withdraw,
 }
 
 with scenarios
@@ -114,8 +115,62 @@ test "whatever an earlier version withdrew gets a pull, in the order of their ti
     expect libel.int_at("withdrawn_by") == 2 and libel.json_at("changes") == "[]"
     expect sent_newsletters(libel) == [3, 2] and sent_newsletters(quay) == [2]
     expect sent_newsletters(ned.get("/pulls/1")) == []
+    expect handover(ned) == [(3, 0, 2), (2, 0, 1)]
 
     expect withdraw(ned, "/pictures/1").int_at("pull_id") == 2
     expect reinstate(ned, "/stories/1").int_at("pull_id") == 3
+  })
+}
+
+// ## The handover
+
+test "the handover follows a slot that's filled by the clock, and emptied by another's edit" {
+  with_server(() => {
+    eve = hire("eve", "editor")
+    (a, home) = (file_story(eve, "A"), new_page(eve, "front"))
+    held = file_story(eve, "H", held_until: "{Clock.now() + 2s}")
+    place(eve, home, 1, "text", a, [held])
+    _ = withdraw(eve, "/stories/{a}")
+    expect handover(eve) == [(1, 1, 0)]
+
+    wait(2s)
+    expect handover(eve) == []
+    place(eve, home, 2, "text", held)
+    expect states(eve.get("/pulls/1")) == ["empty null"] and handover(eve) == [(1, 1, 0)]
+  })
+}
+
+test "the handover allows for the order in which holds ended" {
+  with_server(() => {
+    eve = hire("eve", "editor")
+    (a, b, home) = (file_story(eve, "A"), file_story(eve, "B"), new_page(eve, "front"))
+    late = file_story(eve, "Late", held_until: "2027-03-01T11:00:00Z")
+    early = file_story(eve, "Early", held_until: "2027-03-01T10:00:00Z")
+    place(eve, home, 1, "text", a, [late, early])
+    place(eve, home, 2, "text", b, [early])
+    for story in [a, b] { _ = withdraw(eve, "/stories/{story}") }
+
+    move_clock(2h)
+    expect handover(eve) == [(2, 1, 0)] and states(eve.get("/pulls/1")) == ["filled {early}"]
+  })
+}
+
+test "the handover's pages pass over the pulls that have ended or need nothing" {
+  with_server(() => {
+    eve = hire("eve", "editor")
+    for _ in 0..7 { _ = file_story(eve, "Story") }
+    for story in [2, 5, 6] { place(eve, new_page(eve, "front"), 1, "text", story) }
+    for story in [4, 5, 6] { _ = send_story(eve, story) }
+    for story in 1..=7 { _ = withdraw(eve, "/stories/{story}") }
+    _ = reinstate(eve, "/stories/5")
+
+    first = eve.get("/handover?limit=2")
+    expect listed_counts(first) == [(6, 1, 1), (4, 0, 1)]
+    last = eve.get("/handover?limit=1&after={first.text_at("next")}")
+    expect listed_counts(last) == [(2, 1, 0)] and not last.contains("next")
+    expect not first.contains("changes") and not first.contains("sent_newsletters")
+    expect listed_counts(eve.get("/pulls?limit=3")) == [(7, 0, 0), (6, 1, 1), (5, 0, 0)]
+    expect counts_of(eve.get("/pulls/5")) == (5, 0, 0)
+      and counts_of(eve.get("/pulls/6")) == (6, 1, 1)
   })
 }
