@@ -18,6 +18,7 @@ pub fn add_routes(edit router: http.Router<Text>) {
   router.change("DELETE /pages/:id", delete_page)
   router.change("PUT /pages/:id/slots/:position", set_slot)
   router.change("DELETE /pages/:id/slots/:position", delete_slot)
+  router.change("POST /pages/:id/slots/:position/stopgap", add_stopgap)
 }
 
 // ## Pages
@@ -91,8 +92,10 @@ fn delete_page(editor: Editor, edit tx: Tx, id: PageId) {
 
 // ## Slots
 
+const max_backups = 20
+
 type Position = Int where 1 <= it <= 100
-type Backups = List<StoryId> where it.size <= 20
+type Backups = List<StoryId> where it.size <= max_backups
 data SlotEdit is Json { kind: SlotKind, choice: StoryId? = none, backups: Backups = [] }
 
 // Adds the slot, or replaces all that it had.
@@ -189,14 +192,13 @@ fn free_for_choosing(
 ) {
   other = current.slots.first_where(slot => slot.choice == choice and slot.position != position)
     else return
-  if other.showing == choice {
-    fail error.conflict(
-      "story {choice.value} is in slot {other.position} already",
-      code: "already_on_page",
-    )
-  }
+  if other.showing == choice { fail already_on_page(choice, other) }
 
   tx.execute("update {rows.slots} set choice_id = null where position = {other.position}")
+}
+
+fn already_on_page(id: StoryId, slot: SlotView) -> error.Error {
+  error.conflict("story {id.value} is in slot {slot.position} already", code: "already_on_page")
 }
 
 fn delete_slot(editor: Editor, edit tx: Tx, id: PageId, position: Position) {
@@ -206,4 +208,52 @@ fn delete_slot(editor: Editor, edit tx: Tx, id: PageId, position: Position) {
   })
 
   pull_changes.mark_slot_gone(editor, edit tx, id, position)
+}
+
+// ## Stopgaps
+
+data Stopgap is Json { story_id: StoryId }
+
+// Fills an empty slot by giving it one more backup. Unlike an edit, that keeps its choice and its
+// stand-ins, so what was pulled from it still returns.
+fn add_stopgap(
+  editor: Editor,
+  edit tx: Tx,
+  id: PageId,
+  position: Position,
+  stopgap: Stopgap,
+) -> PageView {
+  (page, now) = (pages.find_unsent(edit tx, id), Clock.now())
+  slots = view(edit tx, page, now).slots
+  slot = slots.first_where(each => each.position == position) else fail error.not_found()
+
+  as_edit = Slot { position, kind: slot.kind, choice: none, backups: [stopgap.story_id] }
+  facts = pages.facts_for(edit tx, [as_edit], now)
+  check_stories(page, as_edit, facts)
+  check_stopgap(slots, slot, stopgap.story_id, facts)
+
+  repairs.change_page(editor, edit tx, page, now, (same, rows) => same.execute("""
+    insert into {rows.backups} (page_id, position, rank, story_id)
+    values ({id}, {position}, {slot.backups.size + 1}, {stopgap.story_id})
+    """))
+  view(edit tx, page, now)
+}
+
+// A stopgap has to show at once, and without being taken from another slot.
+fn check_stopgap(slots: [SlotView], slot: SlotView, id: StoryId, facts: Facts) {
+  if slot.showing is not none {
+    fail error.conflict("that slot isn't empty", code: "not_empty")
+  }
+
+  if facts.story(id).obstacle(slot.kind, facts.now) == :held {
+    fail error.conflict("story {id.value} is held", code: "held")
+  }
+
+  if slots.first_where(each => each.showing == id) is some(other) {
+    fail already_on_page(id, other)
+  }
+
+  if slot.backups.size >= max_backups {
+    fail error.conflict("that slot has {max_backups} backups already", code: "too_many_backups")
+  }
 }

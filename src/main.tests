@@ -5,8 +5,8 @@ import server/scenarios { TestClient, anonymous, kill, start, wait }
 import server/test_db
 import ./newsroom {
   admin, correct, file_picture, file_story, hire, new_page, place, post_box, post_picture,
-  published, put_slot, reinstate, send_newsletter, send_story, showing, test_keys, with_server,
-  with_token, withdraw,
+  published, put_slot, reinstate, send_newsletter, send_story, showing, stopgap, test_keys,
+  with_server, with_token, withdraw,
 }
 
 with scenarios
@@ -174,6 +174,9 @@ fn set_up_desk(name: Str) -> Customer {
   place(editor, package, 1, "text", libel)
   _ = send_story(editor, libel)
   _ = withdraw(editor, "/stories/{libel}")
+  place(editor, package, 2, "text", none)
+  _ = stopgap(editor, package, 2, backup)
+  place(editor, package, 2, "text", none)  // so that the same stopgap works again
 
   Customer {
     people: [editor, reporter],

@@ -193,3 +193,8 @@ pub fn counts_of(pull: Reply, prefix: Str = "") -> (Int, Int, Int) {
     pull.int_at("{prefix}uncorrected"),
   )
 }
+
+pub fn stopgap(client: TestClient, page: Int, position: Int, story: Int) -> Reply {
+  body = json.object().int("story_id", story).finish()
+  client.post("/pages/{page}/slots/{position}/stopgap", body)
+}
