@@ -1,10 +1,12 @@
 // Runs generated shifts through the server, and holds every reply to the rules in NOTES.md. It
 // keeps its own account of what the editors have done, and calls none of the server's code.
 import keys
+import random
 import server/scenarios { Reply, TestClient, anonymous, move_clock }
 import ./newsroom {
-  file_picture, file_story, hire, new_page, post_box, published, put_slot, reinstate,
-  send_newsletter, sent_newsletters, story_ids, test_keys, with_server, withdraw,
+  changes, correct, counts_of, file_picture, file_story, handover, hire, listed_counts, new_page,
+  post_box, published, put_slot, refusal, reinstate, send_newsletter, sent_newsletters, states,
+  stopgap, story_ids, test_keys, with_server, withdraw,
 }
 
 with scenarios
@@ -29,6 +31,8 @@ type Action =
   | arrange(Page, Position, Edit)
   | delete(Page, Position)
   | send
+  | stopgaps(Story)  // Tries the story in every slot.
+  | corrections      // Corrects the first newsletter that's owed one in each pull.
 
 type Actions = List<Action> where it.size <= 16
 
@@ -51,6 +55,25 @@ data Slot {
 
 data Sent { id: Int, hour: Int, reply: Text, stories: List<Story>, pictures: List<Picture> }
 
+data PulledSlot {
+  page_id: Int,
+  position: Int,
+  before: Story?,
+  is_gone: Bool = false,
+  is_edited: Bool = false,
+  showing: Story? = none,
+}
+
+// Its id is its place among the shift's pulls, from 1.
+data Pull {
+  path: Text,
+  reported: List<Text>,
+  slots: List<PulledSlot>,
+  newsletters: List<Int>,
+  corrected: Int = 0,  // The first so many of those.
+  has_ended: Bool = false,
+}
+
 data Shift {
   editor: TestClient,
   page_ids: List<Int>,  // One for each Page.
@@ -62,6 +85,7 @@ data Shift {
   releases: Map<Story, Int> = Map(),  // The hour at which each story's hold ends.
   opened: Set<Story> = Set(),
   sent: List<Sent> = [],
+  pulls: List<Pull> = [],
 }
 
 fn toggle<T: Key + Plain>(edit set: Set<T>, item: T) -> Bool {
@@ -237,21 +261,108 @@ fn Shift.check_report(edit self, report: Reply, has_carried: fn(Sent) -> Bool) {
   expect sent_newsletters(report) == @sent.filter(has_carried).map(letter => letter.id)
 }
 
+// ## Pulls
+
+fn PulledSlot.state(self) -> Text {
+  if @is_gone { return "gone null" }
+  story = if @showing is some(id) { "{id}" } else { "null" }
+  if @is_edited { return "edited {story}" }
+  if @showing == @before { return "as_before {story}" }
+  if @showing is none { "empty null" } else { "filled {story}" }
+}
+
+// Changes this slot in each pull that has it and hasn't ended.
+fn Shift.mark(edit self, page: Page, position: Int, change: fn(edit PulledSlot)) {
+  page_id = @id_of(page)
+  for edit pull in @pulls {
+    if pull.has_ended { continue }
+    for edit slot in pull.slots {
+      if slot.page_id == page_id and slot.position == position { change(edit slot) }
+    }
+  }
+}
+
+fn Shift.follow_pulled_slots(edit self) {
+  for slot in copy @slots {
+    @mark(slot.page, slot.position, pulled => pulled.showing = slot.showing)
+  }
+}
+
+// The report has been checked, and `before` is the slots as they were.
+fn Shift.start_pull(edit self, path: Str, report: Reply, before: [Slot]) {
+  var slots = List<PulledSlot>()
+  for at, was in before {
+    if was.showing == @slots[at].showing { continue }
+    slots.push(PulledSlot {
+      page_id: @id_of(was.page),
+      position: was.position,
+      before: was.showing,
+    })
+  }
+
+  @pulls.push(Pull {
+    path,
+    reported: changes(report),
+    slots,
+    newsletters: sent_newsletters(report),
+  })
+
+  expect report.int_at("pull_id") == @pulls.size
+}
+
+fn Shift.end_pull(edit self, path: Str, report: Reply) {
+  @follow_pulled_slots()
+  edit pull = @pulls[report.int_at("pull_id") - 1]
+  expect pull.path == path and not pull.has_ended
+  pull.has_ended = true
+  expect states(report, "not_restored")
+    == pull.slots.map(slot => slot.state()).filter(state => not state.starts_with("as_before"))
+}
+
+fn Shift.check_pulls(edit self) {
+  @follow_pulled_slots()
+  var newest_first = List<(Int, Int, Int)>()
+  for at, pull in reverse @pulls {
+    (id, expected) = (at + 1, pull.slots.map(slot => slot.state()))
+    reply = @editor.get("/pulls/{id}")
+    expect changes(reply) == pull.reported and states(reply) == expected
+    expect sent_newsletters(reply) == pull.newsletters
+    for letter in 0..pull.newsletters.size {
+      is_owed = reply.json_at("sent_newsletters.{letter}.correction") == "null"
+      expect is_owed == (letter >= pull.corrected)
+    }
+
+    counts: (Int, Int, Int) = if pull.has_ended {
+      (id, 0, 0)
+    } else {
+      (id, expected.count(state => state == "empty null"), pull.newsletters.size - pull.corrected)
+    }
+
+    expect counts_of(reply) == counts
+    newest_first.push(counts)
+  }
+
+  expect listed_counts(@editor.get("/pulls")) == newest_first
+  expect handover(@editor) == newest_first.filter(((_, empty, owed)) => empty > 0 or owed > 0)
+}
+
 // ## What editors do
 
 fn Shift.toggle_story(edit self, story: Story) {
   (path, places) = ("/stories/{story}", @slots.count(slot => slot.showing == story))
-  is_withdrawn = toggle(edit @withdrawn, story)
+  (is_withdrawn, before) = (toggle(edit @withdrawn, story), copy @slots)
   report = if is_withdrawn { withdraw(@editor, path) } else { reinstate(@editor, path) }
   if is_withdrawn { expect report.int_at("changes.size") == places }
   @check_report(report, letter => letter.stories.has(story))
+  if is_withdrawn { @start_pull(path, report, before) } else { @end_pull(path, report) }
 }
 
 fn Shift.toggle_picture(edit self, picture: Picture) {
   path = "/pictures/{picture}"
-  is_withdrawn = toggle(edit @withdrawn_pictures, picture)
+  (is_withdrawn, before) = (toggle(edit @withdrawn_pictures, picture), copy @slots)
   report = if is_withdrawn { withdraw(@editor, path) } else { reinstate(@editor, path) }
   @check_report(report, letter => letter.pictures.has(picture))
+  if is_withdrawn { @start_pull(path, report, before) } else { @end_pull(path, report) }
 }
 
 fn Shift.correct(edit self, story: Story, field: Str, value: Str) {
@@ -293,6 +404,7 @@ fn Shift.arrange(edit self, wanted: Slot) {
 
   if rival is some(other) { @slots[other].choice = none }
   _ = @remove_slot(wanted.page, wanted.position)
+  @mark(wanted.page, wanted.position, pulled => pulled.is_edited = true)
   @slots.push(wanted)
   @slots.sort_by(slot => (Int(slot.page), slot.position))
   _ = @look()
@@ -308,6 +420,7 @@ fn Shift.remove_slot(edit self, page: Page, position: Position) -> Bool {
 fn Shift.delete(edit self, page: Page, position: Position) {
   status = @editor.delete("/pages/{@id_of(page)}/slots/{position}").status()
   expect status == if @remove_slot(page, position) { 204 } else { 404 }
+  @mark(page, position, pulled => pulled.is_gone = true)
   _ = @look()
 }
 
@@ -328,11 +441,46 @@ fn Shift.send(edit self) {
   })
 
   @open_stories_on(:newsletter)
+  for slot in slots {
+    @mark(:newsletter, slot.position, pulled => pulled.is_gone = true)
+  }
+
   @slots.retain(slot => slot.page != :newsletter)
   @page_ids[Int(Page.newsletter)] = new_page(@editor, "newsletter")
   stories: List<Story> = [1, 2, 3, 4, 5]
   backups = stories.filter(story => not @withdrawn.has(story))
   @arrange(Slot { page: :newsletter, position: 1, is_picture: false, choice: none, backups })
+}
+
+fn Shift.stopgap_refusal(self, slot: Slot, story: Story) -> Text? {
+  if slot.page == :box and story == box_owner { return "already_on_page" }
+  if @withdrawn.has(story) { return "withdrawn" }
+  if not @fits(slot, story) { return "no_usable_picture" }
+  if slot.showing is not none { return "not_empty" }
+  if @is_held(story) { return "held" }
+  if @shown_on(slot.page).has(story) { "already_on_page" } else { none }
+}
+
+// The slot keeps its choice and what was pulled from it, so `check_move` sees that they return.
+fn Shift.stopgap(edit self, at: Int, story: Story) {
+  (page_id, position) = (@id_of(@slots[at].page), Int(@slots[at].position))
+  reply = stopgap(@editor, page_id, position, story)
+  if @stopgap_refusal(@slots[at], story) is some(code) {
+    expect refusal(reply) == "409 {code}"
+    return
+  }
+
+  expect reply.status() == 200
+  @slots[at].backups.push(story)
+  expect @look() == [(page_id, position)] and @slots[at].showing == story
+}
+
+fn Shift.add_corrections(edit self) {
+  for at, pull in copy @pulls {
+    letter = pull.newsletters.get(pull.corrected) else continue
+    expect correct(@editor, at + 1, letter).status() == 200
+    @pulls[at].corrected += 1
+  }
 }
 
 fn Shift.act(edit self, action: Action) {
@@ -356,7 +504,14 @@ fn Shift.act(edit self, action: Action) {
       @arrange(Slot { page, position, is_picture, choice, backups })
     :delete(page, position) => @delete(page, position)
     :send => @send()
+    :stopgaps(story) => {
+      for at in 0..@slots.size { @stopgap(at, story) }
+      expect @look() == []
+    }
+    :corrections => @add_corrections()
   }
+
+  @check_pulls()
 }
 
 // ## The shifts
@@ -399,6 +554,24 @@ fn work(actions: [Action]) {
 test "the rules hold through any shift" (actions: Actions) {
   set_time_limit(5m)
   work(actions)
+}
+
+// Few generated shifts empty a slot, fill it and then reinstate, so these do little else.
+test "the rules hold through a shift of pulls and stopgaps" (seed: u64) {
+  set_time_limit(5m)
+  var rng = random.new(seed)
+  work(List<Action>.filled_by(20, _ => {
+    story = rng.between(1, 5)
+    match rng.below(16) {
+      0..=5 => :toggle_story(story)
+      6 | 7 => :toggle_picture(rng.between(1, 2))
+      8..=11 => :stopgaps(story)
+      12 => :toggle_hold(story)
+      13 => text_slot(:front, rng.between(1, 3), story, [])
+      14 => :send
+      else => :corrections
+    }
+  }))
 }
 
 test "a story that has left both a picture slot and a text slot comes back once" {
