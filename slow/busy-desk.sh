@@ -1,6 +1,6 @@
 #!/bin/sh
 # Runs test/largest.py with a story on 5,000 pages. That's enough for a withdrawal that has to race
-# other editors, and doesn't take turns with them, to lose every time. It takes about a minute.
+# other editors, and doesn't take turns with them, to lose every time. It takes over a minute.
 # Usage: slow/busy-desk.sh PROGRAM
 set -e
 top=$(cd "$(dirname "$0")/.." && pwd)

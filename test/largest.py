@@ -1,7 +1,7 @@
 #!/usr/bin/env python3
 """Runs two copies of the built server on one database, with the largest inputs that the limits
-allow. It pulls a story from hundreds of pages while other editors keep working, and opens a chain of
-as many boxes."""
+allow. It pulls a story from hundreds of pages while other editors keep working, hands over as many
+empty slots, and opens a chain of as many boxes."""
 import http.client
 import json
 import os
@@ -95,6 +95,13 @@ def largest_pages():
     assert [change["after"]["id"] for change in report["changes"]] == [stories[1]]
     assert [page["id"] for page in report["sent_newsletters"]] == [letter]
 
+    correction = {"newsletter_id": letter, "note": WIDE * 2000}
+    pull = timed("POST", f"/pulls/{report['pull_id']}/corrections", correction)
+    assert [change["showing"] for change in pull["changes"]] == [stories[1]]
+    place(front, 1, "picture", None, stories[21:21 * 20:21])  # Other slots have chosen all 19.
+    page = timed("POST", f"/pages/{front}/slots/1/stopgap", {"story_id": stories[1]})
+    assert page["slots"][0]["showing"] == stories[1]
+
 
 def pull_from_a_busy_desk():
     libel, backup, other = (file_story(name) for name in ["Libel", "Backup", "Other"])
@@ -122,6 +129,23 @@ def pull_from_a_busy_desk():
             is_done.set()
         for editor in editors:
             editor.result()
+
+
+def hand_over_a_long_night():
+    libel, backup = file_story("Libel"), file_story("Backup")
+    for _ in range(PAGES):
+        place(new_page("package"), 1, "text", libel, [])
+    pull = timed("POST", f"/stories/{libel}/withdraw", {})["pull_id"]
+    assert timed("GET", f"/pulls/{pull}")["empty_slots"] == PAGES
+
+    for _ in range(PAGES // 5):
+        story = file_story("Other")
+        place(new_page("front"), 1, "text", story, [backup])
+        call("POST", f"/stories/{story}/withdraw", {})
+
+    handover = timed("GET", "/handover")["items"]
+    assert [(item["id"], item["empty_slots"]) for item in handover] == [(pull, PAGES)]
+    assert timed("POST", f"/stories/{libel}/reinstate")["not_restored"] == []
 
 
 def open_a_long_chain():
@@ -160,6 +184,7 @@ try:
     for copy in range(len(PORTS)):
         wait_until_up(copy)
     pull_from_a_busy_desk()
+    hand_over_a_long_night()
     largest_pages()
     open_a_long_chain()
     hold_a_whole_page()
