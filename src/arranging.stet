@@ -241,6 +241,16 @@ fn add_stopgap(
 
 // A stopgap has to show at once, and without being taken from another slot.
 fn check_stopgap(slots: [SlotView], slot: SlotView, id: StoryId, facts: Facts) {
+  claim if facts.stories.get(id) is some(story)
+      and not story.is_withdrawn
+      and (slot.kind == :text or (story.picture is some(picture) and not picture.is_withdrawn)) {
+    succeeds
+      == (slot.showing is none
+        and layout.is_eligible(facts, slot.kind, id)
+        and every other in slots { other.showing != id }
+        and slot.backups.size < 20)
+  }
+
   if slot.showing is not none {
     fail error.conflict("that slot isn't empty", code: "not_empty")
   }

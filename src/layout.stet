@@ -3,7 +3,7 @@
 // That isn't stored. A slot keeps what its editor asked for, and every read works out the lineup
 // from the stories as they are at that moment. So a hold ends on time with no job to run, and no
 // write, missed or out of order, can leave a withdrawn story on a page. The parts have only proofs.
-part reinstating, rounds
+part filling, reinstating, rounds
 
 import json { Json }
 import sql { Row }
@@ -246,6 +246,7 @@ spec fn is_recorded(slot: Slot, shown: StoryId?, facts: Facts, after: [StoryId])
   // they can't be shown. No other story gets in, but the one that's showing, which comes last.
   earlier = slot.stand_ins[..slot.stand_ins.find_where(id => shown == id) else slot.stand_ins.size]
   (shown is none or after.last() == shown)
+    and every turn in 0..after.size - 1 { after[turn] != shown }
     and every id in earlier { is_eligible(facts, slot.kind, id) or after.has(id) }
     and every id in after {
       shown == id or (earlier.has(id) and not is_eligible(facts, slot.kind, id))

@@ -109,11 +109,13 @@ pub proof fn reinstating_takes_no_other_slot(
 pub data Change { slots: List<Slot>, facts: Facts, at: Int }
 
 // The change doesn't edit the slot at `at`, or choose the story for another. It may add, replace or
-// delete any other slot, or clear its choice.
+// delete any other slot, or clear its choice. It may give any slot a stopgap.
 spec fn leaves_alone(slots: [Slot], at: Int, id: StoryId, change: Change) -> Bool {
   0 <= at < slots.size
     and 0 <= change.at < change.slots.size
-    and change.slots[change.at] == slots[at]
+    and change.slots[change.at].kind == slots[at].kind
+    and change.slots[change.at].choice == slots[at].choice
+    and change.slots[change.at].stand_ins == slots[at].stand_ins
     and has_distinct_choices(change.slots)
     and every i, slot in change.slots {
       i == change.at or (slot.choice != id and slot.stand_ins.is_empty()) or any j, was in slots {
