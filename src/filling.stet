@@ -106,12 +106,4 @@ proof fn next_once_settled_again(
   }
 
   claim is_next(after, slot.kind, later, id)
-
-  turn = slot.stand_ins.find(id) else 0
-  if shown == id {
-    place = after.find(id) else 0
-    prove after[place] == id and are_all_pulled(after[..place], slot.kind, later)
-  } else {
-    prove are_all_pulled(slot.stand_ins[..turn + 1], slot.kind, facts)
-  }
 }
