@@ -1,10 +1,10 @@
 # Pulling a Story Overnight
 
-An HTTP publishing service on Postgres. Reporters file stories and pictures, and editors arrange them in the slots of front pages, packages, newsletters and related-story boxes, each with ranked backups. One request withdraws a story or a picture from all of them, fills the gaps, and lists the newsletters that have already gone out. Another reinstates it. NOTES.md has the rules and the open questions.
+An HTTP publishing service on Postgres. Reporters file stories and pictures, and editors arrange them in the slots of front pages, packages, newsletters and related-story boxes, each with ranked backups. One request withdraws a story or a picture from all of them, fills the gaps, and lists the newsletters that have already gone out. Another reinstates it. Each withdrawal is kept as a *pull*, and the *handover* lists the pulls that still have a slot to fill or a newsletter to correct. NOTES.md has the rules.
 
 ## Running it
 
-`stet build` writes the program to tmp/main. It needs Postgres 14 or later, and creates its own tables. Several copies can share a database. To upgrade from a version that opened stories as soon as they were named, stop all of its copies first. It won't start again on that database.
+`stet build` writes the program to tmp/main. It needs Postgres 14 or later, and creates its own tables. Several copies can share a database. To upgrade from a version that had no pulls, stop all of its copies first. It won't start again on that database.
 
     export ADMIN_TOKEN=$(openssl rand -hex 16)
     kit/bin/with-database tmp/main &
@@ -25,7 +25,7 @@ The withdrawal replies with a *report*:
     {"changes": [{"page": {"id": 1, "kind": "front", "title": "Home"}, "position": 1,
                   "before": {"id": 1, "headline": "Mayor charged"},
                   "after": {"id": 2, "headline": "River floods"}}],
-     "sent_newsletters": []}
+     "sent_newsletters": [], "pull_id": 1}
 
 If `after` is null, no backup was eligible, and the slot is empty.
 
@@ -41,21 +41,41 @@ Each role may also do what those above it may. A `?` marks a field that can be l
 | | `POST /stories` | `headline`, `body`, `picture_id?`, `held_until?` (an RFC 3339 time) |
 | | `GET /pictures`, `/stories`, `/pages`, and each with `/:id` | A page's slots have their `choice`, their `backups` and what they're `showing` |
 | | `GET /newsletters/:id/sent` | What that newsletter carried |
+| | `GET /pulls/:id` | One pull, as described below |
+| | `GET /pulls`, `/handover` | Pulls without their two lists, newest first. The handover only has those with a count above 0 |
 | Editor | `PATCH /stories/:id` | Any of the story's four fields. A null ends a hold or removes the picture. Returns a report |
 | | `POST /pages` | `title`, and `kind`: `front`, `package`, `newsletter`, or `related` with a `story_id` |
 | | `PUT /pages/:id/slots/:position` | `kind` (`text` or `picture`), `choice?`, `backups?` (best first). Adds or replaces the slot |
+| | `POST /pages/:id/slots/:position/stopgap` | `story_id`. Fills an empty slot, by making that its last backup. It isn't an edit, so what was pulled still returns |
 | | `DELETE /pages/:id`, `/pages/:id/slots/:position` | |
 | | `POST /newsletters/:id/send` | Marks that page as sent, opens its stories to readers, and returns its cards for your mailer |
-| | `POST /stories/:id/withdraw`, `/pictures/:id/withdraw` | `reason?`, so at least `{}`. Returns a report |
-| | `POST /stories/:id/reinstate`, `/pictures/:id/reinstate` | Returns a report |
+| | `POST /stories/:id/withdraw`, `/pictures/:id/withdraw` | `reason?`, so at least `{}`. Returns a report with its `pull_id` |
+| | `POST /stories/:id/reinstate`, `/pictures/:id/reinstate` | Returns a report with its `pull_id`, which is null if nothing was withdrawn, and `not_restored`: the pull's changes that aren't `as_before` |
+| | `POST /pulls/:id/corrections` | `newsletter_id`, `note`. Records how that newsletter was dealt with, and sends nothing. Returns the pull |
 | Admin | `POST /accounts` | `name`, and `role`: `reporter`, `editor` or `admin` |
 | | `POST /accounts/:id/token` | Returns a new bearer token, and ends the last one. It's refused for account 1, whose token is ADMIN_TOKEN. To replace that, change the setting and restart every copy |
 
 A list takes `limit` and `after`, which is the last reply's `next`. `GET /healthz` is for a load balancer.
 
-A write that's repeated within a day with the same `idempotency-key` header gets its first reply, apart from a request for a token. It gets 409 `already_done` instead if that reply was over 1 MiB, or has a page that's since been deleted. So does a send, while anything that it carried is withdrawn or held. **A mailer should only deliver what a send replies,** since the record at `/newsletters/:id/sent` keeps withdrawn stories.
+A write that's repeated within a day with the same `idempotency-key` header gets its first reply, apart from a request for a token. It gets 409 `already_done` instead if that reply was over 1 MiB, or has a page that's since been deleted, other than in a pull's changes. So does a send, while anything that it carried is withdrawn or held. **A mailer should only deliver what a send replies,** since the record at `/newsletters/:id/sent` keeps withdrawn stories.
 
 Reinstating a picture takes its story back to the picture slot that it left, and out of any text slot of that page where it's only a backup, even one that was edited in the meantime. **To keep it in the text slot, make it that slot's choice.**
+
+## Pulls
+
+A pull has its `id`, `story_id` or `picture_id`, `label`, `reason`, `withdrawn_at`, `withdrawn_by`, `reinstated_at` and `reinstated_by`, and the two lists of its withdrawal's report. Each of its `sent_newsletters` has a `correction`, which is null or has a `note`, `by` and `at`. Each of its `changes` has the story that the slot is `showing`, and the first `state` that's true:
+
+| State | The slot |
+|-|-|
+| `gone` | Has since been deleted, by itself or with its page, or its newsletter has been sent |
+| `edited` | Has since been saved by an editor |
+| `as_before` | Shows what it did before the pull, even if that's nothing |
+| `empty` | Shows nothing |
+| `filled` | Shows another story |
+
+`empty_slots` counts the `empty` states, and `uncorrected` the null corrections. Reinstating fixes each `state` and `showing`, and makes both counts 0. **What was withdrawn before the upgrade has a pull with no changes,** so the handover has its newsletters but not its empty slots.
+
+A stopgap is refused as an edit with just that backup would be, and then with 409 `not_empty`, `held`, `already_on_page` or `too_many_backups`, in that order. A correction can get 409 `not_listed` or `already_corrected`.
 
 ## Limits
 
@@ -63,7 +83,7 @@ A picture gets 409 `already_filed` if its address matches another record's, once
 
 A story or a picture can be named on up to a few thousand pages. More aren't refused, but a withdrawal takes about 10 s for 60,000, and longer if the database is remote. After 30 s it gets 503, and nothing is withdrawn. Meanwhile other editors wait, and if 14 of their requests are waiting on one server, so do its readers.
 
-Positions go from 1 to 100, and a slot has up to 20 backups. In characters, a body can have 100,000, a headline 300, a title or a credit 200, and a caption, a reason or a picture's https address 2,000.
+Positions go from 1 to 100, and a slot has up to 20 backups. In characters, a body can have 100,000, a headline 300, a title or a credit 200, and a caption, a reason, a correction's note or a picture's https address 2,000.
 
 ## What's proved, and what's tested
 
@@ -88,9 +108,15 @@ Withdrawing and reinstating (src/reinstating.stet), on a page that's settled aro
 
 - Settling changes no slot, and pulling some stories or pictures moves no other story.
 - Putting back all that was pulled, with nothing in between, restores every slot.
-- A story returns to a slot that nobody has edited, however many withdrawals, holds and edits of other slots come in between. In two cases it may not: if an editor chooses it for another slot of that page, or if another of the slot's stories becomes eligible that wasn't at the start. NOTES.md asks about those, and they're only tested.
+- A story returns to a slot that nobody has edited, however many withdrawals, holds, stopgaps and edits of other slots come in between. In two cases it may not: if an editor chooses it for another slot of that page, or if another of the slot's stories, counting its stopgaps, becomes eligible that wasn't at the start. NOTES.md has the rules for those, and they're only tested.
 - A reinstated story only replaces another in a slot that has chosen it, or that it was pulled from. That doesn't cover reinstating a picture that several stories share.
 - An edit is only saved if it names no withdrawn story, no story twice, nothing without a usable picture in a picture slot, and not a box's own story. That check passes every other edit whose stories exist (src/arranging.stet).
+
+Stopgaps (src/filling.stet), on such a page, if the slot is empty and the story is eligible and off the page:
+
+- Making the story the slot's last backup shows it there at once, and changes no other slot.
+- Any slot that was being kept for a pulled story still shows it once it's back. A slot is kept for its choice, or else for the earliest backup that has filled it and is eligible again, unless another slot has a claim to that one.
+- Of the stopgaps that an edit could name, the check passes just those that meet that condition, in a slot with under 20 backups (src/arranging.stet). That the route calls it, which refusal it gives, and saving the backup are only tested.
 
 Opening stories (src/reach.stet), given when each page will show each card, and when the other stories can be read:
 
@@ -115,16 +141,19 @@ Secrets (src/secrets.stet):
 - No picture is filed with the same address as another, by the rule under Limits.
 - Account 1 has no stored token, so changing ADMIN_TOKEN ends its only one.
 - A sent newsletter and its items are never changed or deleted, and nor is the address, caption or credit of a picture that it showed. That no item is added later is only tested.
+- A story or a picture has exactly one open pull if it's withdrawn, and otherwise none.
+- What a pull recorded at its withdrawal is never changed or deleted, and nor is how it ended, or a correction. That no change or newsletter is added to it later is only tested.
 
 ### Only tested
 
 - Loading the right slots and stories, saving what settling recorded, and that an edit replaces all that a slot had. Generated shifts hold every reply to the rules, on a front, a box and a pending newsletter, with deleted slots, new pictures and holds that end by the clock (src/night_shift.tests).
-- That readers of the whole server can open just the stories whose cards they could have seen, so that no card leads to a 404. A reader follows every link after each step of a generated night (src/openings.tests), and what a page is forecast to show is compared with later reads (src/layout.tests). NOTES.md asks about a hold that ends just as a change is saved.
+- That readers of the whole server can open just the stories whose cards they could have seen, so that no card leads to a 404. A reader follows every link after each step of a generated night (src/openings.tests), and what a page is forecast to show is compared with later reads (src/layout.tests).
 - Which addresses count as the same, and that an upgrade keeps the open stories and every picture record.
 - That a story comes with its own body and its box, and that a closed, held or withdrawn one gets the same 404 as one that doesn't exist. That a picture has the right caption and credit.
 - Catching up on holds, so that a backup keeps the slot that it got at its release. It's proved to leave each slot's choice and backups alone, and is compared with settling at every hour (src/layout.tests).
 - That no reply, count or refusal of the whole server tells a reader what's held, withdrawn or in a pending newsletter (src/secrets.tests). For newsletters and the list of pages, that's the only check. It leaves out how long a reply takes, and gaps in ids.
 - That a retried send gets no cards while one of them is withdrawn or held, and otherwise gets the same ones.
 - The reports, including the list of newsletters that have gone out.
+- Pulls' states and counts, `not_restored`, and that the handover has just the pulls that it should. Generated shifts compare them with an account of their own after every step (src/night_shift.tests). That an upgrade gives each earlier withdrawal the right pull.
 - Who may use each route, that a new token ends the last, and that a reporter changes no row that readers are shown. Editors who act at the same time, and crashes and lost replies during a withdrawal.
-- The largest inputs, on two real copies of the server (test/largest.py). Editors' changes take turns, so others wait for a withdrawal. On four cores that took 0.02 s for a dozen pages, and 1 to 3 s for 5,000 (slow/busy-desk.sh). Opening a chain of 5,000 boxes took under 0.1 s, and a story's read took under 0.01 s throughout.
+- The largest inputs, on two real copies of the server (test/largest.py). Editors' changes take turns, so others wait for a withdrawal. On four cores that took 0.02 s for a dozen pages, and 1 to 3 s for 5,000 (slow/busy-desk.sh). Reading that pull took under 0.1 s, and so did the handover with 1,000 more. The handover looks at every open pull, and took 0.8 s for 100 pulls of 5,000 slots each, which was measured by hand. Opening a chain of 5,000 boxes took under 0.1 s, and a story's read took under 0.01 s throughout.
