@@ -1,7 +1,7 @@
 # Notes
 
 ## Open questions
-None.
+- Should a retried send be refused if one of its pictures has been corrected since? For now it gets its first reply, with the old caption and credit, which is what's on record as sent. That includes a picture that was pulled, corrected and reinstated in between. Refusing would keep the old words from going out, but an editor would have to make another newsletter.
 
 ## Rules that must always hold
 1. A story that's withdrawn, or held for later, never appears in public or in a newsletter that goes out. Nor does a withdrawn picture.
@@ -18,6 +18,8 @@ None.
 12. Whatever is withdrawn has exactly one pull that hasn't ended, and what a pull recorded at its withdrawal never changes.
 13. The handover has exactly the pulls that haven't ended and have an `empty` slot or an uncorrected newsletter at that moment.
 14. Adding a stopgap changes no other slot, and never costs a pulled story its way back.
+15. Every public page, box and story that shows a picture has its latest caption and credit.
+16. Correcting a picture never changes which story a slot shows, or which stories will return to it.
 
 ## Other rules
 - Choosing a story takes it from any slot of that page where it's only a backup. It's refused if another slot has chosen it and is showing it. If that slot can't show it now, the later choice wins, and that slot is left with its backups.
@@ -38,11 +40,12 @@ None.
 - A story has at most one related box, which is only public with that story, and can't name it.
 - A newsletter is never public, before or after it's sent. It goes out once, with its empty slots left out, and then has no slots and can't be edited or deleted.
 - A picture's withdrawal lists the newsletters that showed it in a picture slot. A story's lists those that carried it in any slot.
+- A sent newsletter's record keeps each caption and credit as it went out, and a pull's label keeps the caption as it was at the withdrawal. Correcting a picture doesn't list the newsletters that had the old words, or put them in the handover.
 - Titles and story bodies are free text, so a withdrawal doesn't touch their mentions of a story. Nor does it remove an image from wherever it's hosted.
 - A pull only follows the slots that its withdrawal changed. If its story was a spare backup, or was held, a slot that's empty for want of it isn't in that pull.
 - A stopgap stays among the slot's backups once the pulled story is back, until the slot is edited.
 - The pull of something that an earlier version withdrew has the headline at the upgrade as its label, since no earlier one was kept.
-- A correction can't be changed or removed. One for a page that doesn't exist, or isn't a sent newsletter, gets `not_listed`.
+- A newsletter's correction can't be changed or removed. One for a page that doesn't exist, or isn't a sent newsletter, gets `not_listed`.
 - Every reply says `cache-control: no-store`, since a cached page would outlast a withdrawal.
 
 ### Settled by the owner
@@ -51,7 +54,7 @@ None.
 - Withdrawing a photograph doesn't withdraw its stories. They leave the picture slots, and stay everywhere else without the picture.
 - A backup isn't an editor's choice. So a story leaves a text slot where it's only a backup when its picture is reinstated, and goes back to the picture slot that it left.
 - A story doesn't return to an unedited slot in two cases. A slot loses its choice for good if an editor chooses that story for another slot while it's held or its picture is withdrawn, even if they then undo that. And a pulled backup has no way back once the slot's choice has returned, even if the choice is then pulled again.
-- A picture record can't be edited, even to correct its caption or credit.
+- An editor can correct the caption and credit of any picture, even one that's withdrawn or has gone out in a newsletter. Its id, its address and who filed it never change. That edits no slot, and neither starts nor ends a pull.
 - No story or picture needs to be named on more than a few thousand pages.
 - This service doesn't deliver newsletters, and the mailer doesn't confirm delivery. If a send's reply is lost and anything in it is pulled before the mailer retries, the retry is refused. The newsletter is then on record as sent though nobody got it, and an editor has to make another.
 - What's in a pending newsletter is a secret. So a story that's only there can't be read, even from a preview's link, until that's sent. All pages are numbered in one sequence, so a gap in the public ones' ids shows that some newsletter, box or deleted page was made.
