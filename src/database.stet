@@ -291,5 +291,22 @@ pub Migrations is db.Schema {
       "old.note is null and new.pull_id = old.pull_id and new.page_id = old.page_id",
     ),
     db_rules.on_delete("pull_newsletter_is_kept", "pull_newsletter", "false"),
+
+    // A sent item gets its own copy of its picture's caption and credit, so that the picture's can
+    // be corrected. Until it has, `sent_picture_is_final` keeps those as they went out. An older
+    // build would show the corrected words as the ones that were sent.
+    db_rules.drop("sent_item_is_final"),
+    db.step(
+      "add_sent_captions",
+      """
+        alter table sent_item add caption text, add credit text;
+        update sent_item set caption = picture.caption, credit = picture.credit
+          from picture where picture.id = sent_item.picture_id;
+        alter table sent_item add check (num_nulls(picture_id, caption, credit) in (0, 3))
+        """,
+    ).block_rollback(),
+    db_rules.on_update("sent_item_is_as_sent", "sent_item", "false"),
+    db_rules.on_update("picture_keeps_its_address", "picture", "new.url = old.url"),
+    db_rules.drop("sent_picture_is_final"),
   ]
 }

@@ -17,12 +17,15 @@ pub fn add_routes(edit router: http.Router<Text>) {
   router.query("GET /newsletters/:id/sent", show_sent)
 }
 
+// It has its own copy of the words, since the story's and the picture's may be corrected later.
 data SentItem is Row {
   page_id: PageId,
   position: Int,
   story_id: StoryId,
   headline: Text,
   picture_id: PictureId?,
+  caption: Text?,
+  credit: Text?,
 }
 
 fn items_of(edit tx: Tx, id: PageId) -> List<SentItem> {
@@ -88,6 +91,8 @@ fn send(sender: Sender, edit tx: Tx, id: PageId) -> Edition {
       story_id: card.story_id,
       headline: card.headline,
       picture_id: card.picture?.id,
+      caption: card.picture?.caption,
+      credit: card.picture?.credit,
     }),
   )
 
@@ -112,8 +117,9 @@ fn show_sent(_: SignedIn<Text>, edit tx: Tx, id: PageId) -> SentEdition {
 
   items = items_of(edit tx, id)
   photos = tx.all<Photo>("""
-    select id, url, caption, credit from {access.pictures()}
-    where id = any({items.filter_map(item => item.picture_id)})
+    select id, url, sent_item.caption, sent_item.credit
+    from {access.sent_items()} join {access.pictures()} on picture.id = sent_item.picture_id
+    where page_id = {id}
     """)
   SentEdition {
     page,

@@ -1,10 +1,12 @@
 import keys
 import tasks
-import server/db
+import server/db { Schema }
 import server/scenarios { anonymous }
 import server/test_db
+import ./database
+import ./main
 import ./newsroom {
-  changes, sent_newsletters, file_picture, file_story, hire, new_page, place, put_slot,
+  changes, is_refused, sent_newsletters, file_picture, file_story, hire, new_page, place, put_slot,
   send_newsletter, story_ids, test_keys, with_server, withdraw,
 }
 
@@ -65,10 +67,45 @@ test "the record of what went out doesn't change" {
       expect db.execute("delete from sent_item") fails error.Error { .. }
       expect db.execute("update page set sent_at = null") fails error.Error { .. }
       expect db.execute("delete from page where id = {empty}") fails error.Error { .. }
-      expect db.execute("update picture set caption = 'The weir'") fails error.Error { .. }
+      expect db.execute("update sent_item set caption = 'The weir'") fails error.Error { .. }
+      expect db.execute("update picture set url = 'https://a.example'") fails error.Error { .. }
+
+      // It allows this, which doesn't reach the record.
+      expect db.execute("update picture set caption = 'The weir', credit = 'Wire'") == 1
     }
 
     expect eve.get("/newsletters/{morning}/sent").body == edition.body
+  })
+}
+
+const rows_before_sent_captions: Sql = """
+  insert into picture (url, caption, credit, filed_by) values
+    ('https://img.example/a.jpg', 'The quay', 'Staff', 1), ('https://img.example/b.jpg', '', 'Wire', 1);
+  insert into story (headline, body, picture_id, filed_by) values
+    ('Flood', '', 2, 1), ('Vote', '', 1, 1), ('Tide', '', null, 1);
+  insert into page (kind, title, sent_at) values ('newsletter', 'Morning', now());
+  insert into sent_item (page_id, position, story_id, headline, picture_id) values
+    (1, 1, 1, 'Flood', 1), (1, 2, 2, 'Vote', null), (1, 3, 3, 'Tide', 2)
+  """
+
+test "what an earlier version sent keeps the captions and credits that it went out with" {
+  steps = database.Migrations.steps[..31]
+  test_db.run(main.main, steps, inserts: [rows_before_sent_captions], () => {
+    eve = hire("eve", "editor")
+    expect not is_refused("update picture set caption = 'The weir', credit = 'R. Ito'")
+
+    sent = eve.get("/newsletters/1/sent")
+    expect sent.json_at("cards.0.picture")
+      == `{"id":1,"url":"https://img.example/a.jpg","caption":"The quay","credit":"Staff"}`
+    expect sent.json_at("cards.1") == `{"position":2,"story_id":2,"headline":"Vote"}`
+    expect sent.json_at("cards.2.picture")
+      == `{"id":2,"url":"https://img.example/b.jpg","caption":"","credit":"Wire"}`
+
+    // A copy of that version that's still running can't record a picture without its words.
+    expect is_refused("""
+      insert into sent_item (page_id, position, story_id, headline, picture_id)
+      values ({new_page(eve, "newsletter")}, 1, 1, 'Flood', 1)
+      """)
   })
 }
 
