@@ -108,6 +108,13 @@ pub fn picture_to_change(_: Editor, id: PictureId) -> PictureToChange {
   Pictures.rows().where("id = {id}")
 }
 
+// No lineup depends on a picture's words, so there's no page to settle, however many show it.
+pub fn reword_picture(_: Editor, edit tx: Tx, id: PictureId, caption: Str, credit: Str) {
+  tx.must_change(
+    "update {Pictures.rows()} set caption = {caption}, credit = {credit} where id = {id}"
+  )
+}
+
 // ## Stories
 
 pub type Stories {}

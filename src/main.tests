@@ -160,6 +160,7 @@ fn set_up_desk(name: Str) -> Customer {
   sent = new_page(editor, "newsletter", name)
   place(editor, sent, 1, "picture", lead)
   _ = send_newsletter(editor, sent)
+  _ = editor.patch("/pictures/{picture}", `{"caption":"The weir","credit":"Wire"}`)
   _ = file_picture(reporter, "{name}-spare")
   for list in ["/stories", "/pictures"] {
     _ = editor.get("{list}?after={editor.get("{list}?limit=1").text_at("next")}")

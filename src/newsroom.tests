@@ -40,6 +40,10 @@ pub fn file_picture(client: TestClient, name: Str) -> Int {
   post_picture(client, "https://img.example/{name}.jpg").int_at("id")
 }
 
+pub fn reword_picture(client: TestClient, picture: Int, field: Str, words: Str) -> Reply {
+  client.patch("/pictures/{picture}", json.object().text(field, words).finish())
+}
+
 pub fn file_story(
   client: TestClient,
   headline: Str,

@@ -5,13 +5,15 @@ import sql { Row }
 import server/db { Page, Tx }
 import server/http { Created, SignedIn }
 import server/owned
+import server/row
 import server/verbs { Verbs }
-import ./access { PictureId }
+import ./access { Editor, PictureId }
 
 pub fn add_routes(edit router: http.Router<Text>) {
   router.read("GET /pictures", list_pictures)
   router.read("GET /pictures/:id", show_picture)
   router.change("POST /pictures", add_picture)
+  router.change("PATCH /pictures/:id", correct_picture)
 }
 
 // Readers' browsers load it, so it can't have a scheme such as javascript:.
@@ -56,4 +58,20 @@ fn add_picture(caller: SignedIn<Text>, edit tx: Tx, new: NewPicture) -> Created<
       """)
       else fail error.conflict("that picture has been filed already", code: "already_filed")
   )
+}
+
+data Words is Json, Row { caption: Caption, credit: Credit }
+data Editable is Row { id: PictureId, words: Words }
+
+// Not even its reporter may do this, since readers get the new words at once.
+fn correct_picture(
+  editor: Editor,
+  edit tx: Tx,
+  id: PictureId,
+  patch: http.Patch<Words>,
+) -> Picture {
+  current = error.found(tx.find<Editable>(access.pictures(), id))
+  words = patch.applied_to(current.words)
+  access.reword_picture(editor, edit tx, id, words.caption, words.credit)
+  row.required(tx.find<Picture>(access.pictures(), id))
 }

@@ -2,11 +2,15 @@ import keys
 import random
 import tasks
 import server/db { Schema }
-import server/scenarios
+import server/scenarios { Reply, TestClient, anonymous }
 import server/test_db
 import ./database
 import ./main
-import ./newsroom { hire, post_picture, test_keys, with_server, withdraw }
+import ./newsroom {
+  admin, file_picture, file_story, handover, hire, item_ids, new_page, place, post_box,
+  post_picture, published, reinstate, reword_picture, send_newsletter, states, test_keys,
+  with_server, withdraw,
+}
 
 with scenarios
 with Keys, keys.KeyChecks = test_keys()
@@ -133,5 +137,177 @@ test "an earlier version's records are all kept as they were, and none can be fi
     for url in ["img.example/a.jpg", "IMG.example/a.jpg#2", "img.example/b.jpg"] {
       expect post_picture(eve, "https://{url}").text_at("code") == "already_filed"
     }
+  })
+}
+
+// ## Correcting a caption or a credit
+
+fn file_flood(reporter: TestClient) -> Int {
+  body = `{"url":"https://img.example/p.jpg","caption":"Flooding in Ashby","credit":"Staff"}`
+  reporter.post("/pictures", body).int_at("id")
+}
+
+// As in "The quay (R. Ito)".
+fn words(reply: Reply, prefix: Str = "") -> Text {
+  "{reply.text_at("{prefix}caption")} ({reply.text_at("{prefix}credit")})"
+}
+
+fn words_on(page: Int) -> Text {
+  words(anonymous().get("/public/pages/{page}"), "cards.0.picture.")
+}
+
+fn pending_newsletter(editor: TestClient, story: Int) -> Int {
+  letter = new_page(editor, "newsletter")
+  place(editor, letter, 1, "picture", story)
+  letter
+}
+
+test "a new caption is on every page, box and story that shows the picture, and on no other picture" {
+  with_server(() => {
+    (rae, eve) = (hire("rae", "reporter"), hire("eve", "editor"))
+    p = file_flood(rae)
+    twin = `{"url":"https://img.example/q.jpg","caption":"Flooding in Ashby","credit":"Staff"}`
+    other = rae.post("/pictures", twin)
+    (a, b) = (file_story(rae, "A", p), file_story(rae, "B", p))
+    pages = ["front", "package"].map(kind => new_page(eve, kind))
+    for page in pages { place(eve, page, 1, "picture", a) }
+    place(eve, post_box(eve, a).int_at("id"), 1, "picture", b)
+    before = rae.get("/pictures/{p}")
+
+    (reply, corrected) =
+      (reword_picture(eve, p, "caption", "Flooding in Ashford"), "Flooding in Ashford (Staff)")
+    expect reply.status() == 200 and reply.body == before.body.replace("Ashby", "Ashford")
+    expect pages.all(page => words_on(page) == corrected)
+    stories = [a, b].map(story => anonymous().get("/public/stories/{story}"))
+    expect stories.all(story => words(story, "story.picture.") == corrected)
+    expect words(stories[0], "related.cards.0.picture.") == corrected
+    expect rae.get("/pictures/{p}").body == reply.body
+    expect rae.get("/pictures").json_at("items") == "[{other.body},{reply.body}]"
+  })
+}
+
+test "a field that's left out stays as it was, and either may be empty or at its limit" {
+  with_server(() => {
+    (path, eve) = ("/pictures/{file_flood(hire("rae", "reporter"))}", hire("eve", "editor"))
+    (caption, credit) = ("é".repeat(2000), "é".repeat(200))
+    cases: List<(Text, Text)> = [
+      (`{"credit":"Wire"}`, "Flooding in Ashby (Wire)"),
+      (`{}`, "Flooding in Ashby (Wire)"),
+      ("\{\"caption\":\"{caption}\",\"credit\":\"\"}", "{caption} ()"),
+      ("\{\"caption\":\"\",\"credit\":\"{credit}\"}", " ({credit})"),
+    ]
+
+    for (body, saved) in cases {
+      reply = eve.patch(path, body)
+      expect reply.status() == 200 and words(reply) == saved and eve.get(path).body == reply.body
+    }
+  })
+}
+
+test "a bad correction changes nothing, and nor does one from a reporter or a stranger" {
+  with_server(() => {
+    (rae, eve) = (hire("rae", "reporter"), hire("eve", "editor"))
+    p = file_flood(rae)
+    before = rae.get("/pictures/{p}")
+    bad_bodies: List<Text> = [
+      "\{\"caption\":\"{"a".repeat(2001)}\"}",
+      "\{\"caption\":\"Good\",\"credit\":\"{"a".repeat(201)}\"}",
+      `{"credit":null}`,
+      `{"caption":null}`,
+      `{"caption":"Good","url":"https://img.example/p.jpg"}`,
+      `{"caption":"Good","url":null}`,
+      `{"caption":"Good","id":1}`,
+      `{"caption":"Good","filed_by":3}`,
+      `{"caption":"Good","withdrawn_at":null}`,
+      `{"caption":"Good","credit":"\u0000"}`,
+      `{"caption":7}`,
+      `{"caption":{}}`,
+      `null`,
+      `[]`,
+    ]
+
+    for body in bad_bodies { expect eve.patch("/pictures/{p}", body).status() == 400 }
+    expect reword_picture(rae, p, "caption", "Good").status() == 403
+    expect reword_picture(anonymous(), p, "caption", "Good").status() == 401
+    expect reword_picture(eve, p + 1, "caption", "Good").status() == 404
+    expect eve.patch("/pictures/{p + 1}", `{}`).status() == 404
+    expect rae.get("/pictures/{p}").body == before.body
+    expect words(reword_picture(admin(), p, "caption", "Good")) == "Good (Staff)"
+  })
+}
+
+test "a pending newsletter goes out with the new words, and one that has gone out keeps its own" {
+  with_server(() => {
+    (p, eve) = (file_flood(hire("rae", "reporter")), hire("eve", "editor"))
+    a = file_story(eve, "A", p)
+    (early, late) = (pending_newsletter(eve, a), pending_newsletter(eve, a))
+    mailer = eve.with_header("idempotency-key", "k")
+    first = send_newsletter(mailer, early)
+    expect reword_picture(eve, p, "credit", "Wire").status() == 200
+    second = send_newsletter(eve, late)
+    expect reword_picture(eve, p, "caption", "Flooding in Ashford").status() == 200
+
+    expect words(first, "cards.0.picture.") == "Flooding in Ashby (Staff)"
+    expect words(second, "cards.0.picture.") == "Flooding in Ashby (Wire)"
+    expect eve.get("/newsletters/{early}/sent").body == first.body
+    expect eve.get("/newsletters/{late}/sent").body == second.body
+    expect send_newsletter(mailer, early).body == first.body
+    expect handover(eve) == []
+  })
+}
+
+test "a withdrawn picture can be corrected, and stays withdrawn until it's reinstated" {
+  with_server(() => {
+    (p, eve) = (file_flood(hire("rae", "reporter")), hire("eve", "editor"))
+    (a, b) = (file_story(eve, "A", p), file_story(eve, "B", file_picture(eve, "quay")))
+    home = new_page(eve, "front")
+    place(eve, home, 1, "picture", a, [b])
+    pull = withdraw(eve, "/pictures/{p}").int_at("pull_id")
+    (withdrawn, recorded) = (eve.get("/pictures/{p}"), eve.get("/pulls/{pull}"))
+
+    expect reword_picture(eve, p, "credit", "Wire").body == withdrawn.body.replace("Staff", "Wire")
+    expect reword_picture(eve, p, "caption", "Flooding in Ashford").status() == 200
+    expect published(home) == [b]
+    expect not anonymous().get("/public/stories/{a}").json_at("story").contains("picture")
+    expect eve.get("/pulls/{pull}").body == recorded.body
+    expect recorded.json_at("reinstated_at") == "null"
+      and recorded.text_at("label") == "Flooding in Ashby"
+
+    expect reinstate(eve, "/pictures/{p}").json_at("not_restored") == "[]"
+    expect published(home) == [a] and words_on(home) == "Flooding in Ashford (Wire)"
+  })
+}
+
+test "correcting a backup's picture isn't an edit of its slot, so the pulled story returns" {
+  with_server(() => {
+    (p, eve) = (file_flood(hire("rae", "reporter")), hire("eve", "editor"))
+    (a, b) = (file_story(eve, "A", file_picture(eve, "quay")), file_story(eve, "B", p))
+    home = new_page(eve, "front")
+    place(eve, home, 1, "picture", a, [b])
+    pull = withdraw(eve, "/stories/{a}").int_at("pull_id")
+
+    expect reword_picture(eve, p, "caption", "Flooding in Ashford").status() == 200
+    expect published(home) == [b] and words_on(home) == "Flooding in Ashford (Staff)"
+    expect states(eve.get("/pulls/{pull}")) == ["filled {b}"]
+    expect item_ids(eve.get("/pulls")) == [pull]
+
+    expect reinstate(eve, "/stories/{a}").status() == 200 and published(home) == [a]
+  })
+}
+
+test "two corrections at once are both kept, and a send among them is recorded as it went out" {
+  with_server(() => {
+    editors = ["eve", "ned", "ida"].map(name => hire(name, "editor"))
+    p = file_flood(editors[0])
+    letter = pending_newsletter(editors[0], file_story(editors[0], "A", p))
+    replies = simulate(only: [], () => tasks.map_index(3, i => match i {
+      0 => reword_picture(editors[i], p, "caption", "Flooding in Ashford")
+      1 => reword_picture(editors[i], p, "credit", "Wire")
+      else => send_newsletter(editors[i], letter)
+    }))
+
+    expect replies.all(reply => reply.status() == 200)
+    expect words(editors[0].get("/pictures/{p}")) == "Flooding in Ashford (Wire)"
+    expect editors[0].get("/newsletters/{letter}/sent").body == replies[2].body
   })
 }

@@ -1,7 +1,7 @@
 // Follows a change through the pages that it affects: records which backups now stand in and which
 // stories open, and says which slots have changed and which newsletters have gone out.
 //
-// Other modules can only write to a slot, a story or a picture inside one of the three `change_`
+// Other modules can only write what a lineup depends on inside one of the three `change_`
 // functions, so they can't forget to settle a page.
 import error
 import json { Json }
