@@ -5,7 +5,7 @@ import random
 import server/scenarios { Reply, TestClient, anonymous, move_clock }
 import ./newsroom {
   changes, correct, counts_of, file_picture, file_story, handover, hire, listed_counts, new_page,
-  post_box, published, put_slot, refusal, reinstate, send_newsletter, sent_newsletters, states,
+  post_box, put_slot, refusal, reinstate, reword_picture, send_newsletter, sent_newsletters, states,
   stopgap, story_ids, test_keys, with_server, withdraw,
 }
 
@@ -14,6 +14,7 @@ with Keys, keys.KeyChecks = test_keys()
 
 type Story = Int where 1 <= it <= 5
 type Picture = Int where 1 <= it <= 2
+type Field = caption | credit
 type Page = front | box | newsletter
 type Position = Int where 1 <= it <= 3
 type Backups = List<Story> where it.size <= 2
@@ -28,6 +29,7 @@ type Action =
   | embargo([Hours; 5])  // Holds each story for that long, unless it's 0.
   | pass_time(Hours)
   | set_picture(Story, Picture?)
+  | reword(Picture, Field)
   | arrange(Page, Position, Edit)
   | delete(Page, Position)
   | send
@@ -81,6 +83,7 @@ data Shift {
   slots: List<Slot> = [],  // In the order of a report.
   withdrawn: Set<Story> = Set(),
   withdrawn_pictures: Set<Picture> = Set(),
+  reworded: Map<(Picture, Field), Text> = Map(),
   hour: Int = 0,                      // Since the shift began.
   releases: Map<Story, Int> = Map(),  // The hour at which each story's hold ends.
   opened: Set<Story> = Set(),
@@ -104,6 +107,11 @@ fn Shift.is_readable(self, story: Story) -> Bool { @is_public(story) and @opened
 fn Shift.usable_picture(self, story: Story) -> Picture? {
   picture = try @pictures.get(story)
   if @withdrawn_pictures.has(picture) { none } else { picture }
+}
+
+fn Shift.words(self, picture: Picture, field: Field) -> Text {
+  if @reworded.get((picture, field)) is some(words) { return words }
+  if field == :caption { "The quay" } else { "R. Ito" }
 }
 
 fn Shift.fits(self, slot: Slot, story: Story) -> Bool {
@@ -213,7 +221,7 @@ fn Shift.pulled_after(self, was: Slot, showing: Story?) -> List<Story> {
 }
 
 fn Shift.check_readers(self) {
-  expect published(@id_of(:front)) == @shown_on(:front)
+  @check_cards(anonymous().get("/public/pages/{@id_of(:front)}"), "cards", :front)
   expect anonymous().get("/public/pages/{@id_of(:newsletter)}").status() == 404
   for story in 1..=5 {
     reply = anonymous().get("/public/stories/{story}")
@@ -223,12 +231,29 @@ fn Shift.check_readers(self) {
     }
 
     if @usable_picture(story) is some(picture) {
-      expect reply.int_at("story.picture.id") == picture
+      @check_picture(reply, "story.picture", picture)
     } else {
       expect reply.status() == 200 and not reply.json_at("story").contains("picture")
     }
 
-    if story == box_owner { expect story_ids(reply, "related.cards") == @shown_on(:box) }
+    if story == box_owner { @check_cards(reply, "related.cards", :box) }
+  }
+}
+
+fn Shift.check_cards(self, reply: Reply, list: Str, page: Page) {
+  expect story_ids(reply, list) == @shown_on(page)
+  for at, slot in @slots.filter(each => each.page == page and each.showing is not none) {
+    if slot.is_picture and slot.showing is some(story) {
+      picture = @usable_picture(story) else panic("check_slot has passed")
+      @check_picture(reply, "{list}.{at}.picture", picture)
+    }
+  }
+}
+
+fn Shift.check_picture(self, reply: Reply, path: Str, picture: Picture) {
+  expect reply.int_at("{path}.id") == picture
+  for field in Field.all {
+    expect reply.text_at("{path}.{field.name}") == @words(picture, field)
   }
 }
 
@@ -370,6 +395,17 @@ fn Shift.correct(edit self, story: Story, field: Str, value: Str) {
   @check_report(report, letter => letter.stories.has(story))
 }
 
+// The test's slots and pulls stay as they were, so later steps see that the same stories return.
+fn Shift.reword(edit self, picture: Picture, field: Field) {
+  words = "{@words(picture, field)} {picture}"
+  expect reword_picture(@editor, picture, field.name, words).status() == 200
+  @reworded[(picture, field)] = words
+  expect @look() == []
+  for letter in @sent {
+    expect @editor.get("/newsletters/{letter.id}/sent").body == letter.reply
+  }
+}
+
 fn Shift.hold(edit self, story: Story, hours: Int) {
   @releases[story] = @hour + hours
   @correct(story, "held_until", "\"{shift_start + 1h * (@hour + hours)}\"")
@@ -428,7 +464,7 @@ fn Shift.delete(edit self, page: Page, position: Position) {
 fn Shift.send(edit self) {
   id = @id_of(:newsletter)
   edition = @mail(id)
-  expect story_ids(edition, "cards") == @shown_on(:newsletter)
+  @check_cards(edition, "cards", :newsletter)
   slots = @slots.filter(slot => slot.page == :newsletter)
   @sent.push(Sent {
     id,
@@ -500,6 +536,7 @@ fn Shift.act(edit self, action: Action) {
       if picture is some(id) { @pictures[story] = id } else { _ = @pictures.swap_remove(story) }
       @correct(story, "picture_id", if picture is some(id) { "{id}" } else { "null" })
     }
+    :reword(picture, field) => @reword(picture, field)
     :arrange(page, position, Edit { is_picture, choice, backups }) =>
       @arrange(Slot { page, position, is_picture, choice, backups })
     :delete(page, position) => @delete(page, position)
@@ -572,6 +609,23 @@ test "the rules hold through a shift of pulls and stopgaps" (seed: u64) {
       else => :corrections
     }
   }))
+}
+
+test "pulled stories and backups return, with a picture corrected after every step" {
+  reword = Action.reword(each(1, 2), each(Field.all))
+  night: List<Action> = [
+    :send,
+    :toggle_story(1),
+    :toggle_story(2),
+    :toggle_picture(2),
+    :embargo([0, 0, 1, 0, 0]),
+    :toggle_picture(2),
+    :pass_time(1),
+    :toggle_story(2),
+    :toggle_story(1),
+  ]
+
+  work(night.flat_map(action => [action, reword]))
 }
 
 test "a story that has left both a picture slot and a text slot comes back once" {

@@ -5,8 +5,8 @@ import keys
 import server/scenarios { Reply, TestClient, anonymous }
 import server/two_worlds
 import ./newsroom {
-  file_picture, file_story, hire, new_page, place, post_box, put_slot, test_keys, with_server,
-  withdraw,
+  file_picture, file_story, hire, new_page, place, post_box, put_slot, reword_picture, test_keys,
+  with_server, withdraw,
 }
 
 with scenarios
@@ -59,6 +59,21 @@ test "readers can't tell whether a story was held or withdrawn, or why" {
       () => eve.post("/stories/{story}/withdraw", `{"reason":"Wrong person named"}`),
       () => eve.patch("/stories/{story}", `{"held_until":"2030-01-01T00:00:00Z"}`),
     )
+  })
+}
+
+test "readers can't tell that a picture was corrected, while it or its only story is withdrawn" {
+  set_time_limit(5m)
+  is_picture = each(true, false)
+  two_worlds.run(with_server, worlds => {
+    eve = hire("eve", "editor")
+    court = file_picture(eve, "court")
+    story = file_story(eve, "Trial", court)
+    place(eve, new_page(eve, "front"), 1, "picture", story)
+    _ = withdraw(eve, if is_picture { "/pictures/{court}" } else { "/stories/{story}" })
+    _ = worlds.secretly(owner: eve, outsiders: [anonymous()], () => {
+      reword_picture(eve, court, "caption", "The mayor leaves court")
+    })
   })
 }
 
