@@ -1,7 +1,7 @@
 #!/usr/bin/env python3
 """Runs two copies of the built server on one database, with the largest inputs that the limits
 allow. It pulls a story from hundreds of pages while other editors keep working, hands over as many
-empty slots, and opens a chain of as many boxes."""
+empty slots, corrects a picture on as many pages, and opens a chain of as many boxes."""
 import http.client
 import json
 import os
@@ -90,7 +90,9 @@ def largest_pages():
     assert len(timed("GET", f"/public/pages/{front}")["cards"]) == 100
     assert len(timed("GET", f"/public/stories/{stories[0]}")["story"]["body"]) == 100_000
     assert len(timed("GET", "/pictures")["items"]) == 100
-    assert timed("POST", f"/newsletters/{letter}/send") == timed("GET", f"/newsletters/{letter}/sent")
+    edition = timed("POST", f"/newsletters/{letter}/send")
+    call("PATCH", f"/pictures/{edition['cards'][0]['picture']['id']}", {"caption": "", "credit": ""})
+    assert timed("GET", f"/newsletters/{letter}/sent") == edition
     report = timed("POST", f"/stories/{stories[0]}/withdraw", {"reason": WIDE * 2000})
     assert [change["after"]["id"] for change in report["changes"]] == [stories[1]]
     assert [page["id"] for page in report["sent_newsletters"]] == [letter]
@@ -148,6 +150,20 @@ def hand_over_a_long_night():
     assert timed("POST", f"/stories/{libel}/reinstate")["not_restored"] == []
 
 
+def correct_a_busy_picture():
+    picture = call("POST", "/pictures", {"url": "https://img.example/busy", "caption": "", "credit": ""})
+    story = file_story("Flood", picture["id"])
+    pages = [new_page("package") for _ in range(PAGES)]
+    for page in pages:
+        place(page, 1, "picture", story, [])
+
+    words = {"caption": WIDE * 2000, "credit": WIDE * 200}
+    assert timed("PATCH", f"/pictures/{picture['id']}", words) == {**picture, **words}
+    for page in pages:
+        [card] = call("GET", f"/public/pages/{page}", copy=1)["cards"]
+        assert card["picture"] == {"id": picture["id"], "url": picture["url"], **words}
+
+
 def open_a_long_chain():
     chain = [file_story("Lead", held_until=utc(FAR_OFF))] + [file_story("Next") for _ in range(PAGES)]
     place(new_page("front"), 1, "text", chain[0], [])
@@ -186,6 +202,7 @@ try:
     pull_from_a_busy_desk()
     hand_over_a_long_night()
     largest_pages()
+    correct_a_busy_picture()
     open_a_long_chain()
     hold_a_whole_page()
 finally:
