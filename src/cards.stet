@@ -32,6 +32,8 @@ spec fn is_usable_picture_of(story: Story, photo: Photo) -> Bool {
     and not own.is_withdrawn
     and photo.id == own.id
     and photo.url == own.url
+    and photo.caption == own.caption
+    and photo.credit == own.credit
 }
 
 spec fn is_fit_to_print(card: Card, slot: Slot, facts: Facts) -> Bool {

@@ -3,7 +3,7 @@
 // That isn't stored. A slot keeps what its editor asked for, and every read works out the lineup
 // from the stories as they are at that moment. So a hold ends on time with no job to run, and no
 // write, missed or out of order, can leave a withdrawn story on a page. The parts have only proofs.
-part filling, reinstating, rounds
+part filling, reinstating, rewording, rounds
 
 import json { Json }
 import sql { Row }
