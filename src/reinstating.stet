@@ -71,6 +71,7 @@ pub proof fn withdrawing_moves_no_other_story(
   require line_up(slots, facts)[at] == id, is_eligible(pulled, slots[at].kind, id)
   claim line_up(settle(slots, facts), pulled)[at] == id
 
+  // Settling keeps the slot for the story, and pulling others doesn't change that.
   shown_is_kept(slots, facts, at, id)
   kept_while_eligible(settle(slots, facts), facts, pulled, at, id)
   kept_is_shown(settle(slots, facts), pulled, at, id)
@@ -199,6 +200,8 @@ proof fn kept_through_settling(slots: [Slot], facts: Facts, later: Facts, at: In
 
   slot = slots[at]
   if slot.choice == id { return }
+
+  // The story is either showing or pulled, and settling remembers it both ways.
   if is_eligible(later, slot.kind, id) { kept_is_shown(slots, later, at, id) }
 
   still_next(slot, line_up(slots, later)[at], facts, later, settle(slots, later)[at].stand_ins, id)
@@ -243,6 +246,7 @@ proof fn still_next(
   require shown == id or not is_eligible(later, slot.kind, id)
   claim is_next(after, slot.kind, facts, id)
 
+  // Whether or not it's showing, only pulled stories come before it.
   turn = slot.stand_ins.find(id) else 0
   if shown == id {
     place = after.find(id) else 0
