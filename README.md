@@ -4,7 +4,7 @@ An HTTP publishing service on Postgres. Reporters file stories and pictures, and
 
 ## Running it
 
-`stet build` writes the program to tmp/main. It needs Postgres 14 or later, and creates its own tables. Several copies can share a database. To upgrade from a version that had no pulls, stop all of its copies first. It won't start again on that database.
+`stet build` writes the program to tmp/main. It needs Postgres 14 or later, and creates its own tables. Several copies can share a database. To upgrade from a version that couldn't correct pictures, stop all of its copies first. It won't start again on that database.
 
     export ADMIN_TOKEN=$(openssl rand -hex 16)
     kit/bin/with-database tmp/main &
@@ -58,7 +58,7 @@ Each role may also do what those above it may. A `?` marks a field that can be l
 
 A list takes `limit` and `after`, which is the last reply's `next`. `GET /healthz` is for a load balancer.
 
-A write that's repeated within a day with the same `idempotency-key` header gets its first reply, apart from a request for a token. It gets 409 `already_done` instead if that reply was over 1 MiB, or has a page that's since been deleted, other than in a pull's changes. So does a send, while anything that it carried is withdrawn or held. **A mailer should only deliver what a send replies,** since the record at `/newsletters/:id/sent` keeps withdrawn stories.
+A write that's repeated within a day with the same `idempotency-key` header gets its first reply, apart from a request for a token. It gets 409 `already_done` instead if that reply was over 1 MiB, or has a page that's since been deleted, other than in a pull's changes. So does a send, while anything that it carried is withdrawn or held. **A mailer should only deliver what a send replies,** since the record at `/newsletters/:id/sent` keeps withdrawn stories. That record and a repeated send both have each caption and credit as it was first sent, even if the picture has been corrected since.
 
 Reinstating a picture takes its story back to the picture slot that it left, and out of any text slot of that page where it's only a backup, even one that was edited in the meantime. **To keep it in the text slot, make it that slot's choice.**
 
@@ -98,7 +98,7 @@ What readers get (src/layout.stet and src/cards.stet):
 
 - No card, box or story's own page has a story that's withdrawn or still held, or a withdrawn picture.
 - No page has the same story twice, and no box has its own story.
-- A picture slot's card has the id and address of its story's own picture.
+- A picture slot's card has the id, address, caption and credit of its story's own picture. So does any picture on a story's own page.
 - A slot only shows its editor's choice or one of its backups. If the choice is eligible, and no other slot has chosen it, the slot shows it.
 - A slot isn't empty while one of its backups is eligible and is off the page. A backup that's new to the slot is the best of those.
 - A backup that's recorded as filling a slot, and is eligible, only gives way to the slot's choice or to a backup that filled it earlier, unless another slot that can show it has chosen it or has had it too.
@@ -119,6 +119,10 @@ Stopgaps (src/filling.stet), on such a page, if the slot is empty and the story 
 - Any slot that was being kept for a pulled story still shows it once it's back. A slot is kept for its choice, or else for the earliest backup that has filled it and is eligible again, unless another slot has a claim to that one.
 - Of the stopgaps that an edit could name, the check passes just those that meet that condition, in a slot with under 20 backups (src/arranging.stet). That the route calls it, which refusal it gives, and saving the backup are only tested.
 
+Correcting a picture (src/rewording.stet):
+
+- Each slot shows the same story whatever the pictures' captions and credits are, before or after a reinstatement, and settling remembers the same backups for it. That the route saves just those two fields, and that readers then get the latest ones, is only tested.
+
 Opening stories (src/reach.stet), given when each page will show each card, and when the other stories can be read:
 
 - Each story is given a time to open that's no later than readers can first see its card, along any chain of boxes.
@@ -132,7 +136,7 @@ Secrets (src/secrets.stet):
 
 ### Enforced by the compiler
 
-- Only src/repairs.stet can get a slot, a story's content or a picture for changing, which takes an editor. It lends them out between two settlings. That it settles the right pages is only tested.
+- Only src/repairs.stet can get a slot, a story's content or a picture for changing, which takes an editor. It lends them out between two settlings. That it settles the right pages is only tested. The exception is a picture's caption and credit, which one statement in src/access.stet sets, and that takes an editor too.
 - Only src/openings.stet can call the functions that open a story, or set when it opens.
 - Every route for readers is in src/readers.stet.
 
@@ -141,7 +145,8 @@ Secrets (src/secrets.stet):
 - No two slots of a page have the same choice.
 - No picture is filed with the same address as another, by the rule under Limits.
 - Account 1 has no stored token, so changing ADMIN_TOKEN ends its only one.
-- A sent newsletter and its items are never changed or deleted, and nor is the address, caption or credit of a picture that it showed. That no item is added later is only tested.
+- A sent newsletter and its items are never changed or deleted. An item that showed a picture has its own caption and credit. That they're the ones that went out, and that no item is added later, is only tested.
+- A picture's address never changes.
 - A story or a picture has exactly one open pull if it's withdrawn, and otherwise none.
 - What a pull recorded at its withdrawal is never changed or deleted, and nor is how it ended, or a correction. That no change or newsletter is added to it later is only tested.
 
@@ -149,12 +154,13 @@ Secrets (src/secrets.stet):
 
 - Loading the right slots and stories, saving what settling recorded, and that an edit replaces all that a slot had. Generated shifts hold every reply to the rules, on a front, a box and a pending newsletter, with deleted slots, new pictures and holds that end by the clock (src/night_shift.tests).
 - That readers of the whole server can open just the stories whose cards they could have seen, so that no card leads to a 404. A reader follows every link after each step of a generated night (src/openings.tests), and what a page is forecast to show is compared with later reads (src/layout.tests).
-- Which addresses count as the same, and that an upgrade keeps the open stories and every picture record.
-- That a story comes with its own body and its box, and that a closed, held or withdrawn one gets the same 404 as one that doesn't exist. That a picture has the right caption and credit.
+- Which addresses count as the same, and that an upgrade keeps the open stories, every picture record, and the captions and credits that newsletters went out with.
+- That a story comes with its own body and its box, and that a closed, held or withdrawn one gets the same 404 as one that doesn't exist.
+- That every page, box, story and pending newsletter has a picture's latest caption and credit, and that correcting them changes no slot, pull or sent newsletter. Generated shifts check that too.
 - Catching up on holds, so that a backup keeps the slot that it got at its release. It's proved to leave each slot's choice and backups alone, and is compared with settling at every hour (src/layout.tests).
 - That no reply, count or refusal of the whole server tells a reader what's held, withdrawn or in a pending newsletter (src/secrets.tests). For newsletters and the list of pages, that's the only check. It leaves out how long a reply takes, and gaps in ids.
 - That a retried send gets no cards while one of them is withdrawn or held, and otherwise gets the same ones.
 - The reports, including the list of newsletters that have gone out.
 - Pulls' states and counts, `not_restored`, and that the handover has just the pulls that it should. Generated shifts compare them with an account of their own after every step (src/night_shift.tests). That an upgrade gives each earlier withdrawal the right pull.
 - Who may use each route, that a new token ends the last, and that a reporter changes no row that readers are shown. Editors who act at the same time, and crashes and lost replies during a withdrawal.
-- The largest inputs, on two real copies of the server (test/largest.py). Editors' changes take turns, so others wait for a withdrawal. On four cores that took 0.02 s for a dozen pages, and 1 to 3 s for 5,000 (slow/busy-desk.sh). Reading that pull took under 0.1 s, and so did the handover with 1,000 more. The handover looks at every open pull, and took 0.8 s for 100 pulls of 5,000 slots each, which was measured by hand. Opening a chain of 5,000 boxes took under 0.1 s, and a story's read took under 0.01 s throughout.
+- The largest inputs, on two real copies of the server (test/largest.py). Editors' changes take turns, so others wait for a withdrawal. On four cores that took 0.02 s for a dozen pages, and 1 to 3 s for 5,000 (slow/busy-desk.sh). Reading that pull took under 0.1 s, and so did the handover with 1,000 more. The handover looks at every open pull, and took 0.8 s for 100 pulls of 5,000 slots each, which was measured by hand. Correcting a picture that's on 5,000 pages took under 0.01 s. Opening a chain of 5,000 boxes took under 0.1 s, and a story's read took under 0.01 s throughout.
