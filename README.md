@@ -92,7 +92,9 @@ What a slot shows isn't stored. src/layout.stet works it out on each read, from 
 
 ### Proved
 
-These hold for any slots and stories that the code is given. **Two things come before all of them, and are only tested:** what the SQL statements read and write, and catching up on the holds that have ended since a page was settled. A slip in catching up could make a slot forget which backup it had.
+These hold for any slots and stories that the code is given. **Two things come before all of them, and are only tested:** loading and saving the right slots, stories and pictures, and catching up on the holds that have ended since a page was settled. A slip in catching up could make a slot forget which backup it had. **Nor is it proved that a request finishes** within the server's limits on time and memory. REVIEWS.md has large pages on which a withdrawal, a reinstatement or the handover fails.
+
+A story is *eligible* for a slot if it isn't withdrawn or held and, for a picture slot, has a picture that isn't withdrawn.
 
 What readers get (src/layout.stet and src/cards.stet):
 
@@ -101,23 +103,26 @@ What readers get (src/layout.stet and src/cards.stet):
 - A picture slot's card has the id, address, caption and credit of its story's own picture. So does any picture on a story's own page.
 - A slot only shows its editor's choice or one of its backups. If the choice is eligible, and no other slot has chosen it, the slot shows it.
 - A slot isn't empty while one of its backups is eligible and is off the page. A backup that's new to the slot is the best of those.
-- A backup that's recorded as filling a slot, and is eligible, only gives way to the slot's choice or to a backup that filled it earlier, unless another slot that can show it has chosen it or has had it too.
+- An eligible backup that's filling a slot only gives way to the slot's choice, or to a backup that filled it earlier. But it may move to another slot that has chosen it, or that it once filled.
 - A front, a package or a newsletter gets a card for every slot that has a story. So does a box that doesn't name its own story.
-- Any cards in a public reply, or in the first reply to a send, are just those, at the clock's time. A story's route only answers if that story isn't withdrawn or held.
+- A page or a box in a public reply, or the first reply to a send, has just the cards that these rules give at that moment. A story's route only answers if that story isn't withdrawn or held.
 
 Withdrawing and reinstating (src/reinstating.stet), on a page that's settled around each change, and where no two slots have the same choice:
 
 - Settling changes no slot, and pulling some stories or pictures moves no other story.
 - Putting back all that was pulled, with nothing in between, restores every slot.
-- A story returns to a slot that nobody has edited, however many withdrawals, holds, stopgaps and edits of other slots come in between. In two cases it may not: if an editor chooses it for another slot of that page, or if another of the slot's stories, counting its stopgaps, becomes eligible that wasn't at the start. NOTES.md has the rules for those, and they're only tested.
+- Once a pulled story is eligible again, it returns to its slot if nobody has edited that, however many withdrawals, holds, stopgaps and edits of other slots come in between. The proof leaves out three cases, in which it may not return. NOTES.md has the rules for those, and they're only tested:
+  - An editor chooses it for another slot of that page.
+  - Another of the slot's stories, counting its stopgaps, was withdrawn, held or not yet filed before the pull, and no longer is.
+  - Any of the slot's stories had no usable picture before the pull, and gets one. So a text slot's backup may come back to a picture slot instead.
 - A reinstated story only replaces another in a slot that has chosen it, or that it was pulled from. That doesn't cover reinstating a picture that several stories share.
-- An edit is only saved if it names no withdrawn story, no story twice, nothing without a usable picture in a picture slot, and not a box's own story. That check passes every other edit whose stories exist (src/arranging.stet).
+- An edit is only saved if it names no withdrawn story, no story twice, nothing without a usable picture in a picture slot, and not a box's own story. That check refuses nothing else, apart from a story that doesn't exist (src/arranging.stet).
 
-Stopgaps (src/filling.stet), on such a page, if the slot is empty and the story is eligible and off the page:
+Stopgaps (src/filling.stet), on such a page. A stopgap *fits* if its slot is empty, and its story is eligible and off the page:
 
-- Making the story the slot's last backup shows it there at once, and changes no other slot.
-- Any slot that was being kept for a pulled story still shows it once it's back. A slot is kept for its choice, or else for the earliest backup that has filled it and is eligible again, unless another slot has a claim to that one.
-- Of the stopgaps that an edit could name, the check passes just those that meet that condition, in a slot with under 20 backups (src/arranging.stet). That the route calls it, which refusal it gives, and saving the backup are only tested.
+- A stopgap that fits shows in its slot at once, and changes no other slot.
+- It costs no pulled story its way back. Any slot that's being kept for one still shows it, if the next change brings it back. A slot is kept for its choice, or else for the earliest backup that has filled it and is eligible again, unless another slot has chosen that one or had it too.
+- If an edit could name the story, the stopgap's check passes just when it fits and the slot has under 20 backups (src/arranging.stet). That the route calls the check with the page as it is, which refusal it gives, and saving the backup are only tested.
 
 Correcting a picture (src/rewording.stet):
 
