@@ -41,3 +41,40 @@ All of this was on the built program, with two copies on one database unless it 
 - 150 races of two corrections, two sends and two withdrawals of one picture. Readers fetching a story while it was held and reworded 400 times.
 - Killing a server during a withdrawal from 3,000 pages, and retrying on the other.
 - Upgrading, with one copy, a database that 2727798 wrote, with a sent newsletter, two spellings of an address and two withdrawals.
+
+## 2027-01-08, a second review, of 9062e46
+
+The code is the same, so the two bugs above are still open. I looked elsewhere, and found one more. I found no wrong lineup, no lost data, and no withdrawn or held story in a public reply.
+
+### Bug
+
+**With the database 1 ms away, a story on 5,000 small pages can't be withdrawn, and stays public.**
+
+- **Input,** all through the API: 5,000 packages, each with one text slot that has the choice A and the backup B. The server reaches Postgres through a proxy that makes a round trip take 1.1 ms, as it might to another machine. Then `POST /stories/:id/withdraw` for A.
+- **Right answer:** 200, and A off every page. This is case 7 of the owner's ticket in 9db386f, where it "takes a few seconds at most", and README.md allows a few thousand pages. README.md does say that a remote database takes longer, and that 30 s gets 503, but it says so of going past that limit, with 60,000 pages as its example.
+- **What it did:** 503 after 30 s, in each of three tries. Readers still got A and its card. Another withdrawal, of a story on a dozen pages, waited 29 s behind the first try. Once I'd withdrawn A without the delay, reinstating it with the delay got the same 503.
+- **Other sizes:** Through the same proxy with no delay, it took 2.6 s and about 30,000 round trips. 3,000 pages also got 503, at under 3 ms a trip. A dozen pages took 0.15 s at 1.1 ms, so an ordinary night isn't affected.
+
+### For the owner to decide
+
+None of these breaks a written rule. I tried each, and each could hurt someone.
+
+- **Should an editor be able to change or hide a page's title?** A package called "Mayor charged" stays public under that title once its only story is withdrawn. One called "Minister resigns: full coverage", whose only story is held, is in `GET /public/pages` at once. No route changes a title, so the only cure is to delete the page, and then the story has no slot to return to.
+- **Should a newsletter with no cards be sent?** Its only story was withdrawn, and had no backup. The send got 200 with `"cards": []`, and the pull left the handover. After the reinstatement, another send got `already_sent`.
+- **Should a correction that's still owed stay in the handover after a reinstatement?** A newsletter went out with a wrong headline. The story was pulled, corrected and reinstated. The handover was then empty, though that newsletter's `correction` was null.
+- **Should an admin be able to list the accounts?** An admin account that was made with ADMIN_TOKEN still worked after that setting was replaced, and made another admin. No route lists accounts, so after a leak the API can't show which to shut out. Nor can it put a name to a pull's `withdrawn_by`.
+- **Should `/healthz` fail when a copy can't reach the database?** It gave 200 while a front and a withdrawal on that copy got 503, so a load balancer would keep using it.
+- **Is a few thousand pages enough for a stock picture?** Every page that names one of its stories counts, even in a text slot or as a spare backup. A picture on 10,000 archived stories, which 90,000 boxes named in text slots, took 29 s to withdraw on a local database, and changed no slot.
+
+### What else I tried
+
+All of this was on the built program, and none of it showed a fault.
+
+- Six callers making about 14,600 random changes on two copies, with one copy's database connections cut twice a second, and each 503 retried with its key. There was no 500. All 654 sent newsletters and 1,513 pulls matched their replies, and none was made twice.
+- A copy cut off from the database in the middle of a withdrawal, which held up the other for 3 s and saved nothing. A database that can't be reached and then can, a caller who hangs up and retries, and holds that end while no server is running.
+- An archive of 200,000 stories with a box each, added by SQL. Reads and single withdrawals stayed under 0.1 s. The handover slows as open pulls pile up: 0.5 s for 1,000, and 9 s for 20,000.
+- One picture in 36,000 picture slots of 3,000 pages. 3,000 pages of 30 slots whose holds have yet to end, added by SQL. One page with 840 holds and 40 empty slots that want the same 20 backups.
+- Text that looks like SQL, JSON or an array, such as `NULL`, `{a,b}` and `\N`, through a newsletter's record, a pull and a correction. Odd bodies for `PATCH /stories/:id`, holds whose offsets cross the years 0 and 9999, and addresses with a user name, IPv6 or 2,000 characters.
+- Most kinds of write repeated on the other copy, a key reused for another story, every list paged across both copies, 16 overlapping replacements of one token, and `no-store` on refusals.
+
+I didn't try copies whose clocks disagree, or a restart of Postgres itself.
