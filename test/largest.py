@@ -2,72 +2,14 @@
 """Runs two copies of the built server on one database, with the largest inputs that the limits
 allow. It pulls a story from hundreds of pages while other editors keep working, hands over as many
 empty slots, corrects a picture on as many pages, and opens a chain of as many boxes."""
-import http.client
-import json
 import os
-import secrets
-import subprocess
 import threading
 import time
 from concurrent.futures import ThreadPoolExecutor
 
-PORTS = [int(os.environ["PORT"]), int(os.environ["PORT"]) + 1]
+from desk import FAR_OFF, WIDE, call, file_story, new_page, place, published, running_servers, timed, utc
+
 PAGES = int(os.environ.get("PAGES", 300))
-TOKEN = secrets.token_hex(16)
-FAR_OFF = 10_000_000_000  # In seconds since 1970.
-WIDE = "\N{NEWSPAPER}"  # Four bytes, and twelve once JSON has escaped it.
-
-
-def call(method, path, body=None, copy=0, refusal=None):
-    connection = http.client.HTTPConnection("127.0.0.1", PORTS[copy], timeout=60)
-    try:
-        headers = {"authorization": f"Bearer {TOKEN}", "content-type": "application/json"}
-        connection.request(method, path, None if body is None else json.dumps(body), headers)
-        reply = connection.getresponse()
-        text = reply.read()
-        is_expected = reply.status == refusal if refusal else reply.status < 300
-        assert is_expected, f"{method} {path}: {reply.status} {text[:300]}"
-        return json.loads(text) if text else None
-    finally:
-        connection.close()
-
-
-def timed(method, path, body=None, refusal=None):
-    began = time.monotonic()
-    reply = call(method, path, body, refusal=refusal)
-    print(f"{method} {path}: {time.monotonic() - began:.2f} s")
-    return reply
-
-
-def wait_until_up(copy):
-    for _ in range(600):
-        try:
-            return call("GET", "/public/pages", copy=copy)
-        except ConnectionError:
-            time.sleep(0.1)
-    raise SystemExit("the server didn't start")
-
-
-def utc(seconds):
-    return time.strftime("%Y-%m-%dT%H:%M:%SZ", time.gmtime(seconds))
-
-
-def file_story(headline, picture=None, body="", held_until=None):
-    story = {"headline": headline, "body": body, "picture_id": picture, "held_until": held_until}
-    return call("POST", "/stories", story)["id"]
-
-
-def new_page(kind, title="Today"):
-    return call("POST", "/pages", {"kind": kind, "title": title})["id"]
-
-
-def place(page, position, kind, choice, backups, copy=0):
-    slot = {"kind": kind, "choice": choice, "backups": backups}
-    call("PUT", f"/pages/{page}/slots/{position}", slot, copy)
-
-
-def published(page):
-    return [card["story_id"] for card in call("GET", f"/public/pages/{page}", copy=1)["cards"]]
 
 
 def largest_pages():
@@ -188,25 +130,10 @@ def hold_a_whole_page():
     assert timed("POST", f"/stories/{stories[0]}/withdraw", {})["changes"] == []
 
 
-servers = [
-    subprocess.Popen(
-        [os.environ["PROGRAM"]],
-        env={**os.environ, "PORT": str(port), "ADMIN_TOKEN": TOKEN},
-        stderr=open(f"server-{port}.log", "w"),
-    )
-    for port in PORTS
-]
-try:
-    for copy in range(len(PORTS)):
-        wait_until_up(copy)
+with running_servers():
     pull_from_a_busy_desk()
     hand_over_a_long_night()
     largest_pages()
     correct_a_busy_picture()
     open_a_long_chain()
     hold_a_whole_page()
-finally:
-    for server in servers:
-        server.terminate()
-    for server in servers:
-        server.wait()
