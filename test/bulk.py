@@ -8,7 +8,7 @@ import threading
 import time
 from urllib.parse import urlsplit
 
-from desk import WIDE, call
+from desk import WIDE, call, timed
 
 DATABASE = urlsplit(os.environ["DATABASE_URL"])
 
@@ -45,6 +45,17 @@ def add_packages(count, stories, backups, kind, title="Today"):
         insert into backup (page_id, position, rank, story_id)
         select page_id, position, rank, story_id from {places} where rank > 0""")
     return pages
+
+
+def moves(report):
+    return [
+        (change["page"]["id"], change["before"] and change["before"]["id"], change["after"] and change["after"]["id"])
+        for change in report["changes"]
+    ]
+
+
+def empty_slots(path):
+    return {pull["id"]: pull["empty_slots"] for pull in timed("GET", path)["items"]}
 
 
 class SlowLine(socketserver.ThreadingTCPServer):

@@ -4,7 +4,7 @@ of full pages, and from full pages of stories that were once held."""
 import os
 import time
 
-from bulk import SlowLine, add_packages, add_stories, file_picture, sql
+from bulk import SlowLine, add_packages, add_stories, empty_slots, file_picture, moves, sql
 from desk import call, file_story, new_page, place, published, running_servers, timed
 
 KINDS = os.environ.get("KINDS", "picture").split()
@@ -19,17 +19,6 @@ def with_pictures(stories):
 
 def subjects(kind, story, picture):
     return [f"/stories/{story}"] + ([f"/pictures/{picture}"] if kind == "picture" else [])
-
-
-def moves(report):
-    return [
-        (change["page"]["id"], change["before"] and change["before"]["id"], change["after"] and change["after"]["id"])
-        for change in report["changes"]
-    ]
-
-
-def empty_slots(path):
-    return {pull["id"]: pull["empty_slots"] for pull in timed("GET", path)["items"]}
 
 
 def post_within_10_s(path):
