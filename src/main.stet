@@ -13,6 +13,7 @@ import ./accounts
 import ./arranging
 import ./database
 import ./newsletters
+import ./pages
 import ./pictures
 import ./pulls
 import ./readers
@@ -23,8 +24,11 @@ fn add_routes(edit router: http.Router<Text>) {
   accounts.add_routes(edit router)
   pictures.add_routes(edit router)
   stories.add_routes(edit router)
-  withdrawals.add_routes(edit router)
-  pulls.add_routes(edit router)
+  router.with(pages.limits_for_many, group => {
+    withdrawals.add_routes(edit group)
+    pulls.add_routes(edit group)
+  })
+
   arranging.add_routes(edit router)
   readers.add_routes(edit router)
   newsletters.add_routes(edit router)

@@ -15,8 +15,12 @@ pub data Forecast { page: Page, runs: List<Run> }
 // Follows up a change to these pages and stories. Every page that names one of the stories has to
 // be among them.
 pub fn after_change(editor: Editor, edit tx: Tx, forecasts: [Forecast], stories: [StoryId]) {
-  moved = replace_runs(editor, edit tx, forecasts)
-  reschedule(editor, edit tx, moved + stories)
+  var changed = Set.of(stories)
+  for batch in forecasts.chunks(pages.pages_per_batch) {
+    changed.extend(replace_runs(editor, edit tx, batch))
+  }
+
+  reschedule(editor, edit tx, changed.keys())
 }
 
 pub fn after_sending(editor: Editor, edit tx: Tx, carried: [StoryId]) {
@@ -29,10 +33,18 @@ data StoredRun is Row { page_id: PageId, owner_id: StoryId?, run: Run }
 
 // Returns the stories that had a run on these pages, or have one now. An open story needs none.
 fn replace_runs(editor: Editor, edit tx: Tx, forecasts: [Forecast]) -> List<StoryId> {
-  var rows = List<StoredRun>()
+  now = Clock.now()
+  var rows = List<StoredRun>(), opening = Set<StoryId>()
   for Forecast { page, runs } in forecasts {
     if page.kind == :newsletter { continue }  // Readers see nothing of it until it's sent.
     for run in runs {
+      if opening.has(run.story_id) { continue }
+
+      // This run opens the story at once, so it needs none on the thousands of other pages.
+      if page.story_id is none and run.starts_at <= now and run.ends_at is none {
+        opening.add(run.story_id)
+      }
+
       rows.push(StoredRun { page_id: page.id, owner_id: page.story_id, run })
     }
   }

@@ -3,6 +3,7 @@ import error
 import json { Json }
 import sql { Row }
 import server/db { Tx }
+import server/http
 import ./access { PageId, PictureId, StoryId }
 import ./layout { Facts, Picture, Slot, Story }
 
@@ -118,31 +119,67 @@ pub fn facts_for(edit tx: Tx, slots: [Slot], now: Moment) -> Facts {
 // ## Many pages at once
 
 // Even if they're all full, this many fit in a request's memory.
-const pages_per_batch = 100
+pub const pages_per_batch = 100
 
-// The story in each slot of these pages that has one, by its page and its position. That's what
-// `contents` would give for each, in far fewer statements.
-pub fn shown_on(edit tx: Tx, ids: [PageId], now: Moment) -> Map<(PageId, Int), StoryId> {
-  var shown = Map<(PageId, Int), StoryId>()
+// For each route that goes through many pages. A picture in every slot of thousands has a report of
+// hundreds of MB. The time limit is the usual one, but unless it's set here only two requests on a
+// core may go past `cpu` in all.
+pub const limits_for_many = http.Options { time_limit: 30s, cpu: 3s, memory: 2 << 30 }
+
+// Other requests on this core only get a turn while this one waits for a statement, and Postgres
+// ends a transaction that sends none for 3 s.
+const longest_silence = 50ms
+
+// Goes through those of these pages that have slots, as they were last settled, with facts that
+// have no words. It takes a few statements for each batch, and only holds one batch at a time.
+pub fn each_stored<E>(
+  edit tx: Tx,
+  ids: [PageId],
+  now: Moment,
+  visit: fn(edit Tx, PageId, Contents) fails E,
+) {
+  if ids.is_empty() { return }
+
+  // Postgres can take longer to compile each batch's statement than to run it.
+  _ = tx.one<Text>("select set_config('jit', 'off', true)")
   for batch in Set.of(ids).keys().chunks(pages_per_batch) {
     rows = load_slots(edit tx, access.slots().where("page_id = any({batch})"))
     named = wordless_facts(edit tx, Set.of(rows.flat_map(row => row.slot.stories())).keys(), now)
+    var silent_since = Clock.monotonic()
     for on_page in rows.chunks_by(row => row.page_id) {
       // Catching up goes through every hold that it's given, so it only gets this page's stories.
       slots = on_page.map(row => row.slot)
       stories = Map.of(slots.flat_map(slot => slot.stories()), id => (id, copy named.story(id)))
-      facts = Facts { now, stories }
-      for at, story in layout.line_up(layout.catch_up(slots, facts), facts) {
-        if story is some(id) { shown[(on_page[at].page_id, slots[at].position)] = id }
+      visit(edit tx, on_page[0].page_id, Contents { slots, facts: Facts { now, stories } })
+
+      if Clock.monotonic() - silent_since > longest_silence {
+        _ = tx.one<Int>("select 1")
+        silent_since = Clock.monotonic()
       }
     }
   }
+}
+
+// The story in each of these slots that has one, by its page and its position. That's what
+// `contents` would give for each, in far fewer statements.
+pub fn shown_in(
+  edit tx: Tx,
+  wanted: Set<(PageId, Int)>,
+  now: Moment,
+) -> Map<(PageId, Int), StoryId> {
+  var shown = Map<(PageId, Int), StoryId>()
+  each_stored(edit tx, wanted.map(((page_id, _)) => page_id), now, (_, page_id, stored) => {
+    for at, story in layout.line_up(layout.catch_up(stored.slots, stored.facts), stored.facts) {
+      place = (page_id, stored.slots[at].position)
+      if story is some(id) and wanted.has(place) { shown[place] = id }
+    }
+  })
 
   shown
 }
 
 // Facts whose texts are all empty. No lineup depends on those, and one page's can take 25 MB.
-fn wordless_facts(edit tx: Tx, ids: [StoryId], now: Moment) -> Facts {
+pub fn wordless_facts(edit tx: Tx, ids: [StoryId], now: Moment) -> Facts {
   rows = tx.all<StoryRow>("""
     select id, '' as headline, withdrawn_at is not null as is_withdrawn, held_until, picture_id
     from {access.stories()} where id = any({ids})
@@ -152,4 +189,11 @@ fn wordless_facts(edit tx: Tx, ids: [StoryId], now: Moment) -> Facts {
     from {access.pictures()} where id = any({rows.filter_map(row => row.picture_id)})
     """)
   facts_from(rows, pictures, now)
+}
+
+data HeadlineRow is Row { id: StoryId, headline: Text }
+
+pub fn headlines_of(edit tx: Tx, ids: [StoryId]) -> Map<StoryId, Text> {
+  rows = tx.all<HeadlineRow>("select id, headline from {access.stories()} where id = any({ids})")
+  Map.of(rows, row => (row.id, row.headline))
 }

@@ -87,12 +87,13 @@ pub fn mark_page_gone(editor: Editor, edit tx: Tx, page_id: PageId) {
 // Fixes each of the pull's changes as it is now, and returns them.
 pub fn finalize(editor: Editor, edit tx: Tx, pull_id: PullId, now: Moment) -> List<PullChange> {
   changes = of_pull(edit tx, pull_id, now)
-  for PullChange { reported, state, showing } in changes {
-    SlotChange { page, position, .. } = reported.value
+  alike = changes.group_by(change => (change.reported.value.position, change.state, change.showing))
+  for (position, state, showing), group in alike {
     tx.execute("""
       update {access.open_pull_changes(editor)}
       set final_state = {state}, final_showing_id = {showing}
-      where pull_id = {pull_id} and page_id = {page.id} and position = {position}
+      where pull_id = {pull_id} and position = {position}
+        and page_id = any({group.map(change => change.reported.value.page.id)})
       """)
   }
 
@@ -106,8 +107,9 @@ pub fn of_pull(edit tx: Tx, pull_id: PullId, now: Moment) -> List<PullChange> {
   rows = tx.all<StoredChange>(
     "select * from {access.pull_changes()} where pull_id = {pull_id} order by page_id, position"
   )
-  followed = rows.filter_map(row => if row.final_state is none { row.page_id } else { none })
-  shown = pages.shown_on(edit tx, followed, now)
+  followed =
+    rows.filter_map(row => if row.final_state is none { (row.page_id, row.position) } else { none })
+  shown = pages.shown_in(edit tx, Set.of(followed), now)
   rows.map(row => row.view(shown.get((row.page_id, row.position))))
 }
 
@@ -137,7 +139,8 @@ pub fn count_empty(edit tx: Tx, ids: [PullId], now: Moment) -> Map<PullId, Int> 
     where pull_id = any({ids}) and final_state is null and fate = 'untouched'
     group by pull_id, position, before_id
     """)
-  shown = pages.shown_on(edit tx, groups.flat_map(group => group.page_ids), now)
+  followed = groups.flat_map(group => group.page_ids.map(page_id => (page_id, group.position)))
+  shown = pages.shown_in(edit tx, Set.of(followed), now)
 
   var counts = Map<PullId, Int>()
   for AlikeChanges { pull_id, position, before_id, page_ids } in groups {

@@ -7,7 +7,7 @@ import error
 import json { Json }
 import server/db { Tx }
 import ./access { Editor, PageId, PageToChange, PictureId, PictureToChange, StoryId, StoryToChange }
-import ./layout
+import ./layout { Facts, Slot }
 import ./openings { Forecast }
 import ./pages { Contents, Page }
 
@@ -68,22 +68,79 @@ pub type Subject = story(StoryId) | picture(PictureId)
 // there's no such subject.
 fn follow<E>(editor: Editor, edit tx: Tx, subject: Subject, change: fn(edit Tx) fails E) -> Report {
   stories = stories_of(edit tx, subject)
-  (affected, now) = (pages.naming(edit tx, stories), Clock.now())
-  lineups = affected.map(page => headlines(settle(editor, edit tx, page.id, now, :before_change)))
+  affected = Map.of(pages.naming(edit tx, stories), page => (page.id, page))
+  now = Clock.now()
+  old_facts = pages.wordless_facts(edit tx, stories, now)
+  old_headlines = pages.headlines_of(edit tx, if subject is :story(id) { [id] } else { [] })
   change(edit tx)
 
-  var changes = List<SlotChange>(), forecasts = List<Forecast>()
-  for index, page in affected {
-    settled = settle(editor, edit tx, page.id, now, :after_change)
-    forecasts.push(forecast(page, settled))
-    for position, after in headlines(settled) {
-      before = lineups[index].get(position) else panic("the change added a slot")
-      if before?.id != after?.id { changes.push(SlotChange { page, position, before, after }) }
+  // Each page is loaded once, and settled both as it was before the change and as it is now.
+  var moves = List<Move>(), forecasts = List<Forecast>()
+  pages.each_stored(edit tx, affected.keys(), now, (same, page_id, stored) => {
+    page = affected.get(page_id) else panic("only these pages were asked for")
+    before = settled_at(stored.slots, as_before(stored.facts, old_facts), :before_change)
+    after = settled_at(before.slots, stored.facts, :after_change)
+    save_stand_ins(editor, edit same, page_id, stored.slots, after.slots)
+    moves.append(moves_between(page_id, before, after))
+    forecasts.push(forecast(page, after))
+  })
+
+  openings.after_change(editor, edit tx, forecasts, stories)
+  changes = describe(edit tx, moves, affected, old_headlines)
+  Report { changes, sent_newsletters: newsletters_sent_with(edit tx, subject) }
+}
+
+// A page's facts, with the stories that have been changed as they were.
+fn as_before(facts: Facts, changed: Facts) -> Facts {
+  var before = copy facts
+  for id, _ in facts.stories {
+    if changed.stories.get(id) is some(story) { before.stories[id] = story }
+  }
+
+  before
+}
+
+// A SlotChange without its words, which are only loaded for the slots that do change.
+data Move { page_id: PageId, position: Int, before: StoryId?, after: StoryId? }
+
+fn moves_between(page_id: PageId, before: Contents, after: Contents) -> List<Move> {
+  was = layout.line_up(before.slots, before.facts)
+  var moves = List<Move>()
+  for at, shown in layout.line_up(after.slots, after.facts) {
+    if shown != was[at] {
+      moves.push(Move {
+        page_id,
+        position: after.slots[at].position,
+        before: was[at],
+        after: shown,
+      })
     }
   }
 
-  openings.after_change(editor, edit tx, forecasts, stories)
-  Report { changes, sent_newsletters: newsletters_sent_with(edit tx, subject) }
+  moves
+}
+
+// A story that the change took out of a slot has the headline that it had there.
+fn describe(
+  edit tx: Tx,
+  moves: [Move],
+  affected: Map<PageId, Page>,
+  old_headlines: Map<StoryId, Text>,
+) -> List<SlotChange> {
+  moved = moves.filter_map(move => move.before) + moves.filter_map(move => move.after)
+  headlines = pages.headlines_of(edit tx, Set.of(moved).keys())
+  moves.map(move => SlotChange {
+    page: affected.get(move.page_id) else panic("only these pages were settled"),
+    position: move.position,
+    before: move.before.map(
+      id => headline(id, if old_headlines.has(id) { old_headlines } else { headlines })
+    ),
+    after: move.after.map(id => headline(id, headlines)),
+  })
+}
+
+fn headline(id: StoryId, headlines: Map<StoryId, Text>) -> Headline {
+  Headline { id, headline: headlines.get(id) else panic("a story is never deleted") }
 }
 
 fn stories_of(edit tx: Tx, subject: Subject) -> List<StoryId> {
@@ -117,12 +174,21 @@ type Stage = before_change | after_change
 // Saves the page's stand-ins, and returns it as it's now stored.
 fn settle(editor: Editor, edit tx: Tx, page_id: PageId, now: Moment, stage: Stage) -> Contents {
   stored = pages.stored_slots(edit tx, page_id)
-  facts = pages.facts_for(edit tx, stored, now)
+  contents = settled_at(stored, pages.facts_for(edit tx, stored, now), stage)
+  save_stand_ins(editor, edit tx, page_id, stored, contents.slots)
+  contents
+}
+
+fn settled_at(stored: [Slot], take facts: Facts, stage: Stage) -> Contents {
   slots = match stage {
     :before_change => layout.settle(layout.catch_up(stored, facts), facts)
     :after_change => layout.settle(stored, facts)
   }
 
+  Contents { slots, facts }
+}
+
+fn save_stand_ins(editor: Editor, edit tx: Tx, page_id: PageId, stored: [Slot], slots: [Slot]) {
   for at, slot in slots {
     if slot.stand_ins != stored[at].stand_ins {
       tx.execute("""
@@ -131,20 +197,6 @@ fn settle(editor: Editor, edit tx: Tx, page_id: PageId, now: Moment, stage: Stag
         """)
     }
   }
-
-  Contents { slots, facts }
-}
-
-// What the page shows at each position.
-fn headlines(contents: Contents) -> Map<Int, Headline?> {
-  Contents { slots, facts } = contents
-  lineup = layout.line_up(slots, facts)
-  var shown = Map<Int, Headline?>()
-  for at, slot in slots {
-    shown[slot.position] = lineup[at].map(id => Headline { id, headline: facts.story(id).headline })
-  }
-
-  shown
 }
 
 fn forecast(page: Page, settled: Contents) -> Forecast {

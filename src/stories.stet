@@ -8,6 +8,7 @@ import server/owned
 import server/row
 import server/verbs { Verbs }
 import ./access { Editor, PictureId, StoryId }
+import ./pages
 import ./pictures { Picture }
 import ./repairs { Report }
 
@@ -18,7 +19,7 @@ pub fn add_routes(edit router: http.Router<Text>) {
   // This is room for the longest story, even if JSON escapes every character.
   router.with(http.Options { max_body: 2_000_000 }, group => {
     group.change("POST /stories", add_story)
-    group.change("PATCH /stories/:id", correct_story)
+    group.with(pages.limits_for_many, inner => inner.change("PATCH /stories/:id", correct_story))
   })
 }
 

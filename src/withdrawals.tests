@@ -115,3 +115,14 @@ test "a withdrawn picture takes its stories out of picture slots, and no others"
     expect published(home) == [vote, flood] and published(city) == [tide, flood]
   })
 }
+
+test "a story that's reworded as it's held or released is reported with the headline that ran" {
+  with_server(() => {
+    eve = hire("eve", "editor")
+    place(eve, new_page(eve, "front"), 1, "text", file_story(eve, "Old"), [file_story(eve, "B")])
+    held = eve.patch("/stories/1", `{"headline":"Draft","held_until":"2099-01-01T00:00:00Z"}`)
+    expect changes(held) == ["Today 1: Old > B"]
+    released = eve.patch("/stories/1", `{"headline":"New","held_until":null}`)
+    expect changes(released) == ["Today 1: B > New"]
+  })
+}
