@@ -301,15 +301,13 @@ pub fn catch_up(slots: [Slot], facts: Facts) -> List<Slot> {
   claim every at, slot in slots { is_same_edit(slot, result[at]) }
 
   releases = facts.releases_where(release => release <= facts.now)
-  if releases.is_empty() { return slots }
+  (first, _) = releases.first() else return slots
 
-  var caught_up: List<Slot> = slots, then = copy facts, lineup: Lineup = slots.map(_ => none)
-  for (release, id) in releases {
-    then.now = release
-    if is_awaited(id, caught_up, lineup, then) {
-      lineup = line_up(caught_up, then)
-      caught_up = settle(caught_up, then)
-    }
+  var then = Facts { ..facts, now: first }
+  var caught_up = settle(slots, then), lineup = line_up(slots, then)
+  for at_once in releases.chunks_by(((release, _)) => release) {
+    then.now = at_once[0].0
+    settle_releases(edit caught_up, edit lineup, at_once.map(((_, id)) => id), then)
   }
 
   caught_up
@@ -323,15 +321,62 @@ fn Facts.releases_where(self, is_wanted: fn(Moment) -> Bool) -> List<(Moment, St
     .sorted_by(((release, _)) => release)
 }
 
-// Whether some slot might take the story. Passing over the rest keeps a large page quick to read.
-fn is_awaited(id: StoryId, slots: [Slot], lineup: [StoryId?], facts: Facts) -> Bool {
-  for at, slot in slots {
-    is_wanted =
-      slot.choice == id or slot.stand_ins.has(id) or (lineup[at] is none and slot.backups.has(id))
-    if is_wanted and facts.allow(slot.kind, id) { return true }
+// Brings a settled page and its lineup up to the moment when these stories' holds end. That's what
+// `settle` and `line_up` would give, but a page can have thousands of holds, so this only works on
+// the slots that can change.
+fn settle_releases(edit slots: List<Slot>, edit lineup: Lineup, released: [StoryId], facts: Facts) {
+  require lineup.size == slots.size
+  claim slots.size == (old slots).size and lineup.size == slots.size
+  claim every at, slot in old slots { is_same_edit(slot, slots[at]) }
+
+  unsettled = unsettled_by(released, slots, lineup)
+  for done, at in unsettled {
+    invariant every i in unsettled[..done] { lineup[i] is none }
+
+    lineup[at] = none
   }
 
-  false
+  for round in [Round.choices, :stand_ins(:picture), :stand_ins(:text), :backups] {
+    invariant every i in unsettled {
+      if lineup[i] is some(id) { is_eligible(facts, slots[i].kind, id) }
+    }
+
+    for at in unsettled {
+      invariant every i in unsettled {
+        if lineup[i] is some(id) { is_eligible(facts, slots[i].kind, id) }
+      }
+
+      if lineup[at] is none {
+        lineup[at] = first_free(slots[at].candidates(round), slots[at].kind, lineup, facts)
+      }
+    }
+  }
+
+  for at in unsettled {
+    invariant slots.size == (old slots).size
+      and every i, slot in old slots { is_same_edit(slot, slots[i]) }
+
+    // allow(slow-guard): A slot has at most 20 backups.
+    slots[at].stand_ins = slots[at].stand_ins_after(lineup[at], facts)
+  }
+}
+
+// The slots that might take one of these stories, and the empty ones that might take what those
+// give up, in the page's order.
+fn unsettled_by(released: [StoryId], slots: [Slot], lineup: [StoryId?]) -> List<Int> {
+  claim every at in result { 0 <= at < slots.size }
+
+  var unsettled = List<Int>()
+  for at, slot in slots {
+    if released.any(id => slot.choice == id or slot.stand_ins.has(id)) { unsettled.push(at) }
+  }
+
+  freed = unsettled.filter_map(at => lineup[at]) + released
+  for at, slot in slots {
+    if lineup[at] is none and freed.any(id => slot.backups.has(id)) { unsettled.push_unique(at) }
+  }
+
+  unsettled.sorted()
 }
 
 // ## Holds that have yet to end
@@ -344,19 +389,20 @@ pub Run is Row
 pub fn forecast(slots: [Slot], facts: Facts) -> List<Run> {
   var settled: List<Slot> = slots, then = copy facts, lineup = line_up(slots, facts)
   var runs = lineup.filter_map(id => Run { story_id: try id, starts_at: facts.now, ends_at: none })
-  for (release, released) in facts.releases_where(release => release > facts.now) {
-    then.now = release
-    if not is_awaited(released, settled, lineup, then) { continue }
+  releases = facts.releases_where(release => release > facts.now)
+  for at_once in releases.chunks_by(((release, _)) => release) {
+    then.now = at_once[0].0
+    before = copy lineup
+    settle_releases(edit settled, edit lineup, at_once.map(((_, id)) => id), then)
+    for at, shown in lineup {
+      if shown == before[at] { continue }
+      if before[at] is some(gone) and not lineup.has(gone) {
+        edit run = runs.last_where(each => each.story_id == gone) else panic("it was showing")
+        run.ends_at = then.now
+      }
 
-    before = replace(edit lineup, line_up(settled, then))
-    settled = settle(settled, then)
-    for edit run in runs {
-      if run.ends_at is none and not lineup.has(run.story_id) { run.ends_at = release }
-    }
-
-    for shown in lineup {
       if shown is some(story_id) and not before.has(story_id) {
-        runs.push(Run { story_id, starts_at: release, ends_at: none })
+        runs.push(Run { story_id, starts_at: then.now, ends_at: none })
       }
     }
   }
