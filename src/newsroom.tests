@@ -62,6 +62,10 @@ pub fn new_page(editor: TestClient, kind: Str, title: Str = "Today") -> Int {
   editor.post("/pages", json.object().text("kind", kind).text("title", title).finish()).int_at("id")
 }
 
+pub fn retitle(client: TestClient, page: Int, title: Str) -> Reply {
+  client.patch("/pages/{page}", json.object().text("title", title).finish())
+}
+
 pub fn put_slot(
   client: TestClient,
   page: Int,
