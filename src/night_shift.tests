@@ -5,8 +5,8 @@ import random
 import server/scenarios { Reply, TestClient, anonymous, move_clock }
 import ./newsroom {
   changes, correct, counts_of, file_picture, file_story, handover, hire, listed_counts, new_page,
-  post_box, put_slot, refusal, reinstate, reword_picture, send_newsletter, sent_newsletters, states,
-  stopgap, story_ids, test_keys, with_server, withdraw,
+  post_box, put_slot, refusal, reinstate, retitle, reword_picture, send_newsletter,
+  sent_newsletters, states, stopgap, story_ids, test_keys, with_server, withdraw,
 }
 
 with scenarios
@@ -30,6 +30,7 @@ type Action =
   | pass_time(Hours)
   | set_picture(Story, Picture?)
   | reword(Picture, Field)
+  | retitle(Page)
   | arrange(Page, Position, Edit)
   | delete(Page, Position)
   | send
@@ -84,6 +85,7 @@ data Shift {
   withdrawn: Set<Story> = Set(),
   withdrawn_pictures: Set<Picture> = Set(),
   reworded: Map<(Picture, Field), Text> = Map(),
+  retitled: Map<Int, Text> = Map(),   // By the page's id.
   hour: Int = 0,                      // Since the shift began.
   releases: Map<Story, Int> = Map(),  // The hour at which each story's hold ends.
   opened: Set<Story> = Set(),
@@ -97,6 +99,11 @@ fn toggle<T: Key + Plain>(edit set: Set<T>, item: T) -> Bool {
 }
 
 fn Shift.id_of(self, page: Page) -> Int { @page_ids[Int(page)] }
+
+fn Shift.title(self, page: Page) -> Text {
+  if @retitled.get(@id_of(page)) is some(title) { return title }
+  if page == :box { "See also" } else { "Today" }
+}
 
 fn Shift.is_held(self, story: Story) -> Bool { (@releases.get(story) else 0) > @hour }
 
@@ -242,6 +249,7 @@ fn Shift.check_readers(self) {
 
 fn Shift.check_cards(self, reply: Reply, list: Str, page: Page) {
   expect story_ids(reply, list) == @shown_on(page)
+  expect reply.text_at(list.replace("cards", "page.title")) == @title(page)
   for at, slot in @slots.filter(each => each.page == page and each.showing is not none) {
     if slot.is_picture and slot.showing is some(story) {
       picture = @usable_picture(story) else panic("check_slot has passed")
@@ -406,6 +414,15 @@ fn Shift.reword(edit self, picture: Picture, field: Field) {
   }
 }
 
+// Here too the test's slots and pulls stay as they were, including the titles that pulls recorded.
+fn Shift.retitle(edit self, page: Page) {
+  title = "{@title(page)}!"
+  expect retitle(@editor, @id_of(page), title).status() == 200
+  @retitled[@id_of(page)] = title
+  expect @look() == []
+  expect anonymous().get("/public/pages").text_at("items.0.title") == @title(:front)
+}
+
 fn Shift.hold(edit self, story: Story, hours: Int) {
   @releases[story] = @hour + hours
   @correct(story, "held_until", "\"{shift_start + 1h * (@hour + hours)}\"")
@@ -537,6 +554,7 @@ fn Shift.act(edit self, action: Action) {
       @correct(story, "picture_id", if picture is some(id) { "{id}" } else { "null" })
     }
     :reword(picture, field) => @reword(picture, field)
+    :retitle(page) => @retitle(page)
     :arrange(page, position, Edit { is_picture, choice, backups }) =>
       @arrange(Slot { page, position, is_picture, choice, backups })
     :delete(page, position) => @delete(page, position)
@@ -611,21 +629,26 @@ test "the rules hold through a shift of pulls and stopgaps" (seed: u64) {
   }))
 }
 
+const night_of_pulls: List<Action> = [
+  :send,
+  :toggle_story(1),
+  :toggle_story(2),
+  :toggle_picture(2),
+  :embargo([0, 0, 1, 0, 0]),
+  :toggle_picture(2),
+  :pass_time(1),
+  :toggle_story(2),
+  :toggle_story(1),
+]
+
 test "pulled stories and backups return, with a picture corrected after every step" {
   reword = Action.reword(each(1, 2), each(Field.all))
-  night: List<Action> = [
-    :send,
-    :toggle_story(1),
-    :toggle_story(2),
-    :toggle_picture(2),
-    :embargo([0, 0, 1, 0, 0]),
-    :toggle_picture(2),
-    :pass_time(1),
-    :toggle_story(2),
-    :toggle_story(1),
-  ]
+  work(night_of_pulls.flat_map(action => [action, reword]))
+}
 
-  work(night.flat_map(action => [action, reword]))
+test "pulled stories and backups return, with a page retitled after every step" {
+  page = each(Page.all)
+  work(night_of_pulls.flat_map(action => [action, :retitle(page)]))
 }
 
 test "a story that has left both a picture slot and a text slot comes back once" {
