@@ -20,6 +20,7 @@
 14. Adding a stopgap changes no other slot, and never costs a pulled story its way back.
 15. Every public page, box and story that shows a picture has its latest caption and credit.
 16. Correcting a picture never changes which story a slot shows, or which stories will return to it.
+17. Readers get each page's latest title, and changing it never changes which story a slot shows, or which will return to it.
 
 ## Other rules
 - Choosing a story takes it from any slot of that page where it's only a backup. It's refused if another slot has chosen it and is showing it. If that slot can't show it now, the later choice wins, and that slot is left with its backups.
@@ -42,6 +43,7 @@
 - A picture's withdrawal lists the newsletters that showed it in a picture slot. A story's lists those that carried it in any slot.
 - A sent newsletter's record keeps each caption and credit as it went out, and a pull's label keeps the caption as it was at the withdrawal. Correcting a picture doesn't list the newsletters that had the old words, or put them in the handover.
 - Titles and story bodies are free text, so a withdrawal doesn't touch their mentions of a story. Nor does it remove an image from wherever it's hosted.
+- A pull keeps each page's title as it was at the withdrawal, and so does `not_restored`. A pending newsletter goes out with its latest title.
 - A pull only follows the slots that its withdrawal changed. If its story was a spare backup, or was held, a slot that's empty for want of it isn't in that pull.
 - A stopgap stays among the slot's backups once the pulled story is back, until the slot is edited.
 - The pull of something that an earlier version withdrew has the headline at the upgrade as its label, since no earlier one was kept.

@@ -46,6 +46,7 @@ Each role may also do what those above it may. A `?` marks a field that can be l
 | Editor | `PATCH /stories/:id` | Any of the story's four fields. A null ends a hold or removes the picture. Returns a report |
 | | `PATCH /pictures/:id` | `caption?`, `credit?`, and neither may be null. Corrects any picture, even a withdrawn one, wherever it's shown. Returns the picture |
 | | `POST /pages` | `title`, and `kind`: `front`, `package`, `newsletter`, or `related` with a `story_id` |
+| | `PATCH /pages/:id` | `title`. Retitles any page but a sent newsletter, which gets 409 `already_sent`. It edits no slot. Returns the page |
 | | `PUT /pages/:id/slots/:position` | `kind` (`text` or `picture`), `choice?`, `backups?` (best first). Adds or replaces the slot |
 | | `POST /pages/:id/slots/:position/stopgap` | `story_id`. Fills an empty slot, by making that its last backup. It isn't an edit, so what was pulled still returns |
 | | `DELETE /pages/:id`, `/pages/:id/slots/:position` | |

@@ -15,6 +15,7 @@ pub fn add_routes(edit router: http.Router<Text>) {
   router.read("GET /pages", list_pages)
   router.query("GET /pages/:id", show_page)
   router.change("POST /pages", add_page)
+  router.change("PATCH /pages/:id", retitle_page)
   router.change("DELETE /pages/:id", delete_page)
   router.change("PUT /pages/:id/slots/:position", set_slot)
   router.change("DELETE /pages/:id/slots/:position", delete_slot)
@@ -81,6 +82,15 @@ fn add_page(editor: Editor, edit tx: Tx, new: NewPage) -> Created<Page> {
 
 fn no_such_story(id: StoryId) -> error.Error {
   error.bad_request("there's no story {id.value}", code: "no_such_story")
+}
+
+data NewTitle is Json { title: Title }
+
+// No lineup depends on a title, so there's nothing to settle.
+fn retitle_page(editor: Editor, edit tx: Tx, id: PageId, new: NewTitle) -> Page {
+  page = pages.find_unsent(edit tx, id)
+  tx.must_change("update {access.pages_for_editor(editor)} set title = {new.title} where id = {id}")
+  Page { ..page, title: new.title }
 }
 
 fn delete_page(editor: Editor, edit tx: Tx, id: PageId) {

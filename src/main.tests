@@ -5,7 +5,7 @@ import server/scenarios { TestClient, anonymous, kill, start, wait }
 import server/test_db
 import ./newsroom {
   admin, correct, file_picture, file_story, hire, new_page, place, post_box, post_picture,
-  published, put_slot, reinstate, send_newsletter, send_story, showing, stopgap, test_keys,
+  published, put_slot, reinstate, retitle, send_newsletter, send_story, showing, stopgap, test_keys,
   with_server, with_token, withdraw,
 }
 
@@ -175,6 +175,7 @@ fn set_up_desk(name: Str) -> Customer {
   place(editor, package, 1, "text", libel)
   _ = send_story(editor, libel)
   _ = withdraw(editor, "/stories/{libel}")
+  _ = retitle(editor, package, "{name} courts")
   place(editor, package, 2, "text", none)
   _ = stopgap(editor, package, 2, backup)
   place(editor, package, 2, "text", none)  // so that the same stopgap works again
