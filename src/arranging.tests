@@ -76,3 +76,56 @@ test "when two editors put one story in different slots at once, one is refused"
     expect showing(editors[0], home) == [vote]
   })
 }
+
+// ## Saving a slot unchanged
+
+test "a slot that's saved unchanged keeps its backup, though a higher slot wants it" {
+  with_server(() => {
+    eve = hire("eve", "editor")
+    (x, z, home) = (file_story(eve, "X"), file_story(eve, "Z"), new_page(eve, "front"))
+    place(eve, home, 1, "text", x)
+    place(eve, home, 2, "text", none, [z])
+    place(eve, home, 1, "text", none, [z])
+    expect showing(eve, home) == [0, z]
+    place(eve, home, 2, "text", none, [z])
+    expect showing(eve, home) == [0, z]
+  })
+}
+
+test "it also keeps it when a better one is free, and a pulled one doesn't return" {
+  with_server(() => {
+    eve = hire("eve", "editor")
+    (b, c, d) = (file_story(eve, "B"), file_story(eve, "C"), file_story(eve, "D"))
+    home = new_page(eve, "front")
+    place(eve, home, 1, "text", b)
+    place(eve, home, 2, "text", none, [b, c])
+    expect eve.delete("/pages/{home}/slots/1").status() == 204
+    place(eve, home, 2, "text", none, [b, c])
+    expect showing(eve, home) == [c]
+
+    place(eve, home, 2, "text", none, [b, c, d])
+    expect showing(eve, home) == [b]
+    expect eve.patch("/stories/{b}", `{"held_until":"2099-01-01T00:00:00Z"}`).status() == 200
+    expect showing(eve, home) == [c]
+    place(eve, home, 2, "text", none, [b, c, d])
+    expect eve.patch("/stories/{b}", `{"held_until":null}`).status() == 200
+    expect showing(eve, home) == [c]
+  })
+}
+
+test "another kind, choice or order of backups fills the slot afresh" {
+  (kind, choice, backups): (Str, Int?, [Int; 3]) =
+    each(("picture", none, [1, 2, 3]), ("text", 4, [1, 2, 3]), ("text", none, [1, 3, 2]))
+  with_server(() => {
+    eve = hire("eve", "editor")
+    (quay, home) = (file_picture(eve, "quay"), new_page(eve, "front"))
+    for name in ["B", "C", "D"] { _ = file_story(eve, name, quay) }
+    _ = file_story(eve, "Budget", held_until: "2099-01-01T00:00:00Z")
+    place(eve, home, 1, "text", 1)
+    place(eve, home, 2, "text", none, [1, 2, 3])
+    place(eve, home, 1, "text", none)
+    expect showing(eve, home) == [0, 2]
+    place(eve, home, 2, kind, choice, backups)
+    expect showing(eve, home) == [0, 1]
+  })
+}
