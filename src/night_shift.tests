@@ -32,6 +32,7 @@ type Action =
   | reword(Picture, Field)
   | retitle(Page)
   | arrange(Page, Position, Edit)
+  | resave(Page)  // Saves each of its slots as it is.
   | delete(Page, Position)
   | send
   | stopgaps(Story)  // Tries the story in every slot.
@@ -55,6 +56,8 @@ data Slot {
   // The backups that were pulled while they filled it, and may still return, oldest first.
   pulled: List<Story> = [],
 }
+
+fn Slot.as_saved(self) -> Slot { Slot { ..self, showing: none, pulled: [] } }
 
 data Sent { id: Int, hour: Int, reply: Text, stories: List<Story>, pictures: List<Picture> }
 
@@ -455,9 +458,15 @@ fn Shift.arrange(edit self, wanted: Slot) {
     return
   }
 
+  @mark(wanted.page, wanted.position, pulled => pulled.is_edited = true)
+  if @slots.find_where(slot => slot.as_saved() == wanted) is some(unchanged) {
+    @slots[unchanged].pulled = []
+    expect @look() == []
+    return
+  }
+
   if rival is some(other) { @slots[other].choice = none }
   _ = @remove_slot(wanted.page, wanted.position)
-  @mark(wanted.page, wanted.position, pulled => pulled.is_edited = true)
   @slots.push(wanted)
   @slots.sort_by(slot => (Int(slot.page), slot.position))
   _ = @look()
@@ -557,6 +566,9 @@ fn Shift.act(edit self, action: Action) {
     :retitle(page) => @retitle(page)
     :arrange(page, position, Edit { is_picture, choice, backups }) =>
       @arrange(Slot { page, position, is_picture, choice, backups })
+    :resave(page) => for slot in @slots.filter(each => each.page == page) {
+      @arrange(slot.as_saved())
+    }
     :delete(page, position) => @delete(page, position)
     :send => @send()
     :stopgaps(story) => {
@@ -625,6 +637,23 @@ test "the rules hold through a shift of pulls and stopgaps" (seed: u64) {
       13 => text_slot(:front, rng.between(1, 3), story, [])
       14 => :send
       else => :corrections
+    }
+  }))
+}
+
+// Few generated shifts leave a slot with a backup that it wouldn't get afresh, so these aim to.
+test "the rules hold through a shift in which slots compete, and are saved unchanged" (seed: u64) {
+  set_time_limit(5m)
+  var rng = random.new(seed)
+  work(List<Action>.filled_by(16, _ => {
+    (story, position) = (rng.between(1, 5), rng.between(1, 3))
+    match rng.below(10) {
+      0..=2 => :toggle_hold(story)
+      3 => text_slot(:front, position, none, [story, rng.between(1, 5)])
+      4 => text_slot(:front, position, story, [])
+      5 => :embargo([rng.between(0, 2), rng.between(0, 2), 0, rng.between(0, 3), 0])
+      6 => :pass_time(1)
+      else => :resave(:front)
     }
   }))
 }
