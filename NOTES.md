@@ -21,6 +21,7 @@
 15. Every public page, box and story that shows a picture has its latest caption and credit.
 16. Correcting a picture never changes which story a slot shows, or which stories will return to it.
 17. Readers get each page's latest title, and changing it never changes which story a slot shows, or which will return to it.
+18. Saving a slot unchanged changes no story on its page.
 
 ## Other rules
 - Choosing a story takes it from any slot of that page where it's only a backup. It's refused if another slot has chosen it and is showing it. If that slot can't show it now, the later choice wins, and that slot is left with its backups.
@@ -37,6 +38,7 @@
 - Once a slot's choice or an earlier backup is back, the backups that were pulled from it in the meantime are just backups again. Reinstating one doesn't return it there.
 - A reinstated story also fills any empty slot that lists it as a backup.
 - Any accepted edit of a slot counts as editing it, even one that keeps the backup that it's showing. A stopgap doesn't, and nor does an edit of another slot on the page, even one that takes this slot's choice.
+- A save is unchanged if it has the kind, choice and backups that the slot already has, in the same order. It keeps the backup that's filling the slot, but it's still an edit, so one that was pulled from there doesn't return. Any other save fills the slot afresh.
 - A hold and a withdrawal are separate, so ending one doesn't end the other. Holding a story that's already out takes it off its pages until its release.
 - A story has at most one related box, which is only public with that story, and can't name it.
 - A newsletter is never public, before or after it's sent. It goes out once, with its empty slots left out, and then has no slots and can't be edited or deleted.

@@ -40,7 +40,11 @@ SlotView is Json { writes_null = true }
 PageView is Json
 
 fn view(edit tx: Tx, page: Page, now: Moment) -> PageView {
-  pages.Contents { slots, facts } = pages.contents(edit tx, page.id, now)
+  PageView { page, slots: view_slots(pages.contents(edit tx, page.id, now)) }
+}
+
+fn view_slots(contents: pages.Contents) -> List<SlotView> {
+  pages.Contents { slots, facts } = contents
   lineup = layout.line_up(slots, facts)
   var views = List<SlotView>()
   for at, slot in slots {
@@ -48,7 +52,7 @@ fn view(edit tx: Tx, page: Page, now: Moment) -> PageView {
     views.push(SlotView { position, kind, choice, backups, showing: lineup[at] })
   }
 
-  PageView { page, slots: views }
+  views
 }
 
 fn list_pages(_: SignedIn<Text>, paging: owned.Wanted<100>) -> db.Page<Page> {
@@ -129,11 +133,16 @@ fn set_slot(
   claim if succeeds { replace_slot returned _ }
 
   (page, now) = (pages.find_unsent(edit tx, id), Clock.now())
-  slot = Slot { position, kind: wanted.kind, choice: wanted.choice, backups: wanted.backups }
+  current = pages.contents(edit tx, id, now)
+  slot = layout.as_saved(
+    Slot { position, kind: wanted.kind, choice: wanted.choice, backups: wanted.backups },
+    current.slots,
+    current.facts,
+  )
   check_stories(page, slot, pages.facts_for(edit tx, [slot], now))
   repairs.change_page(editor, edit tx, page, now, (same, rows) => {
     if slot.choice is some(choice) {
-      free_for_choosing(edit same, rows, view(edit same, page, now), position, choice)
+      free_for_choosing(edit same, rows, view_slots(current), position, choice)
     }
 
     replace_slot(edit same, rows, id, slot)
@@ -146,8 +155,8 @@ fn set_slot(
 fn replace_slot(edit tx: Tx, rows: PageToChange, page_id: PageId, slot: Slot) {
   tx.execute("delete from {rows.slots} where position = {slot.position}")
   tx.execute("""
-    insert into {rows.slots} (page_id, position, kind, choice_id)
-    values ({page_id}, {slot.position}, {slot.kind}, {slot.choice})
+    insert into {rows.slots} (page_id, position, kind, choice_id, stand_ins)
+    values ({page_id}, {slot.position}, {slot.kind}, {slot.choice}, {slot.stand_ins}::bigint[])
     """)
   tx.execute("""
     insert into {rows.backups} (page_id, position, rank, story_id)
@@ -196,12 +205,11 @@ fn check_stories(page: Page, slot: Slot, facts: Facts) {
 fn free_for_choosing(
   edit tx: Tx,
   rows: PageToChange,
-  current: PageView,
+  slots: [SlotView],
   position: Int,
   choice: StoryId,
 ) {
-  other = current.slots.first_where(slot => slot.choice == choice and slot.position != position)
-    else return
+  other = slots.first_where(slot => slot.choice == choice and slot.position != position) else return
   if other.showing == choice { fail already_on_page(choice, other) }
 
   tx.execute("update {rows.slots} set choice_id = null where position = {other.position}")

@@ -3,7 +3,7 @@
 // That isn't stored. A slot keeps what its editor asked for, and every read works out the lineup
 // from the stories as they are at that moment. So a hold ends on time with no job to run, and no
 // write, missed or out of order, can leave a withdrawn story on a page. The parts have only proofs.
-part filling, reinstating, rewording, rounds
+part filling, reinstating, resaving, rewording, rounds
 
 import json { Json }
 import sql { Row }
@@ -287,6 +287,22 @@ fn Slot.stand_ins_after(self, shown: StoryId?, facts: Facts) -> List<StoryId> {
   var stand_ins = earlier.filter(id => not facts.allow(@kind, id))
   if shown is some(id) { stand_ins.push(id) }
   stand_ins
+}
+
+// What to store when an editor saves `wanted` on this page. Any save forgets the backups that were
+// pulled from the slot. One that changes nothing keeps the backup that's filling it.
+pub fn as_saved(wanted: Slot, slots: [Slot], facts: Facts) -> Slot {
+  claim is_same_edit(wanted, result)
+  claim every id in result.stand_ins {
+    any at, slot in slots {
+      is_same_edit(slot, wanted) and line_up(slots, facts)[at] == id
+    }
+  }
+
+  afresh = Slot { ..wanted, stand_ins: [] }
+  at = slots.find_where(slot => Slot { ..slot, stand_ins: [] } == afresh) else return afresh
+  shown = line_up(slots, facts)[at] else return afresh
+  if shown == wanted.choice { afresh } else { Slot { ..wanted, stand_ins: [shown] } }
 }
 
 // ## Holds that end between changes
