@@ -189,14 +189,23 @@ fn settled_at(stored: [Slot], take facts: Facts, stage: Stage) -> Contents {
 }
 
 fn save_stand_ins(editor: Editor, edit tx: Tx, page_id: PageId, stored: [Slot], slots: [Slot]) {
+  var changed = List<Slot>()
   for at, slot in slots {
-    if slot.stand_ins != stored[at].stand_ins {
-      tx.execute("""
-        update {access.page_to_change(editor, page_id).slots}
-        set stand_ins = {slot.stand_ins}::bigint[] where position = {slot.position}
-        """)
-    }
+    if slot.stand_ins != stored[at].stand_ins { changed.push(slot) }
   }
+
+  if changed.is_empty() { return }
+
+  ids = changed.flat_map(slot => slot.stand_ins)
+  positions = changed.flat_map(slot => slot.stand_ins.map(_ => slot.position))
+  tx.execute("""
+    update {access.page_to_change(editor, page_id).slots}
+    set stand_ins = array(
+      select listed.id
+      from unnest({ids}::bigint[], {positions}::bigint[]) with ordinality as listed (id, place, turn)
+      where listed.place = slot.position order by listed.turn)
+    where position = any({changed.map(slot => slot.position)})
+    """)
 }
 
 fn forecast(page: Page, settled: Contents) -> Forecast {
