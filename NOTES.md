@@ -1,7 +1,7 @@
 # Notes
 
 ## Open questions
-- Should a retried send be refused if one of its pictures has been corrected since? For now it gets its first reply, with the old caption and credit, which is what's on record as sent. That includes a picture that was pulled, corrected and reinstated in between. Refusing would keep the old words from going out, but an editor would have to make another newsletter.
+None.
 
 ## Rules that must always hold
 1. A story that's withdrawn, or held for later, never appears in public or in a newsletter that goes out. Nor does a withdrawn picture.
@@ -22,6 +22,7 @@
 16. Correcting a picture never changes which story a slot shows, or which stories will return to it.
 17. Readers get each page's latest title, and changing it never changes which story a slot shows, or which will return to it.
 18. Saving a slot unchanged changes no story on its page.
+19. Within README.md's limits, an editor can always withdraw, reinstate and read the handover.
 
 ## Other rules
 - Choosing a story takes it from any slot of that page where it's only a backup. It's refused if another slot has chosen it and is showing it. If that slot can't show it now, the later choice wins, and that slot is left with its backups.
@@ -59,8 +60,15 @@
 - A backup isn't an editor's choice. So a story leaves a text slot where it's only a backup when its picture is reinstated, and goes back to the picture slot that it left.
 - A story doesn't return to an unedited slot in two cases. A slot loses its choice for good if an editor chooses that story for another slot while it's held or its picture is withdrawn, even if they then undo that. And a pulled backup has no way back once the slot's choice has returned, even if the choice is then pulled again.
 - An editor can correct the caption and credit of any picture, even one that's withdrawn or has gone out in a newsletter. Its id, its address and who filed it never change. That edits no slot, and neither starts nor ends a pull.
-- No story or picture needs to be named on more than a few thousand pages.
+- No story or picture needs to be named on more than a few thousand pages. A picture's limit counts every page that names any of its stories.
 - This service doesn't deliver newsletters, and the mailer doesn't confirm delivery. If a send's reply is lost and anything in it is pulled before the mailer retries, the retry is refused. The newsletter is then on record as sent though nobody got it, and an editor has to make another.
 - What's in a pending newsletter is a secret. So a story that's only there can't be read, even from a preview's link, until that's sent. All pages are numbered in one sequence, so a gap in the public ones' ids shows that some newsletter, box or deleted page was made.
 - The overnight editor isn't a role apart. Any editor may arrange, withdraw and reinstate, with nobody else's consent.
-- A hold that ends while a change is being saved doesn't matter, and readers don't wait for editors. So if that change takes the story off its page, the story can be read until the commit, and is then closed.
+- A hold that ends while a change is being saved doesn't matter, and readers don't take turns with editors. So if that change takes the story off its page, the story can be read until the commit, and is then closed.
+- Readers may wait behind editors' requests that are queued on the same server.
+- A retried send gets its first reply, even if a headline, caption or credit has been corrected since. To stop the old words, keep the story or picture withdrawn while the mailer retries.
+- The handover keeps rule 13. So it misses empty slots that no open pull changed, and corrections that are owed after a reinstatement. Correcting a picture lists no newsletters.
+- A newsletter with no cards can be sent.
+- A front's or package's title is public from the start, even if its stories are held.
+- Accounts aren't listed, and replacing ADMIN_TOKEN ends no other account's token.
+- `/healthz` doesn't check the database.

@@ -57,9 +57,11 @@ Each role may also do what those above it may. A `?` marks a field that can be l
 | Admin | `POST /accounts` | `name`, and `role`: `reporter`, `editor` or `admin` |
 | | `POST /accounts/:id/token` | Returns a new bearer token, and ends the last one. It's refused for account 1, whose token is ADMIN_TOKEN. To replace that, change the setting and restart every copy |
 
-A list takes `limit` and `after`, which is the last reply's `next`. `GET /healthz` is for a load balancer.
+A list takes `limit` and `after`, which is the last reply's `next`. `GET /healthz` is for a load balancer, and doesn't check the database.
 
-A write that's repeated within a day with the same `idempotency-key` header gets its first reply, apart from a request for a token. It gets 409 `already_done` instead if that reply was over 1 MiB, or has a page that's since been deleted, other than in a pull's changes. So does a send, while anything that it carried is withdrawn or held. **A mailer should only deliver what a send replies,** since the record at `/newsletters/:id/sent` keeps withdrawn stories. That record and a repeated send both have each caption and credit as it was first sent, even if the picture has been corrected since.
+A write that's repeated within a day with the same `idempotency-key` header gets its first reply, apart from a request for a token. It gets 409 `already_done` instead if that reply was over 1 MiB, or has a page that's since been deleted, other than in a pull's changes. So does a send, while anything that it carried is withdrawn or held. **A mailer should only deliver what a send replies,** since the record at `/newsletters/:id/sent` keeps withdrawn stories. That record and a repeated send both have each headline, caption and credit as it was first sent, even if it has been corrected since. **To stop the old words, keep the story or picture withdrawn while the mailer retries.**
+
+A withdrawal changes no page's title. **If a title gives the story away, change it yourself.**
 
 Reinstating a picture takes its story back to the picture slot that it left, and out of any text slot of that page where it's only a backup, even one that was edited in the meantime. **To keep it in the text slot, make it that slot's choice.**
 
@@ -83,7 +85,28 @@ A stopgap is refused as an edit with just that backup would be, and then with 40
 
 A picture gets 409 `already_filed` if its address matches another record's, once everything from the first `#` is dropped and the host is in lower case. A record keeps its address as it was filed. **Any other difference makes another picture, which has to be withdrawn by itself,** even if it's the same image. That includes `?w=800`, `:443`, a `%` escape and the path's case. Two spellings that an earlier version accepted also stay as two records.
 
-A story or a picture can be named on up to a few thousand pages. More aren't refused, but a withdrawal takes about 10 s for 60,000, and longer if the database is remote. After 30 s it gets 503, and nothing is withdrawn. Meanwhile other editors wait, and if 14 of their requests are waiting on one server, so do its readers.
+An editor can withdraw, hold and reinstate, and read the handover, while the pages that name the story are within all three of these limits. For a picture, count every page that names any of its stories, even in a text slot or as a spare backup. For the handover and the list of pulls, add up the pages on which open pulls changed a slot.
+
+- 5,000 pages.
+- 1,000,000 choices and backups on them in all. That's 5,000 pages of 100 slots with one backup each, or 476 with 20.
+- 100,000 slots that the request changes, or that show or await a story that readers can't yet open.
+
+More isn't refused, and often works. But a request gets 503 after 30 s, or 500 if it needs over 2 GiB, and then changes nothing. Reinstating takes the longest, so **past these limits a story may be withdrawn and then fail to return.** These were measured on four cores, with the database about 1 ms away in all but the second and third rows. The first four are within the limits.
+
+| Pages | Slots on each | Backups in each | Stories | Withdrawal | Handover | Reinstatement |
+|-|-|-|-|-|-|-|
+| 5,000 | 1 | 1 | | 1.1 s | 0.3 s | 1.4 s |
+| 3,000 | 100 | 0 | 300 Chinese characters in each headline | 2 s | 1.4 s | 3.2 s |
+| 100 | 100 | 10 | All once held | 0.5 s | 0.3 s | 0.7 s |
+| 476 | 100 | 20 | All once held, and different on each page | 9 s | 9 s | 18 s |
+| 60,000 | 1 | 1 | | 12 s | 4 s | 16 s |
+| 3,000 | 100 | 0 | Those headlines, and the pulled picture in every slot | 17 s | 2 s | 21 s, and 1.6 GiB |
+| 3,000 | 100 | 10 | All once held | 12 s | 10 s | 19 s |
+| 3,000 | 100 | 20 | All once held | 26 s | 21 s | **503** |
+| 3,000 | 100 | 1 | All still held | 22 s | | 26 s |
+| 5,000 | 100 | 1 | All still held | **503** | | |
+
+Other editors wait for a withdrawal or a reinstatement, and if 14 of their requests are waiting on one server, so do its readers.
 
 Positions go from 1 to 100, and a slot has up to 20 backups. In characters, a body can have 100,000, a headline 300, a title or a credit 200, and a caption, a reason, a correction's note or a picture's https address 2,000.
 
@@ -93,7 +116,7 @@ What a slot shows isn't stored. src/layout.stet works it out on each read, from 
 
 ### Proved
 
-These hold for any slots and stories that the code is given. **Two things come before all of them, and are only tested:** loading and saving the right slots, stories and pictures, and catching up on the holds that have ended since a page was settled. A slip in catching up could make a slot forget which backup it had. **Nor is it proved that a request finishes** within the server's limits on time and memory. REVIEWS.md has large pages on which a withdrawal, a reinstatement or the handover fails.
+These hold for any slots and stories that the code is given. **Two things come before all of them, and are only tested:** loading and saving the right slots, stories and pictures, and catching up on the holds that have ended since a page was settled. A slip in catching up could make a slot forget which backup it had. **Nor is it proved that a request finishes** within the server's limits on time and memory. The sizes under Limits are only tested.
 
 A story is *eligible* for a slot if it isn't withdrawn or held and, for a picture slot, has a picture that isn't withdrawn.
 
@@ -125,6 +148,10 @@ Stopgaps (src/filling.stet), on such a page. A stopgap *fits* if its slot is emp
 - It costs no pulled story its way back. Any slot that's being kept for one still shows it, if the next change brings it back. A slot is kept for its choice, or else for the earliest backup that has filled it and is eligible again, unless another slot has chosen that one or had it too.
 - If an edit could name the story, the stopgap's check passes just when it fits and the slot has under 20 backups (src/arranging.stet). That the route calls the check with the page as it is, which refusal it gives, and saving the backup are only tested.
 
+Saving a slot unchanged (src/resaving.stet), on such a page:
+
+- Every slot shows what it did. The slot remembers no backup but the one that it's showing, and after any other save it remembers none (src/layout.stet). That the route works that out from the page as it is, and stores it, is only tested.
+
 Correcting a picture (src/rewording.stet):
 
 - Each slot shows the same story whatever the pictures' captions and credits are, before or after a reinstatement, and settling remembers the same backups for it. That the route saves just those two fields, and that readers then get the latest ones, is only tested.
@@ -142,7 +169,7 @@ Secrets (src/secrets.stet):
 
 ### Enforced by the compiler
 
-- Only src/repairs.stet can get a slot, a story's content or a picture for changing, which takes an editor. It lends them out between two settlings. That it settles the right pages is only tested. The exception is a picture's caption and credit, which one statement in src/access.stet sets, and that takes an editor too.
+- Only src/repairs.stet can get a slot, a story's content or a picture for changing, which takes an editor. It lends them out, and settles the pages as they were before and after. That it settles the right pages is only tested. The exception is a picture's caption and credit, which one statement in src/access.stet sets, and that takes an editor too.
 - Only src/openings.stet can call the functions that open a story, or set when it opens.
 - Every route for readers is in src/readers.stet.
 
@@ -158,15 +185,17 @@ Secrets (src/secrets.stet):
 
 ### Only tested
 
-- Loading the right slots and stories, saving what settling recorded, and that an edit replaces all that a slot had. Generated shifts hold every reply to the rules, on a front, a box and a pending newsletter, with deleted slots, new pictures and holds that end by the clock (src/night_shift.tests).
+- Loading the right slots and stories, saving what settling recorded, and that an edit replaces a slot's kind, choice and backups. Generated shifts hold every reply to the rules, on a front, a box and a pending newsletter, with deleted slots, unchanged saves, new pictures and holds that end by the clock (src/night_shift.tests).
 - That readers of the whole server can open just the stories whose cards they could have seen, so that no card leads to a 404. A reader follows every link after each step of a generated night (src/openings.tests), and what a page is forecast to show is compared with later reads (src/layout.tests).
 - Which addresses count as the same, and that an upgrade keeps the open stories, every picture record, and the captions and credits that newsletters went out with.
 - That a story comes with its own body and its box, and that a closed, held or withdrawn one gets the same 404 as one that doesn't exist.
 - That every page, box, story and pending newsletter has a picture's latest caption and credit, and that correcting them changes no slot, pull or sent newsletter. Generated shifts check that too.
+- That readers and a send get each page's latest title, and that changing it changes no slot, way back or pull. Generated shifts check that too.
 - Catching up on holds, so that a backup keeps the slot that it got at its release. It's proved to leave each slot's choice and backups alone, and is compared with settling at every hour (src/layout.tests).
 - That no reply, count or refusal of the whole server tells a reader what's held, withdrawn or in a pending newsletter (src/secrets.tests). For newsletters and the list of pages, that's the only check. It leaves out how long a reply takes, and gaps in ids.
 - That a retried send gets no cards while one of them is withdrawn or held, and otherwise gets the same ones.
 - The reports, including the list of newsletters that have gone out.
 - Pulls' states and counts, `not_restored`, and that the handover has just the pulls that it should. Generated shifts compare them with an account of their own after every step (src/night_shift.tests). That an upgrade gives each earlier withdrawal the right pull.
 - Who may use each route, that a new token ends the last, and that a reporter changes no row that readers are shown. Editors who act at the same time, and crashes and lost replies during a withdrawal.
-- The largest inputs, on two real copies of the server (test/largest.py). Editors' changes take turns, so others wait for a withdrawal. On four cores that took 0.02 s for a dozen pages, and 1 to 3 s for 5,000 (slow/busy-desk.sh). Reading that pull took under 0.1 s, and so did the handover with 1,000 more. The handover looks at every open pull, and took 0.8 s for 100 pulls of 5,000 slots each, which was measured by hand. Correcting a picture that's on 5,000 pages took under 0.01 s. Opening a chain of 5,000 boxes took under 0.1 s, and a story's read took under 0.01 s throughout.
+- The largest inputs, on two real copies of the server (test/largest.py). Editors' changes take turns, so others wait for a withdrawal. On four cores that took about 1 s for 5,000 pages (slow/busy-desk.sh). Reading that pull took 0.1 s, and so did the handover with 1,000 more. The handover looks at every open pull, and took 1.3 s for 20,000 pulls of one slot each, which was measured by hand. Correcting a picture that's on 5,000 pages took under 0.01 s. Opening a chain of 5,000 boxes took under 0.2 s, and a story's read took under 0.01 s throughout.
+- Large pulls of stories and pictures, from thousands of pages on a remote database and from full pages (test/large_pulls.py), and from drawn mixes of pages, slots, backups and holds (test/mixed_pulls.py). slow/large-pulls.sh draws those at the limits. The table under Limits was measured by hand, apart from its first three rows.

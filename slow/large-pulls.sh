@@ -1,6 +1,6 @@
 #!/bin/sh
 # Runs test/large_pulls.py with text slots, and test/mixed_pulls.py at README.md's limits. It takes
-# about a quarter of an hour. Set SEED to draw other mixes.
+# about seven minutes. Set SEED to draw other mixes.
 # Usage: slow/large-pulls.sh PROGRAM
 set -e
 top=$(cd "$(dirname "$0")/.." && pwd)

@@ -112,7 +112,8 @@ type Position = Int where 1 <= it <= 100
 type Backups = List<StoryId> where it.size <= max_backups
 data SlotEdit is Json { kind: SlotKind, choice: StoryId? = none, backups: Backups = [] }
 
-// Adds the slot, or replaces all that it had.
+// Adds the slot, or replaces all that it had. If it's unchanged, it keeps the story that it's
+// showing.
 fn set_slot(
   editor: Editor,
   edit tx: Tx,
