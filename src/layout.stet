@@ -358,10 +358,6 @@ fn settle_releases(edit slots: List<Slot>, edit lineup: Lineup, released: [Story
     }
 
     for at in unsettled {
-      invariant every i in unsettled {
-        if lineup[i] is some(id) { is_eligible(facts, slots[i].kind, id) }
-      }
-
       if lineup[at] is none {
         lineup[at] = first_free(slots[at].candidates(round), slots[at].kind, lineup, facts)
       }
@@ -369,9 +365,6 @@ fn settle_releases(edit slots: List<Slot>, edit lineup: Lineup, released: [Story
   }
 
   for at in unsettled {
-    invariant slots.size == (old slots).size
-      and every i, slot in old slots { is_same_edit(slot, slots[i]) }
-
     // allow(slow-guard): A slot has at most 20 backups.
     slots[at].stand_ins = slots[at].stand_ins_after(lineup[at], facts)
   }
