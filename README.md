@@ -95,12 +95,12 @@ More isn't refused, and often works. But a request gets 503 after 30 s, or 500 i
 
 | Pages | Slots on each | Backups in each | Stories | Withdrawal | Handover | Reinstatement |
 |-|-|-|-|-|-|-|
-| 5,000 | 1 | 1 | | 1.1 s | 0.3 s | 1.4 s |
+| 5,000 | 1 | 1 | | 1.4 s | 0.3 s | 1.9 s |
 | 3,000 | 100 | 0 | 300 Chinese characters in each headline | 2 s | 1.4 s | 3.2 s |
 | 100 | 100 | 10 | All once held | 0.5 s | 0.3 s | 0.7 s |
 | 476 | 100 | 20 | All once held, and different on each page | 9 s | 9 s | 18 s |
-| 60,000 | 1 | 1 | | 12 s | 4 s | 16 s |
-| 3,000 | 100 | 0 | Those headlines, and the pulled picture in every slot | 17 s | 2 s | 21 s, and 1.6 GiB |
+| 60,000 | 1 | 1 | | 15 s | 3 s | 24 s |
+| 3,000 | 100 | 0 | Those headlines, and the pulled picture in every slot | 16 s | 2 s | 18 s, and 1.3 GiB |
 | 3,000 | 100 | 10 | All once held | 12 s | 10 s | 19 s |
 | 3,000 | 100 | 20 | All once held | 26 s | 21 s | **503** |
 | 3,000 | 100 | 1 | All still held | 22 s | | 26 s |

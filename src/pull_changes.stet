@@ -87,13 +87,14 @@ pub fn mark_page_gone(editor: Editor, edit tx: Tx, page_id: PageId) {
 // Fixes each of the pull's changes as it is now, and returns them.
 pub fn finalize(editor: Editor, edit tx: Tx, pull_id: PullId, now: Moment) -> List<PullChange> {
   changes = of_pull(edit tx, pull_id, now)
-  alike = changes.group_by(change => (change.reported.value.position, change.state, change.showing))
-  for (position, state, showing), group in alike {
+  for on_page in changes.chunks_by(change => change.reported.value.page.id) {
+    positions = on_page.map(change => change.reported.value.position)
+    (states, shown) = (on_page.map(change => change.state), on_page.map(change => change.showing))
     tx.execute("""
       update {access.open_pull_changes(editor)}
-      set final_state = {state}, final_showing_id = {showing}
-      where pull_id = {pull_id} and position = {position}
-        and page_id = any({group.map(change => change.reported.value.page.id)})
+      set final_state = ({states}::text[])[array_position({positions}::int[], position)],
+        final_showing_id = ({shown}::bigint[])[array_position({positions}::int[], position)]
+      where pull_id = {pull_id} and page_id = {on_page[0].reported.value.page.id}
       """)
   }
 

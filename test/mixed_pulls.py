@@ -59,6 +59,21 @@ def try_mix(slots, backups, holds, sharing):
         pull_and_put_back(subject, pages, [] if holds == "future" else expected)
 
 
+def try_a_stock_picture():
+    """Every slot has a different story, so no two changes are alike."""
+    picture, slots = file_picture(), MAX_CHANGING // MAX_PAGES
+    stories = add_stories(int(SHARE * MAX_PAGES) * slots, picture=picture)
+    pages = sql(f"""
+        insert into page (kind, title)
+        select 'package', 'Today' from generate_series(1, {len(stories) // slots}) returning id""")
+    sql(f"""
+        insert into slot (page_id, position, kind, choice_id)
+        select {pages[0]} + n / {slots}, n % {slots} + 1, 'picture', {stories[0]} + n
+        from generate_series(0, {len(stories) - 1}) n""")
+    expected = [(pages[at // slots], story, None) for at, story in enumerate(stories)]
+    pull_and_put_back(f"/pictures/{picture}", pages, expected)
+
+
 draw = random.Random(int(os.environ.get("SEED", 0)))
 line = SlowLine()
 with running_servers(line.url):
@@ -70,3 +85,4 @@ with running_servers(line.url):
             "full": (100, 20),
         }[size]
         try_mix(slots, backups, holds, draw.randint(1, slots))
+    try_a_stock_picture()
