@@ -4,7 +4,7 @@ An HTTP publishing service on Postgres. Reporters file stories and pictures, and
 
 ## Running it
 
-`stet build` writes the program to tmp/main. It needs Postgres 14 or later, and creates its own tables. Several copies can share a database. To upgrade from a version that couldn't correct pictures, stop all of its copies first. It won't start again on that database.
+`stet build` writes the program to tmp/main. It needs Postgres 14 or later, and creates its own tables. Several copies can share a database.
 
     export ADMIN_TOKEN=$(openssl rand -hex 16)
     kit/bin/with-database tmp/main &
@@ -77,13 +77,13 @@ A pull has its `id`, `story_id` or `picture_id`, `label`, `reason`, `withdrawn_a
 | `empty` | Shows nothing |
 | `filled` | Shows another story |
 
-`empty_slots` counts the `empty` states, and `uncorrected` the null corrections. Reinstating fixes each `state` and `showing`, and makes both counts 0. **What was withdrawn before the upgrade has a pull with no changes,** so the handover has its newsletters but not its empty slots.
+`empty_slots` counts the `empty` states, and `uncorrected` the null corrections. Reinstating fixes each `state` and `showing`, and makes both counts 0.
 
 A stopgap is refused as an edit with just that backup would be, and then with 409 `not_empty`, `held`, `already_on_page` or `too_many_backups`, in that order. A correction can get 409 `not_listed` or `already_corrected`.
 
 ## Limits
 
-A picture gets 409 `already_filed` if its address matches another record's, once everything from the first `#` is dropped and the host is in lower case. A record keeps its address as it was filed. **Any other difference makes another picture, which has to be withdrawn by itself,** even if it's the same image. That includes `?w=800`, `:443`, a `%` escape and the path's case. Two spellings that an earlier version accepted also stay as two records.
+A picture gets 409 `already_filed` if its address matches another record's, once everything from the first `#` is dropped and the host is in lower case. A record keeps its address as it was filed. **Any other difference makes another picture, which has to be withdrawn by itself,** even if it's the same image. That includes `?w=800`, `:443`, a `%` escape and the path's case.
 
 An editor can withdraw, hold and reinstate, and read the handover, while the pages that name the story are within all three of these limits. For a picture, count every page that names any of its stories, even in a text slot or as a spare backup. For the handover and the list of pulls, add up the pages on which open pulls changed a slot.
 
@@ -109,6 +109,15 @@ More isn't refused, and often works. But a request gets 503 after 30 s, or 500 i
 Other editors wait for a withdrawal or a reinstatement, and if 14 of their requests are waiting on one server, so do its readers.
 
 Positions go from 1 to 100, and a slot has up to 20 backups. In characters, a body can have 100,000, a headline 300, a title or a credit 200, and a caption, a reason, a correction's note or a picture's https address 2,000.
+
+## Upgrading
+
+The server brings an older database up to date when it starts.
+
+- If the old version couldn't correct pictures, **stop all of its copies first.** It won't start again on that database.
+- Whatever was withdrawn before there were pulls gets a pull with no changes, so **the handover has its newsletters but not its empty slots.** Its label is the headline or caption at the upgrade.
+- A story that an earlier version opened, by its being named in a slot, stays open. If it's still held, it can be read from its release, even on no page.
+- Two spellings of a picture's address that an earlier version accepted stay as two records.
 
 ## What's proved, and what's tested
 
