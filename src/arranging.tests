@@ -49,6 +49,21 @@ test "a slot can't name a story that doesn't fit it, as its choice or as a backu
   })
 }
 
+test "a slot's position is from 1 to 100, and it has up to 20 backups" {
+  with_server(() => {
+    eve = hire("eve", "editor")
+    (backups, home) = (List.filled_by(21, _ => file_story(eve, "B")), new_page(eve, "front"))
+    for position in [0, 101] {
+      expect put_slot(eve, home, position, "text", backups[0]).status() == 404
+    }
+
+    expect put_slot(eve, home, 100, "text", none, backups).status() == 400
+    expect showing(eve, home) == []
+    place(eve, home, 100, "text", none, backups[..20])
+    expect showing(eve, home) == [backups[0]]
+  })
+}
+
 test "choosing a story takes it from a slot where it's a backup, or where it can't show yet" {
   with_server(() => {
     eve = hire("eve", "editor")

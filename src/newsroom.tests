@@ -56,7 +56,11 @@ pub fn file_story(
   client.post("/stories", body.finish()).int_at("id")
 }
 
-pub fn withdraw(editor: TestClient, path: Str) -> Reply { editor.post("{path}/withdraw", "\{}") }
+pub fn withdraw(client: TestClient, path: Str, reason: Str? = none) -> Reply {
+  var body = json.object()
+  if reason is some(words) { body = body.text("reason", words) }
+  client.post("{path}/withdraw", body.finish())
+}
 
 pub fn new_page(editor: TestClient, kind: Str, title: Str = "Today") -> Int {
   editor.post("/pages", json.object().text("kind", kind).text("title", title).finish()).int_at("id")

@@ -1,8 +1,8 @@
 import keys
-import server/scenarios { move_clock }
+import server/scenarios { Reply, anonymous, move_clock }
 import ./newsroom {
-  changes, file_story, hire, is_refused, new_page, place, published, reinstate, send_newsletter,
-  states, test_keys, with_server, withdraw,
+  changes, file_story, handover, hire, is_refused, new_page, place, published, put_slot, refusal,
+  reinstate, retitle, send_newsletter, showing, states, test_keys, with_server, withdraw,
 }
 
 with scenarios
@@ -41,6 +41,66 @@ test "a pull follows each slot until it ends, and keeps what its withdrawal repo
     place(eve, ids[0], 1, "text", b)
     expect states(eve.get("/pulls/1")) == ["edited {c}", "gone null", "as_before {a}", "gone null"]
     expect reinstate(eve, "/stories/{a}").json_at("not_restored") == "[]"
+  })
+}
+
+test "a save that's refused isn't an edit, so the pulled story still returns" {
+  with_server(() => {
+    eve = hire("eve", "editor")
+    (a, b, home) = (file_story(eve, "A"), file_story(eve, "B"), new_page(eve, "front"))
+    place(eve, home, 1, "text", a, [b])
+    _ = withdraw(eve, "/stories/{a}")
+
+    expect refusal(put_slot(eve, home, 1, "text", a, [b])) == "409 withdrawn"
+    expect states(eve.get("/pulls/1")) == ["filled {b}"]
+    expect reinstate(eve, "/stories/{a}").json_at("not_restored") == "[]"
+    expect showing(eve, home) == [a]
+  })
+}
+
+test "a slot that isn't restored is listed under the title that its page had at the withdrawal" {
+  with_server(() => {
+    eve = hire("eve", "editor")
+    (a, c, package) = (file_story(eve, "A"), file_story(eve, "C"), new_page(eve, "package", "Old"))
+    place(eve, package, 1, "text", a)
+    _ = withdraw(eve, "/stories/{a}")
+    expect retitle(eve, package, "New").status() == 200
+    place(eve, package, 1, "text", c)
+
+    report = reinstate(eve, "/stories/{a}")
+    expect changes(report) == [] and states(report, "not_restored") == ["edited {c}"]
+    expect report.text_at("not_restored.0.page.title") == "Old"
+    expect anonymous().get("/public/pages/{package}").text_at("page.title") == "New"
+  })
+}
+
+fn page_ids(report: Reply, list: Str) -> List<Int> {
+  List.filled_by(report.int_at("{list}.size"), at => report.int_at("{list}.{at}.page.id"))
+}
+
+test "a pull follows its slots in order across several batches of pages" {
+  set_time_limit(5m)
+  with_server(() => {
+    eve = hire("eve", "editor")
+    (a, b, c) = (file_story(eve, "A"), file_story(eve, "B"), file_story(eve, "C"))
+    packages = List.filled_by(201, _ => new_page(eve, "package"))
+    for at, package in packages {
+      backups: List<Int> = if at % 2 == 0 { [b] } else { [] }
+      place(eve, package, 1, "text", a, backups)
+    }
+
+    expect page_ids(withdraw(eve, "/stories/{a}"), "changes") == packages
+    expect eve.get("/pulls/1").int_at("empty_slots") == 100 and handover(eve) == [(1, 100, 0)]
+
+    (edited, deleted) = (packages[99], packages[100])
+    place(eve, edited, 1, "text", c)
+    expect eve.delete("/pages/{deleted}/slots/1").status() == 204
+    expect eve.get("/pulls/1").int_at("empty_slots") == 99 and handover(eve) == [(1, 99, 0)]
+
+    report = reinstate(eve, "/stories/{a}")
+    expect report.int_at("changes.size") == 199
+    expect page_ids(report, "not_restored") == [edited, deleted]
+    expect states(report, "not_restored") == ["edited {c}", "gone null"]
   })
 }
 

@@ -35,6 +35,24 @@ test "a reader sees a page's stories, and pictures only in picture slots" {
   })
 }
 
+test "a refusal or a health check can't be cached either" {
+  with_server(() => {
+    eve = hire("eve", "editor")
+    libel = file_story(eve, "Libel")
+    _ = new_front(eve, libel)
+    _ = withdraw(eve, "/stories/{libel}")
+    cases: List<(Text, Int)> = [
+      ("/healthz", 200),
+      ("/public/stories/{libel}", 404),
+      ("/handover", 401),
+    ]
+    for (path, status) in cases {
+      reply = anonymous().get(path)
+      expect reply.status() == status and reply.header("cache-control") == "no-store"
+    }
+  })
+}
+
 test "a story can be read once an editor has placed it, and until it's withdrawn" {
   with_server(() => {
     eve = hire("eve", "editor")

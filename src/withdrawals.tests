@@ -1,8 +1,8 @@
 import keys
 import server/scenarios { wait }
 import ./newsroom {
-  changes, file_picture, file_story, hire, new_page, place, published, reinstate, test_keys,
-  with_server, withdraw,
+  changes, file_picture, file_story, hire, item_ids, new_page, place, published, reinstate,
+  test_keys, with_server, withdraw,
 }
 
 with scenarios
@@ -22,6 +22,24 @@ test "only an editor withdraws and reinstates, and the first reason stands" {
       expect eve.post("{path}/reinstate", "").status() == 200
       expect not rae.get(path).contains("withdraw")
     }
+  })
+}
+
+test "a reason has up to 2,000 characters, and a longer one withdraws nothing" {
+  with_server(() => {
+    eve = hire("eve", "editor")
+    (p, home) = (file_picture(eve, "quay"), new_page(eve, "front"))
+    a = file_story(eve, "A", p)
+    place(eve, home, 1, "picture", a)
+    (paths, longest) = (["/stories/{a}", "/pictures/{p}"], "é".repeat(2000))
+
+    for path in paths { expect withdraw(eve, path, "{longest}é").status() == 400 }
+    expect item_ids(eve.get("/pulls")) == [] and published(home) == [a]
+
+    replies = paths.map(path => withdraw(eve, path, longest))
+    expect replies.map(reply => reply.int_at("changes.size")) == [1, 0]
+    expect replies.map(reply => reply.int_at("pull_id")) == [1, 2]
+    for pull in [1, 2] { expect eve.get("/pulls/{pull}").text_at("reason") == longest }
   })
 }
 
