@@ -2,8 +2,8 @@ import keys
 import tasks
 import server/scenarios
 import ./newsroom {
-  file_picture, file_story, hire, new_page, place, put_slot, showing, test_keys, with_server,
-  withdraw,
+  file_picture, file_story, hire, new_front, new_page, place, put_slot, set_hold, showing,
+  test_keys, with_server, withdraw,
 }
 
 with scenarios
@@ -68,9 +68,8 @@ test "choosing a story takes it from a slot where it's a backup, or where it can
   with_server(() => {
     eve = hire("eve", "editor")
     (vote, rain) = (file_story(eve, "Vote"), file_story(eve, "Rain"))
-    (budget, home) =
-      (file_story(eve, "Budget", held_until: "2027-03-02T06:00:00Z"), new_page(eve, "front"))
-    place(eve, home, 1, "text", budget, [vote, rain])
+    budget = file_story(eve, "Budget", held_until: "2027-03-02T06:00:00Z")
+    home = new_front(eve, budget, [vote, rain])
     expect showing(eve, home) == [vote]
     place(eve, home, 2, "text", vote)
     expect showing(eve, home) == [rain, vote]
@@ -120,10 +119,10 @@ test "it also keeps it when a better one is free, and a pulled one doesn't retur
 
     place(eve, home, 2, "text", none, [b, c, d])
     expect showing(eve, home) == [b]
-    expect eve.patch("/stories/{b}", `{"held_until":"2099-01-01T00:00:00Z"}`).status() == 200
+    expect set_hold(eve, b, "2099-01-01T00:00:00Z").status() == 200
     expect showing(eve, home) == [c]
     place(eve, home, 2, "text", none, [b, c, d])
-    expect eve.patch("/stories/{b}", `{"held_until":null}`).status() == 200
+    expect set_hold(eve, b, none).status() == 200
     expect showing(eve, home) == [c]
   })
 }

@@ -4,9 +4,9 @@ import server/request_search
 import server/scenarios { TestClient, anonymous, kill, start, wait }
 import server/test_db
 import ./newsroom {
-  admin, correct, file_picture, file_story, hire, new_page, place, post_box, post_picture,
-  published, put_slot, reinstate, retitle, send_newsletter, send_story, showing, stopgap, test_keys,
-  with_server, with_token, withdraw,
+  admin, correct, file_picture, file_story, give_box, hire, new_front, new_page, place,
+  post_picture, published, put_slot, reinstate, retitle, send_newsletter, send_story, stopgap,
+  test_keys, with_server, with_token, withdraw,
 }
 
 with scenarios
@@ -95,9 +95,8 @@ test "a story that's placed as it's withdrawn is either refused or reported, and
 test "an editor's choice stands even if it's made during the reinstatement" {
   with_server(() => {
     (eve, ned) = (hire("eve", "editor"), hire("ned", "editor"))
-    (libel, vote, home) =
-      (file_story(eve, "Libel"), file_story(eve, "Vote"), new_page(eve, "front"))
-    place(eve, home, 1, "text", libel)
+    (libel, vote) = (file_story(eve, "Libel"), file_story(eve, "Vote"))
+    home = new_front(eve, libel)
     _ = withdraw(ned, "/stories/{libel}")
     replies = simulate(only: [], () => tasks.map_index(2, i => {
       if i == 0 { put_slot(eve, home, 1, "text", vote) } else { reinstate(ned, "/stories/{libel}") }
@@ -156,7 +155,7 @@ fn set_up_desk(name: Str) -> Customer {
     place(editor, page, 2, "text", none, [backup])
   }
 
-  place(editor, post_box(editor, lead).int_at("id"), 1, "text", backup)
+  give_box(editor, lead, backup)
   sent = new_page(editor, "newsletter", name)
   place(editor, sent, 1, "picture", lead)
   _ = send_newsletter(editor, sent)

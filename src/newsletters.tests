@@ -1,13 +1,10 @@
 import keys
 import tasks
-import server/db { Schema }
 import server/scenarios { anonymous }
-import server/test_db
-import ./database
-import ./main
 import ./newsroom {
-  changes, is_refused, sent_newsletters, file_picture, file_story, hire, new_page, place, put_slot,
-  send_newsletter, story_ids, test_keys, with_server, withdraw,
+  changes, file_picture, file_story, hire, is_refused, new_page, pending_newsletter, place,
+  put_slot, send_newsletter, sent_newsletters, story_ids, test_keys, with_server,
+  with_upgraded_server, withdraw,
 }
 
 with scenarios
@@ -48,8 +45,7 @@ test "the record of what went out doesn't change" {
   with_server(() => {
     eve = hire("eve", "editor")
     flood = file_story(eve, "Flood", file_picture(eve, "quay"))
-    morning = new_page(eve, "newsletter")
-    place(eve, morning, 1, "picture", flood)
+    morning = pending_newsletter(eve, flood, "picture")
     edition = send_newsletter(eve, morning)
     empty = new_page(eve, "newsletter")  // No item's foreign key keeps this one.
     expect send_newsletter(eve, empty).status() == 200
@@ -62,18 +58,16 @@ test "the record of what went out doesn't change" {
     expect changes(withdraw(eve, "/stories/{flood}")) == []
 
     // The database refuses these, whoever sends them.
-    with db.Pool = db.new_pool(), db.Db = test_db.of_scene() {
-      expect db.execute("update sent_item set headline = 'Tide'") fails error.Error { .. }
-      expect db.execute("delete from sent_item") fails error.Error { .. }
-      expect db.execute("update page set sent_at = null") fails error.Error { .. }
-      expect db.execute("delete from page where id = {empty}") fails error.Error { .. }
-      expect db.execute("update sent_item set caption = 'The weir'") fails error.Error { .. }
-      expect db.execute("update picture set url = 'https://a.example'") fails error.Error { .. }
+    expect is_refused("update sent_item set headline = 'Tide'")
+    expect is_refused("delete from sent_item")
+    expect is_refused("update page set sent_at = null")
+    expect is_refused("delete from page where id = {empty}")
+    expect is_refused("update sent_item set caption = 'The weir'")
+    expect is_refused("update picture set url = 'https://a.example'")
 
-      // It allows this, which doesn't reach the record.
-      expect db.execute("update picture set caption = 'The weir', credit = 'Wire'") == 1
-    }
-
+    // It allows this, which doesn't reach the record.
+    expect not is_refused("update picture set caption = 'The weir', credit = 'Wire'")
+    expect eve.get("/pictures/1").text_at("caption") == "The weir"
     expect eve.get("/newsletters/{morning}/sent").body == edition.body
   })
 }
@@ -89,8 +83,7 @@ const rows_before_sent_captions: Sql = """
   """
 
 test "what an earlier version sent keeps the captions and credits that it went out with" {
-  steps = database.Migrations.steps[..31]
-  test_db.run(main.main, steps, inserts: [rows_before_sent_captions], () => {
+  with_upgraded_server(:before_sent_captions, rows_before_sent_captions, () => {
     eve = hire("eve", "editor")
     expect not is_refused("update picture set caption = 'The weir', credit = 'R. Ito'")
 
@@ -133,8 +126,8 @@ test "a withdrawal lists just the newsletters that carried the story or the pict
 test "a newsletter that's sent during a withdrawal either leaves the story out or is listed" {
   with_server(() => {
     (eve, ned) = (hire("eve", "editor"), hire("ned", "editor"))
-    (libel, morning) = (file_story(eve, "Libel"), new_page(eve, "newsletter"))
-    place(eve, morning, 1, "text", libel)
+    libel = file_story(eve, "Libel")
+    morning = pending_newsletter(eve, libel)
 
     replies = simulate(only: [], () => tasks.map_index(2, i => {
       if i == 0 { send_newsletter(eve, morning) } else { withdraw(ned, "/stories/{libel}") }
@@ -147,8 +140,8 @@ test "a newsletter that's sent during a withdrawal either leaves the story out o
 test "a mailer that lost its reply isn't handed a story that has been withdrawn since" {
   with_server(() => {
     eve = hire("eve", "editor")
-    (libel, morning) = (file_story(eve, "Libel"), new_page(eve, "newsletter"))
-    place(eve, morning, 1, "text", libel)
+    libel = file_story(eve, "Libel")
+    morning = pending_newsletter(eve, libel)
     mailer = eve.with_header("idempotency-key", "k")
     lost = send_newsletter(mailer, morning)
     expect send_newsletter(mailer, morning).body == lost.body
@@ -163,8 +156,8 @@ test "a mailer that lost its reply isn't handed a story that has been withdrawn 
 test "of two mailers that send at once, one gets the cards, and so does its own retry" {
   with_server(() => {
     (eve, ned) = (hire("eve", "editor"), hire("ned", "editor"))
-    (vote, morning) = (file_story(eve, "Vote"), new_page(eve, "newsletter"))
-    place(eve, morning, 1, "text", vote)
+    vote = file_story(eve, "Vote")
+    morning = pending_newsletter(eve, vote)
     mailers = [eve, eve, ned].map(editor => editor.with_header("idempotency-key", "k"))
 
     replies =

@@ -1,5 +1,5 @@
 // Helpers for the scenes, which run the real server beside an empty database, on a simulated
-// network and clock. The clock starts on 2027-03-01, just after 09:00 UTC.
+// network and clock.
 import error
 import json
 import keys { FakeKeys }
@@ -10,6 +10,9 @@ import server/test_db
 import ./database
 import ./main
 
+// This is 09:00 UTC on 2027-03-01. A scene's clock starts just after it.
+pub const scene_start = Moment.from_seconds(1_803_891_600)
+
 const admin_token: Str = "the admin's token for tests"
 
 // The test database accepts any client, so its password is empty.
@@ -18,6 +21,19 @@ pub fn test_keys() -> FakeKeys {
 }
 
 pub fn with_server(scene: fn()) { test_db.run(main.main, database.Migrations.steps, scene) }
+
+// Earlier versions of the server, and how many of the migrations each had. Steps are only added at
+// the end, so these numbers never change.
+pub table OldVersion   | migrations: Int {
+  before_openings      | 18  // It also took two spellings of a picture's address.
+  before_pulls         | 20
+  before_sent_captions | 31
+}
+
+// Starts the server on a database that an earlier version left with these rows.
+pub fn with_upgraded_server(version: OldVersion, rows: Sql, scene: fn()) {
+  test_db.run(main.main, database.Migrations.steps[..version.migrations], inserts: [rows], scene)
+}
 
 pub fn with_token(name: Str, token: Str) -> TestClient {
   as_user(name).with_header("authorization", "Bearer {token}")
@@ -56,6 +72,17 @@ pub fn file_story(
   client.post("/stories", body.finish()).int_at("id")
 }
 
+pub fn file_held(editor: TestClient, headline: Str, hold: Duration) -> Int {
+  file_story(editor, headline, held_until: "{Clock.now() + hold}")
+}
+
+// The body of a patch that holds a story until this time, or ends its hold.
+pub fn hold_patch(until: Str?) -> json.Writer { json.object().put("held_until", until) }
+
+pub fn set_hold(client: TestClient, story: Int, until: Str?) -> Reply {
+  client.patch("/stories/{story}", hold_patch(until).finish())
+}
+
 pub fn withdraw(client: TestClient, path: Str, reason: Str? = none) -> Reply {
   var body = json.object()
   if reason is some(words) { body = body.text("reason", words) }
@@ -92,6 +119,13 @@ pub fn place(
   backups: [Int] = [],
 ) {
   expect put_slot(editor, page, position, kind, choice, backups).status() == 200
+}
+
+// A front with one text slot.
+pub fn new_front(editor: TestClient, choice: Int, backups: [Int] = []) -> Int {
+  front = new_page(editor, "front")
+  place(editor, front, 1, "text", choice, backups)
+  front
 }
 
 // The story in each of the page's slots, or 0 if it's empty.
@@ -141,6 +175,11 @@ pub fn post_box(editor: TestClient, story: Int) -> Reply {
   )
 }
 
+// Gives the owner a box with one text slot.
+pub fn give_box(editor: TestClient, owner: Int, choice: Int, backups: [Int] = []) {
+  place(editor, post_box(editor, owner).int_at("id"), 1, "text", choice, backups)
+}
+
 pub fn send_newsletter(editor: TestClient, page: Int) -> Reply {
   editor.post("/newsletters/{page}/send", "")
 }
@@ -173,10 +212,16 @@ pub fn is_refused(statement: sql.Statement) -> Bool {
   false
 }
 
-// Sends a new newsletter that has just this story, and returns its id.
-pub fn send_story(editor: TestClient, story: Int) -> Int {
+// Makes a newsletter that has just this story, and returns its id.
+pub fn pending_newsletter(editor: TestClient, story: Int, kind: Str = "text") -> Int {
   letter = new_page(editor, "newsletter")
-  place(editor, letter, 1, "text", story)
+  place(editor, letter, 1, kind, story)
+  letter
+}
+
+// Makes such a newsletter and sends it.
+pub fn send_story(editor: TestClient, story: Int) -> Int {
+  letter = pending_newsletter(editor, story)
   expect send_newsletter(editor, letter).status() == 200
   letter
 }

@@ -1,12 +1,13 @@
 // Runs generated shifts through the server, and holds every reply to the rules in NOTES.md. It
 // keeps its own account of what the editors have done, and calls none of the server's code.
+import json
 import keys
 import random
 import server/scenarios { Reply, TestClient, anonymous, move_clock }
 import ./newsroom {
-  changes, correct, counts_of, file_picture, file_story, handover, hire, listed_counts, new_page,
-  post_box, put_slot, refusal, reinstate, retitle, reword_picture, send_newsletter,
-  sent_newsletters, states, stopgap, story_ids, test_keys, with_server, withdraw,
+  changes, correct, counts_of, file_picture, file_story, handover, hire, hold_patch, listed_counts,
+  new_page, post_box, put_slot, refusal, reinstate, retitle, reword_picture, scene_start,
+  send_newsletter, sent_newsletters, states, stopgap, story_ids, test_keys, with_server, withdraw,
 }
 
 with scenarios
@@ -41,7 +42,6 @@ type Action =
 type Actions = List<Action> where it.size <= 16
 
 const box_owner: Story = 4
-const shift_start = Moment.from_seconds(1_803_891_600)  // 09:00, just before the scene begins.
 
 // ## The test's own account
 
@@ -401,8 +401,8 @@ fn Shift.toggle_picture(edit self, picture: Picture) {
   if is_withdrawn { @start_pull(path, report, before) } else { @end_pull(path, report) }
 }
 
-fn Shift.correct(edit self, story: Story, field: Str, value: Str) {
-  report = @editor.patch("/stories/{story}", "\{\"{field}\":{value}}")
+fn Shift.patch_story(edit self, story: Story, take patch: json.Writer) {
+  report = @editor.patch("/stories/{story}", patch.finish())
   @check_report(report, letter => letter.stories.has(story))
 }
 
@@ -428,12 +428,12 @@ fn Shift.retitle(edit self, page: Page) {
 
 fn Shift.hold(edit self, story: Story, hours: Int) {
   @releases[story] = @hour + hours
-  @correct(story, "held_until", "\"{shift_start + 1h * (@hour + hours)}\"")
+  @patch_story(story, hold_patch("{scene_start + 1h * (@hour + hours)}"))
 }
 
 fn Shift.release(edit self, story: Story) {
   _ = @releases.swap_remove(story)
-  @correct(story, "held_until", "null")
+  @patch_story(story, hold_patch(none))
 }
 
 fn Shift.arrange(edit self, wanted: Slot) {
@@ -560,7 +560,7 @@ fn Shift.act(edit self, action: Action) {
     }
     :set_picture(story, picture) => {
       if picture is some(id) { @pictures[story] = id } else { _ = @pictures.swap_remove(story) }
-      @correct(story, "picture_id", if picture is some(id) { "{id}" } else { "null" })
+      @patch_story(story, json.object().put("picture_id", picture))
     }
     :reword(picture, field) => @reword(picture, field)
     :retitle(page) => @retitle(page)

@@ -6,8 +6,8 @@ import keys
 import random
 import server/scenarios { TestClient, anonymous, move_clock }
 import ./newsroom {
-  file_picture, file_story, hire, new_page, post_box, published, put_slot, reads, reinstate,
-  send_newsletter, story_ids, test_keys, with_server, withdraw,
+  file_picture, file_story, hire, new_page, post_box, published, put_slot, reinstate, scene_start,
+  send_newsletter, set_hold, story_ids, test_keys, with_server, withdraw,
 }
 
 with scenarios
@@ -15,7 +15,6 @@ with Keys, keys.KeyChecks = test_keys()
 
 // Each has a picture with the same id.
 const all_stories: List<Int> = [1, 2, 3, 4, 5, 6, 7, 8, 9, 10]
-const night_start = Moment.from_seconds(1_803_891_600)  // 09:00, just before the scene begins.
 
 data Night {
   rng: random.Rng,
@@ -57,8 +56,7 @@ fn Night.browse(edit self) {
 
 fn Night.hold(edit self, story: Int, hours: Int) {
   @releases[story] = @hour + hours
-  body = "\{\"held_until\":\"{night_start + 1h * (@hour + hours)}\"}"
-  expect @editor.patch("/stories/{story}", body).status() == 200
+  expect set_hold(@editor, story, "{scene_start + 1h * (@hour + hours)}").status() == 200
 }
 
 // The server may refuse this, as it does if one of the stories is withdrawn.

@@ -1,15 +1,11 @@
 import keys
 import random
 import tasks
-import server/db { Schema }
 import server/scenarios { Reply, TestClient, anonymous }
-import server/test_db
-import ./database
-import ./main
 import ./newsroom {
-  admin, file_picture, file_story, handover, hire, item_ids, new_page, place, post_box,
-  post_picture, published, reinstate, reword_picture, send_newsletter, states, test_keys,
-  with_server, withdraw,
+  admin, file_picture, file_story, handover, hire, item_ids, new_page, pending_newsletter, place,
+  post_box, post_picture, published, reinstate, reword_picture, send_newsletter, states, test_keys,
+  with_server, with_upgraded_server, withdraw,
 }
 
 with scenarios
@@ -125,8 +121,7 @@ const rows_with_two_spellings: Sql = """
   """
 
 test "an earlier version's records are all kept as they were, and none can be filed again" {
-  steps = database.Migrations.steps[..18]
-  test_db.run(main.main, steps, inserts: [rows_with_two_spellings], () => {
+  with_upgraded_server(:before_openings, rows_with_two_spellings, () => {
     eve = hire("eve", "editor")
     expect eve.get("/pictures").int_at("items.size") == 3
     expect eve.get("/pictures/2").text_at("url") == "https://IMG.example/a.jpg#2"
@@ -154,12 +149,6 @@ fn words(reply: Reply, prefix: Str = "") -> Text {
 
 fn words_on(page: Int) -> Text {
   words(anonymous().get("/public/pages/{page}"), "cards.0.picture.")
-}
-
-fn pending_newsletter(editor: TestClient, story: Int) -> Int {
-  letter = new_page(editor, "newsletter")
-  place(editor, letter, 1, "picture", story)
-  letter
 }
 
 test "a new caption is on every page, box and story that shows the picture, and on no other picture" {
@@ -240,7 +229,7 @@ test "a pending newsletter goes out with the new words, and one that has gone ou
   with_server(() => {
     (p, eve) = (file_flood(hire("rae", "reporter")), hire("eve", "editor"))
     a = file_story(eve, "A", p)
-    (early, late) = (pending_newsletter(eve, a), pending_newsletter(eve, a))
+    (early, late) = (pending_newsletter(eve, a, "picture"), pending_newsletter(eve, a, "picture"))
     mailer = eve.with_header("idempotency-key", "k")
     first = send_newsletter(mailer, early)
     expect reword_picture(eve, p, "credit", "Wire").status() == 200
@@ -299,7 +288,7 @@ test "two corrections at once are both kept, and a send among them is recorded a
   with_server(() => {
     editors = ["eve", "ned", "ida"].map(name => hire(name, "editor"))
     p = file_flood(editors[0])
-    letter = pending_newsletter(editors[0], file_story(editors[0], "A", p))
+    letter = pending_newsletter(editors[0], file_story(editors[0], "A", p), "picture")
     replies = simulate(only: [], () => tasks.map_index(3, i => match i {
       0 => reword_picture(editors[i], p, "caption", "Flooding in Ashford")
       1 => reword_picture(editors[i], p, "credit", "Wire")

@@ -1,8 +1,9 @@
 import keys
 import server/scenarios { Reply, anonymous, move_clock }
 import ./newsroom {
-  changes, file_story, handover, hire, is_refused, new_page, place, published, put_slot, refusal,
-  reinstate, retitle, send_newsletter, showing, states, test_keys, with_server, withdraw,
+  changes, file_story, handover, hire, is_refused, new_front, new_page, place, published, put_slot,
+  refusal, reinstate, retitle, send_newsletter, set_hold, showing, states, test_keys, with_server,
+  withdraw,
 }
 
 with scenarios
@@ -47,8 +48,8 @@ test "a pull follows each slot until it ends, and keeps what its withdrawal repo
 test "a save that's refused isn't an edit, so the pulled story still returns" {
   with_server(() => {
     eve = hire("eve", "editor")
-    (a, b, home) = (file_story(eve, "A"), file_story(eve, "B"), new_page(eve, "front"))
-    place(eve, home, 1, "text", a, [b])
+    (a, b) = (file_story(eve, "A"), file_story(eve, "B"))
+    home = new_front(eve, a, [b])
     _ = withdraw(eve, "/stories/{a}")
 
     expect refusal(put_slot(eve, home, 1, "text", a, [b])) == "409 withdrawn"
@@ -107,10 +108,10 @@ test "a pull follows its slots in order across several batches of pages" {
 test "a story that's held when it's reinstated isn't restored, and its release doesn't alter that" {
   with_server(() => {
     eve = hire("eve", "editor")
-    (a, home) = (file_story(eve, "A"), new_page(eve, "front"))
-    place(eve, home, 1, "text", a)
+    a = file_story(eve, "A")
+    home = new_front(eve, a)
     _ = withdraw(eve, "/stories/{a}")
-    _ = eve.patch("/stories/{a}", `{"held_until":"2027-03-01T10:00:00Z"}`)
+    _ = set_hold(eve, a, "2027-03-01T10:00:00Z")
     expect states(reinstate(eve, "/stories/{a}"), "not_restored") == ["empty null"]
     move_clock(1h)
     expect published(home) == [a] and states(eve.get("/pulls/1")) == ["empty null"]
@@ -120,8 +121,8 @@ test "a story that's held when it's reinstated isn't restored, and its release d
 test "a repeated reinstatement gets its first report, though that lists a deleted page" {
   with_server(() => {
     eve = hire("eve", "editor")
-    (a, home) = (file_story(eve, "A"), new_page(eve, "front"))
-    place(eve, home, 1, "text", a)
+    a = file_story(eve, "A")
+    home = new_front(eve, a)
     _ = withdraw(eve, "/stories/{a}")
     place(eve, home, 1, "text", none)
     expect eve.delete("/pages/{home}").status() == 204
@@ -136,7 +137,7 @@ test "a repeated reinstatement gets its first report, though that lists a delete
 test "the database won't rewrite what a withdrawal reported, or how a pull ended" {
   with_server(() => {
     eve = hire("eve", "editor")
-    place(eve, new_page(eve, "front"), 1, "text", file_story(eve, "A"))
+    _ = new_front(eve, file_story(eve, "A"))
     _ = withdraw(eve, "/stories/1")
     expect is_refused("update pull_change set reported = '1'")
     expect is_refused("update pull_change set before_id = null")

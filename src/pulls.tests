@@ -1,14 +1,10 @@
 import keys
 import tasks
-import server/db { Schema }
 import server/scenarios { Reply, move_clock, wait }
-import server/test_db
-import ./database
-import ./main
 import ./newsroom {
-  counts_of, file_picture, file_story, handover, hire, is_refused, item_ids, listed_counts,
-  new_page, place, reinstate, send_story, sent_newsletters, states, test_keys, with_server,
-  withdraw,
+  counts_of, file_held, file_picture, file_story, handover, hire, is_refused, item_ids,
+  listed_counts, new_front, new_page, place, reinstate, send_story, sent_newsletters, states,
+  test_keys, with_server, with_upgraded_server, withdraw,
 }
 
 with scenarios
@@ -27,8 +23,8 @@ test "a pull keeps who withdrew what and why, and the next withdrawal starts ano
 
     expect reinstate(eve, path).json_at("pull_id") == "null"
     expect eve.get("/pulls/1").status() == 404
-    expect eve.post("{path}/withdraw", `{"reason":"Legal"}`).int_at("pull_id") == 1
-    expect ned.post("{path}/withdraw", `{"reason":"Again"}`).int_at("pull_id") == 1
+    expect withdraw(eve, path, "Legal").int_at("pull_id") == 1
+    expect withdraw(ned, path, "Again").int_at("pull_id") == 1
     open = eve.get("/pulls/1")
     expect open.json_at("reinstated_at") == "null" and open.json_at("reinstated_by") == "null"
     withdrawn_at = eve.get(path).text_at("withdrawn_at")
@@ -104,8 +100,7 @@ const rows_before_pulls: Sql = """
   """
 
 test "whatever an earlier version withdrew gets a pull, in the order of their times" {
-  steps = database.Migrations.steps[..20]
-  test_db.run(main.main, steps, inserts: [rows_before_pulls], () => {
+  with_upgraded_server(:before_pulls, rows_before_pulls, () => {
     ned = hire("ned", "editor")
     expect item_ids(ned.get("/pulls")) == [3, 2, 1]
     (quay, libel) = (ned.get("/pulls/2"), ned.get("/pulls/3"))
@@ -127,9 +122,9 @@ test "whatever an earlier version withdrew gets a pull, in the order of their ti
 test "the handover follows a slot that's filled by the clock, and emptied by another's edit" {
   with_server(() => {
     eve = hire("eve", "editor")
-    (a, home) = (file_story(eve, "A"), new_page(eve, "front"))
-    held = file_story(eve, "H", held_until: "{Clock.now() + 2s}")
-    place(eve, home, 1, "text", a, [held])
+    a = file_story(eve, "A")
+    held = file_held(eve, "H", 2s)
+    home = new_front(eve, a, [held])
     _ = withdraw(eve, "/stories/{a}")
     expect handover(eve) == [(1, 1, 0)]
 
@@ -159,7 +154,7 @@ test "the handover's pages pass over the pulls that have ended or need nothing" 
   with_server(() => {
     eve = hire("eve", "editor")
     for _ in 0..7 { _ = file_story(eve, "Story") }
-    for story in [2, 5, 6] { place(eve, new_page(eve, "front"), 1, "text", story) }
+    for story in [2, 5, 6] { _ = new_front(eve, story) }
     for story in [4, 5, 6] { _ = send_story(eve, story) }
     for story in 1..=7 { _ = withdraw(eve, "/stories/{story}") }
     _ = reinstate(eve, "/stories/5")

@@ -1,13 +1,10 @@
 import keys
 import tasks
-import server/db { Schema }
 import server/scenarios { TestClient, anonymous, move_clock, set_peer, wait }
-import server/test_db
-import ./database
-import ./main
 import ./newsroom {
-  changes, post_box, put_slot, reinstate, story_ids, file_picture, file_story, hire, new_page,
-  place, published, reads, send_newsletter, test_keys, with_server, withdraw,
+  changes, file_held, file_picture, file_story, give_box, hire, new_front, new_page, place,
+  post_box, published, put_slot, reads, reinstate, send_newsletter, set_hold, story_ids, test_keys,
+  with_server, with_upgraded_server, withdraw,
 }
 
 with scenarios
@@ -78,8 +75,8 @@ test "a held story takes its slot at its release, and can't be read before" {
   with_server(() => {
     eve = hire("eve", "editor")
     budget = file_story(eve, "Budget", held_until: "2027-03-01T10:10:00+01:00")
-    (vote, home) = (file_story(eve, "Vote"), new_page(eve, "front"))
-    place(eve, home, 1, "text", budget, [vote])
+    vote = file_story(eve, "Vote")
+    home = new_front(eve, budget, [vote])
 
     wait(9m)
     expect published(home) == [vote] and anonymous().get("/public/stories/{budget}").status() == 404
@@ -98,7 +95,7 @@ test "a story's box is repaired from its backups, and closes up when they run ou
     eve = hire("eve", "editor")
     [flood, libel, tide, rain] =
       ["Flood", "Libel", "Tide", "Rain"].map(name => file_story(eve, name)) else panic("four")
-    place(eve, new_page(eve, "front"), 1, "text", flood)
+    _ = new_front(eve, flood)
     box = post_box(eve, flood).int_at("id")
     place(eve, box, 1, "text", libel, [tide, rain])
     place(eve, box, 2, "text", tide)
@@ -132,20 +129,6 @@ test "a story has one box, and isn't in it" {
 
 // ## When a story opens
 
-fn file_held(editor: TestClient, headline: Str, hold: Duration) -> Int {
-  file_story(editor, headline, held_until: "{Clock.now() + hold}")
-}
-
-fn new_front(editor: TestClient, choice: Int, backups: [Int] = []) -> Int {
-  front = new_page(editor, "front")
-  place(editor, front, 1, "text", choice, backups)
-  front
-}
-
-fn give_box(editor: TestClient, owner: Int, choice: Int, backups: [Int] = []) {
-  place(editor, post_box(editor, owner).int_at("id"), 1, "text", choice, backups)
-}
-
 test "a held story's sidebar opens with it, and then stays open" {
   with_server(() => {
     eve = hire("eve", "editor")
@@ -154,7 +137,7 @@ test "a held story's sidebar opens with it, and then stays open" {
     give_box(eve, held, sidebar)
     expect reads([held, sidebar]) == [404, 404]
 
-    _ = eve.patch("/stories/{held}", `{"held_until":null}`)
+    _ = set_hold(eve, held, none)
     expect reads([held, sidebar]) == [200, 200]
     _ = withdraw(eve, "/stories/{held}")
     expect reads([held, sidebar]) == [404, 200]
@@ -303,8 +286,7 @@ const rows_before_openings: Sql = """
   """
 
 test "stories that an earlier version opened stay open, and their boxes open others" {
-  steps = database.Migrations.steps[..18]
-  test_db.run(main.main, steps, inserts: [rows_before_openings], () => {
+  with_upgraded_server(:before_openings, rows_before_openings, () => {
     give_box(hire("eve", "editor"), 1, 4)
     expect reads([1, 2, 3, 4]) == [404, 200, 200, 404]
     move_clock(1h)

@@ -5,8 +5,8 @@ import keys
 import server/scenarios { Reply, TestClient, anonymous }
 import server/two_worlds
 import ./newsroom {
-  file_picture, file_story, hire, new_page, place, post_box, put_slot, reword_picture, test_keys,
-  with_server, withdraw,
+  file_picture, file_story, give_box, hire, new_front, new_page, place, post_box, put_slot,
+  reword_picture, set_hold, test_keys, with_server, withdraw,
 }
 
 with scenarios
@@ -20,7 +20,7 @@ fn place_everywhere(eve: TestClient, story: Int) {
     place(eve, page, 2, "text", none, [story])
   }
 
-  place(eve, post_box(eve, story).int_at("id"), 1, "text", lead)
+  give_box(eve, story, lead)
 }
 
 fn reword(eve: TestClient, story: Int, words: Str, picture: Int) -> Reply {
@@ -56,8 +56,8 @@ test "readers can't tell whether a story was held or withdrawn, or why" {
     _ = worlds.secretly_either(
       owner: eve,
       outsiders: [anonymous()],
-      () => eve.post("/stories/{story}/withdraw", `{"reason":"Wrong person named"}`),
-      () => eve.patch("/stories/{story}", `{"held_until":"2030-01-01T00:00:00Z"}`),
+      () => withdraw(eve, "/stories/{story}", "Wrong person named"),
+      () => set_hold(eve, story, "2030-01-01T00:00:00Z"),
     )
   })
 }
@@ -96,10 +96,10 @@ test "readers can't tell that a held story has a sidebar, or that a slot has a s
   set_time_limit(5m)
   two_worlds.run(with_server, worlds => {
     eve = hire("eve", "editor")
-    (home, vote) = (new_page(eve, "front"), file_story(eve, "Vote"))
+    vote = file_story(eve, "Vote")
     budget = file_story(eve, "Budget", held_until: "2030-01-01T00:00:00Z")
     (sidebar, spare) = (file_story(eve, "Sidebar"), file_story(eve, "Spare"))
-    place(eve, home, 1, "text", budget, [vote])
+    home = new_front(eve, budget, [vote])
     _ = worlds.secretly(owner: eve, outsiders: [anonymous()], () => {
       place(eve, home, 1, "text", budget, [vote, spare])
       put_slot(eve, post_box(eve, budget).int_at("id"), 1, "text", sidebar)

@@ -2,8 +2,9 @@ import keys
 import tasks
 import server/scenarios { anonymous, move_clock }
 import ./newsroom {
-  correct, counts_of, file_picture, file_story, handover, hire, new_page, place, post_box, reads,
-  refusal, reinstate, send_story, showing, states, stopgap, test_keys, with_server, withdraw,
+  correct, counts_of, file_picture, file_story, handover, hire, new_front, new_page, place,
+  post_box, reads, refusal, reinstate, send_story, showing, states, stopgap, test_keys, with_server,
+  withdraw,
 }
 
 with scenarios
@@ -18,7 +19,7 @@ test "a stopgap and a correction see a pull through, and its story still returns
     place(eve, package, 1, "text", a)
     letter = send_story(eve, a)
 
-    expect eve.post("/stories/{a}/withdraw", `{"reason":"Wrong person"}`).int_at("pull_id") == 1
+    expect withdraw(eve, "/stories/{a}", "Wrong person").int_at("pull_id") == 1
     again = withdraw(eve, "/stories/{a}")
     expect again.json_at("changes") == "[]" and again.int_at("pull_id") == 1
     pull = rae.get("/pulls/1")
@@ -48,8 +49,7 @@ test "a stopgap gives way to a pulled backup, as that does to the choice" {
   with_server(() => {
     eve = hire("eve", "editor")
     (a, b, s) = (file_story(eve, "A"), file_story(eve, "B"), file_story(eve, "S"))
-    home = new_page(eve, "front")
-    place(eve, home, 1, "text", a, [b])
+    home = new_front(eve, a, [b])
     for story in [a, b] { _ = withdraw(eve, "/stories/{story}") }
     expect handover(eve) == [(2, 1, 0), (1, 1, 0)]
     expect stopgap(eve, home, 1, s).status() == 200 and handover(eve) == []
@@ -123,9 +123,9 @@ test "a stopgap is refused for the first of its faults, and then changes nothing
 test "a stopgap needs no pull, and outlasts a better backup's hold but not the choice's" {
   with_server(() => {
     eve = hire("eve", "editor")
-    (s, home) = (file_story(eve, "S"), new_page(eve, "front"))
+    s = file_story(eve, "S")
     choice = file_story(eve, "A", held_until: "2027-03-01T11:00:00Z")
-    place(eve, home, 1, "text", choice, [file_story(eve, "B", held_until: "2027-03-01T10:00:00Z")])
+    home = new_front(eve, choice, [file_story(eve, "B", held_until: "2027-03-01T10:00:00Z")])
     expect stopgap(eve, home, 1, s).status() == 200
     for story in [s, choice] {
       move_clock(1h)

@@ -2,8 +2,8 @@ import json
 import keys
 import server/scenarios
 import ./newsroom {
-  changes, file_picture, file_story, hire, new_page, place, published, reinstate, test_keys,
-  with_server, withdraw,
+  changes, file_picture, file_story, hire, new_front, new_page, place, published, reinstate,
+  set_hold, test_keys, with_server, withdraw,
 }
 
 with scenarios
@@ -54,22 +54,21 @@ test "a retry doesn't file a story twice, even if a reply is lost" {
 test "an editor holds a story that's out, and releases it early" {
   with_server(() => {
     (rae, eve) = (hire("rae", "reporter"), hire("eve", "editor"))
-    (budget, vote, home) =
-      (file_story(rae, "Budget"), file_story(rae, "Vote"), new_page(eve, "front"))
-    place(eve, home, 1, "text", budget, [vote])
-    (path, hold) = ("/stories/{budget}", `{"held_until":"9999-12-31T23:59:59Z"}`)
-    expect rae.patch(path, hold).status() == 403
-    expect changes(eve.patch(path, hold)) == ["Today 1: Budget > Vote"]
+    (budget, vote) = (file_story(rae, "Budget"), file_story(rae, "Vote"))
+    home = new_front(eve, budget, [vote])
+    (path, far_off) = ("/stories/{budget}", "9999-12-31T23:59:59Z")
+    expect set_hold(rae, budget, far_off).status() == 403
+    expect changes(set_hold(eve, budget, far_off)) == ["Today 1: Budget > Vote"]
 
     // Neither a correction nor a reinstatement ends the hold.
     expect changes(eve.patch(path, `{"headline":"Tax"}`)) == []
     _ = withdraw(eve, path)
     expect changes(reinstate(eve, path)) == [] and published(home) == [vote]
-    expect changes(eve.patch(path, `{"held_until":null}`)) == ["Today 1: Vote > Tax"]
+    expect changes(set_hold(eve, budget, none)) == ["Today 1: Vote > Tax"]
 
     // Nor does a release end a withdrawal.
     _ = withdraw(eve, path)
-    expect changes(eve.patch(path, `{"held_until":"2020-01-01T00:00:00Z"}`)) == []
+    expect changes(set_hold(eve, budget, "2020-01-01T00:00:00Z")) == []
     expect published(home) == [vote]
   })
 }

@@ -1,8 +1,8 @@
 import keys
 import server/scenarios { wait }
 import ./newsroom {
-  changes, file_picture, file_story, hire, item_ids, new_page, place, published, reinstate,
-  test_keys, with_server, withdraw,
+  changes, file_picture, file_story, hire, hold_patch, item_ids, new_front, new_page, place,
+  published, reinstate, test_keys, with_server, withdraw,
 }
 
 with scenarios
@@ -12,14 +12,14 @@ test "only an editor withdraws and reinstates, and the first reason stands" {
   with_server(() => {
     (rae, eve) = (hire("rae", "reporter"), hire("eve", "editor"))
     for path in ["/stories/{file_story(rae, "Flood")}", "/pictures/{file_picture(rae, "quay")}"] {
-      expect rae.post("{path}/withdraw", "\{}").status() == 403
-      expect eve.post("{path}/withdraw", `{"reason":"Legal"}`).status() == 200
-      expect eve.post("{path}/withdraw", `{"reason":"Again"}`).status() == 200
+      expect withdraw(rae, path).status() == 403
+      expect withdraw(eve, path, "Legal").status() == 200
+      expect withdraw(eve, path, "Again").status() == 200
       expect rae.get(path).text_at("withdrawal_reason") == "Legal"
       expect rae.get(path).int_at("withdrawn_by") == 3
 
-      expect rae.post("{path}/reinstate", "").status() == 403
-      expect eve.post("{path}/reinstate", "").status() == 200
+      expect reinstate(rae, path).status() == 403
+      expect reinstate(eve, path).status() == 200
       expect not rae.get(path).contains("withdraw")
     }
   })
@@ -47,8 +47,8 @@ test "what doesn't exist can't be withdrawn or reinstated" {
   with_server(() => {
     eve = hire("eve", "editor")
     for path in ["/stories/1", "/pictures/1"] {
-      expect eve.post("{path}/withdraw", "\{}").status() == 404
-      expect eve.post("{path}/reinstate", "").status() == 404
+      expect withdraw(eve, path).status() == 404
+      expect reinstate(eve, path).status() == 404
     }
   })
 }
@@ -137,10 +137,10 @@ test "a withdrawn picture takes its stories out of picture slots, and no others"
 test "a story that's reworded as it's held or released is reported with the headline that ran" {
   with_server(() => {
     eve = hire("eve", "editor")
-    place(eve, new_page(eve, "front"), 1, "text", file_story(eve, "Old"), [file_story(eve, "B")])
-    held = eve.patch("/stories/1", `{"headline":"Draft","held_until":"2099-01-01T00:00:00Z"}`)
-    expect changes(held) == ["Today 1: Old > B"]
-    released = eve.patch("/stories/1", `{"headline":"New","held_until":null}`)
-    expect changes(released) == ["Today 1: B > New"]
+    _ = new_front(eve, file_story(eve, "Old"), [file_story(eve, "B")])
+    hold = hold_patch("2099-01-01T00:00:00Z").text("headline", "Draft").finish()
+    expect changes(eve.patch("/stories/1", hold)) == ["Today 1: Old > B"]
+    release = hold_patch(none).text("headline", "New").finish()
+    expect changes(eve.patch("/stories/1", release)) == ["Today 1: B > New"]
   })
 }
