@@ -8,7 +8,7 @@ import threading
 import time
 from urllib.parse import urlsplit
 
-from desk import WIDE, call, timed
+from desk import timed
 
 DATABASE = urlsplit(os.environ["DATABASE_URL"])
 
@@ -17,11 +17,6 @@ def sql(statements):
     command = ["psql", "-qAtX", "-v", "ON_ERROR_STOP=1", DATABASE.geturl()]
     env = {**os.environ, "PGCLIENTENCODING": "UTF8"}
     return [int(row) for row in subprocess.check_output(command, input=statements.encode(), env=env).split()]
-
-
-def file_picture():
-    url = f"https://img.example/{time.time_ns()}/".ljust(2000, "a")
-    return call("POST", "/pictures", {"url": url, "caption": WIDE * 2000, "credit": WIDE * 200})["id"]
 
 
 def add_stories(count, headline="Story", release="null", picture="null"):

@@ -2,6 +2,7 @@
 import contextlib
 import http.client
 import json
+import math
 import os
 import secrets
 import subprocess
@@ -27,10 +28,12 @@ def call(method, path, body=None, copy=0, refusal=None):
         connection.close()
 
 
-def timed(method, path, body=None, refusal=None):
+def timed(method, path, body=None, refusal=None, within_seconds=math.inf):
     began = time.monotonic()
     reply = call(method, path, body, refusal=refusal)
-    print(f"{method} {path}: {time.monotonic() - began:.2f} s")
+    seconds = time.monotonic() - began
+    print(f"{method} {path}: {seconds:.2f} s")
+    assert seconds < within_seconds
     return reply
 
 
@@ -45,6 +48,12 @@ def wait_until_up(copy):
 
 def utc(seconds):
     return time.strftime("%Y-%m-%dT%H:%M:%SZ", time.gmtime(seconds))
+
+
+def file_picture():
+    """It has the longest address, caption and credit that are allowed."""
+    url = f"https://img.example/{secrets.token_hex(8)}/".ljust(2000, "a")
+    return call("POST", "/pictures", {"url": url, "caption": WIDE * 2000, "credit": WIDE * 200})["id"]
 
 
 def file_story(headline, picture=None, body="", held_until=None):

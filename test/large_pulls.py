@@ -2,10 +2,9 @@
 """Pulls a story, and then its picture, from thousands of pages on a remote database, from thousands
 of full pages, and from full pages of stories that were once held."""
 import os
-import time
 
-from bulk import SlowLine, add_packages, add_stories, empty_slots, file_picture, moves, sql
-from desk import call, file_story, new_page, place, published, running_servers, timed
+from bulk import SlowLine, add_packages, add_stories, empty_slots, moves, sql
+from desk import call, file_picture, file_story, new_page, place, published, running_servers, timed
 
 KINDS = os.environ.get("KINDS", "picture").split()
 
@@ -21,26 +20,19 @@ def subjects(kind, story, picture):
     return [f"/stories/{story}"] + ([f"/pictures/{picture}"] if kind == "picture" else [])
 
 
-def post_within_10_s(path):
-    began = time.monotonic()
-    report = timed("POST", path, {})
-    assert time.monotonic() - began < 10
-    return report
-
-
 def remote_database(kind):
     a, b = add_stories(2)
     picture = with_pictures([a, b])
     pages = add_packages(5000, [a, b], 1, kind)
     line.delay = 0.001
     for subject in subjects(kind, a, picture):
-        report = post_within_10_s(f"{subject}/withdraw")
+        report = timed("POST", f"{subject}/withdraw", {}, within_seconds=10)
         assert moves(report) == [(page, a, b) for page in pages]
         call("GET", f"/public/stories/{a}", refusal=404 if "stories" in subject else None)
         assert moves(timed("GET", f"/pulls/{report['pull_id']}")) == moves(report)
         assert empty_slots("/handover") == {}
 
-        report = post_within_10_s(f"{subject}/reinstate")
+        report = timed("POST", f"{subject}/reinstate", {}, within_seconds=10)
         assert moves(report) == [(page, b, a) for page in pages] and report["not_restored"] == []
         assert all(published(page) == [a] for page in pages[::97])
     line.delay = 0

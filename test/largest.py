@@ -7,18 +7,16 @@ import threading
 import time
 from concurrent.futures import ThreadPoolExecutor
 
-from desk import FAR_OFF, WIDE, call, file_story, new_page, place, published, running_servers, timed, utc
+from desk import FAR_OFF, WIDE, call, file_picture, file_story, new_page, place, published, running_servers, timed, utc
 
 PAGES = int(os.environ.get("PAGES", 300))
 
 
 def largest_pages():
     def largest_story(number):
-        url = f"https://img.example/{number}/".ljust(2000, "a")
-        picture = call("POST", "/pictures", {"url": url, "caption": WIDE * 2000, "credit": WIDE * 200})
         # Each read goes back over the holds that have ended. Here they all have, the best one last.
         release = utc(1_000_000_000 - number)
-        return file_story(WIDE * 300, picture["id"], WIDE * (100_000 if number == 0 else 1), release)
+        return file_story(WIDE * 300, file_picture(), WIDE * (100_000 if number == 0 else 1), release)
 
     with ThreadPoolExecutor(4) as pool:
         stories = list(pool.map(largest_story, range(100 * 21)))

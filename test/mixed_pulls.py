@@ -7,8 +7,8 @@ import os
 import random
 from concurrent.futures import ThreadPoolExecutor
 
-from bulk import SlowLine, add_packages, add_stories, empty_slots, file_picture, moves, sql
-from desk import WIDE, call, published, running_servers, timed
+from bulk import SlowLine, add_packages, add_stories, empty_slots, moves, sql
+from desk import WIDE, call, file_picture, published, running_servers, timed
 
 SHARE = float(os.environ.get("SHARE", 0.05))
 MAX_PAGES, MAX_NAMED, MAX_CHANGING = 5_000, 1_000_000, 100_000
