@@ -190,10 +190,3 @@ pub fn wordless_facts(edit tx: Tx, ids: [StoryId], now: Moment) -> Facts {
     """)
   facts_from(rows, pictures, now)
 }
-
-data HeadlineRow is Row { id: StoryId, headline: Text }
-
-pub fn headlines_of(edit tx: Tx, ids: [StoryId]) -> Map<StoryId, Text> {
-  rows = tx.all<HeadlineRow>("select id, headline from {access.stories()} where id = any({ids})")
-  Map.of(rows, row => (row.id, row.headline))
-}

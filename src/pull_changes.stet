@@ -9,7 +9,7 @@ import server/db { Tx }
 import server/row_ids
 import ./access { Editor, PageId, PullId, StoryId }
 import ./pages
-import ./repairs { SlotChange }
+import ./reports { SlotChange }
 
 // What editors have done to the slot since the withdrawal.
 type Fate = untouched | edited | gone

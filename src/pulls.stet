@@ -11,7 +11,7 @@ import server/verbs { Verbs }
 import ./access { Editor, PictureId, PullId, StoryId }
 import ./corrections { NewCorrection, SentNewsletter }
 import ./pull_changes { PullChange }
-import ./repairs { Report, Subject }
+import ./reports { Report, Subject }
 
 pub fn add_routes(edit router: http.Router<Text>) {
   router.query("GET /pulls", list_pulls)

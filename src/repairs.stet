@@ -1,24 +1,15 @@
 // Follows a change through the pages that it affects: records which backups now stand in and which
-// stories open, and says which slots have changed and which newsletters have gone out.
+// stories open.
 //
 // Other modules can only write what a lineup depends on inside one of the three `change_`
 // functions, so they can't forget to settle a page.
 import error
-import json { Json }
 import server/db { Tx }
 import ./access { Editor, PageId, PageToChange, PictureId, PictureToChange, StoryId, StoryToChange }
 import ./layout { Facts, Slot }
 import ./openings { Forecast }
 import ./pages { Contents, Page }
-
-pub data Headline is Json { id: StoryId, headline: Text }
-
-// A slot that's empty has none.
-pub data SlotChange { page: Page, position: Int, before: Headline?, after: Headline? }
-pub SlotChange is Json { writes_null = true }
-
-// `sent_newsletters` are those that went out with the subject in them, which nothing can repair.
-pub data Report is Json { changes: List<SlotChange>, sent_newsletters: List<Page> }
+import ./reports { Report, Subject }
 
 pub fn change_page<E>(
   editor: Editor,
@@ -62,8 +53,6 @@ pub fn change_picture<E>(
   )
 }
 
-pub type Subject = story(StoryId) | picture(PictureId)
-
 // Makes a change to a story or a picture, which mustn't add or remove a slot. Fails with 404 if
 // there's no such subject.
 fn follow<E>(editor: Editor, edit tx: Tx, subject: Subject, change: fn(edit Tx) fails E) -> Report {
@@ -71,23 +60,27 @@ fn follow<E>(editor: Editor, edit tx: Tx, subject: Subject, change: fn(edit Tx) 
   affected = Map.of(pages.naming(edit tx, stories), page => (page.id, page))
   now = Clock.now()
   old_facts = pages.wordless_facts(edit tx, stories, now)
-  old_headlines = pages.headlines_of(edit tx, if subject is :story(id) { [id] } else { [] })
+  var report = reports.begin(edit tx, subject)
   change(edit tx)
 
   // Each page is loaded once, and settled both as it was before the change and as it is now.
-  var moves = List<Move>(), forecasts = List<Forecast>()
+  var forecasts = List<Forecast>()
   pages.each_stored(edit tx, affected.keys(), now, (same, page_id, stored) => {
     page = affected.get(page_id) else panic("only these pages were asked for")
     before = settled_at(stored.slots, as_before(stored.facts, old_facts), :before_change)
     after = settled_at(before.slots, stored.facts, :after_change)
     save_stand_ins(editor, edit same, page_id, stored.slots, after.slots)
-    moves.append(moves_between(page_id, before, after))
+    report.add_page(
+      page,
+      after.slots,
+      layout.line_up(before.slots, before.facts),
+      layout.line_up(after.slots, after.facts),
+    )
     forecasts.push(forecast(page, after))
   })
 
   openings.after_change(editor, edit tx, forecasts, stories)
-  changes = describe(edit tx, moves, affected, old_headlines)
-  Report { changes, sent_newsletters: newsletters_sent_with(edit tx, subject) }
+  report.finish(edit tx)
 }
 
 // A page's facts, with the stories that have been changed as they were.
@@ -100,49 +93,6 @@ fn as_before(facts: Facts, changed: Facts) -> Facts {
   before
 }
 
-// A SlotChange without its words, which are only loaded for the slots that do change.
-data Move { page_id: PageId, position: Int, before: StoryId?, after: StoryId? }
-
-fn moves_between(page_id: PageId, before: Contents, after: Contents) -> List<Move> {
-  was = layout.line_up(before.slots, before.facts)
-  var moves = List<Move>()
-  for at, shown in layout.line_up(after.slots, after.facts) {
-    if shown != was[at] {
-      moves.push(Move {
-        page_id,
-        position: after.slots[at].position,
-        before: was[at],
-        after: shown,
-      })
-    }
-  }
-
-  moves
-}
-
-// A story that the change took out of a slot has the headline that it had there.
-fn describe(
-  edit tx: Tx,
-  moves: [Move],
-  affected: Map<PageId, Page>,
-  old_headlines: Map<StoryId, Text>,
-) -> List<SlotChange> {
-  moved = moves.filter_map(move => move.before) + moves.filter_map(move => move.after)
-  headlines = pages.headlines_of(edit tx, Set.of(moved).keys())
-  moves.map(move => SlotChange {
-    page: affected.get(move.page_id) else panic("only these pages were settled"),
-    position: move.position,
-    before: move.before.map(
-      id => headline(id, if old_headlines.has(id) { old_headlines } else { headlines })
-    ),
-    after: move.after.map(id => headline(id, headlines)),
-  })
-}
-
-fn headline(id: StoryId, headlines: Map<StoryId, Text>) -> Headline {
-  Headline { id, headline: headlines.get(id) else panic("a story is never deleted") }
-}
-
 fn stories_of(edit tx: Tx, subject: Subject) -> List<StoryId> {
   match subject {
     :story(id) => [
@@ -153,18 +103,6 @@ fn stories_of(edit tx: Tx, subject: Subject) -> List<StoryId> {
       tx.all<StoryId>("select id from {access.stories()} where picture_id = {id}")
     }
   }
-}
-
-// A picture counts where it was shown, whichever picture that story has now.
-fn newsletters_sent_with(edit tx: Tx, subject: Subject) -> List<Page> {
-  items = access.sent_items().where(match subject {
-    :story(id) => "story_id = {id}"
-    :picture(id) => "picture_id = {id}"
-  })
-
-  tx.all<Page>(
-    "select * from {access.pages()} where id in (select page_id from {items}) order by sent_at, id"
-  )
 }
 
 // Before a change, there may be holds that have ended since the page was last settled. After it, a

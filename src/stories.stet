@@ -10,7 +10,8 @@ import server/verbs { Verbs }
 import ./access { Editor, PictureId, StoryId }
 import ./pages
 import ./pictures { Picture }
-import ./repairs { Report }
+import ./repairs
+import ./reports { Report }
 
 pub fn add_routes(edit router: http.Router<Text>) {
   router.read("GET /stories", list_stories)

@@ -5,7 +5,7 @@ import server/http
 import server/verbs { Verbs }
 import ./access { Editor, PictureId, StoryId }
 import ./pulls { Reinstated, Withdrawn }
-import ./repairs { Report }
+import ./repairs
 
 pub fn add_routes(edit router: http.Router<Text>) {
   router.change("POST /stories/:id/withdraw", withdraw_story)
