@@ -12,8 +12,8 @@ import ./access { Role }
 import ./accounts
 import ./arranging
 import ./database
+import ./long_requests
 import ./newsletters
-import ./pages
 import ./pictures
 import ./pulls
 import ./readers
@@ -24,7 +24,7 @@ fn add_routes(edit router: http.Router<Text>) {
   accounts.add_routes(edit router)
   pictures.add_routes(edit router)
   stories.add_routes(edit router)
-  router.with(pages.limits_for_many, group => {
+  router.with(long_requests.limits, group => {
     withdrawals.add_routes(edit group)
     pulls.add_routes(edit group)
   })

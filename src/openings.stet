@@ -7,6 +7,7 @@ import sql { Row }
 import server/db { Tx }
 import ./access { Editor, PageId, StoryId }
 import ./layout { Run }
+import ./long_requests
 import ./pages { Page }
 import ./reach { Arrivals, Place }
 
@@ -16,7 +17,7 @@ pub data Forecast { page: Page, runs: List<Run> }
 // be among them.
 pub fn after_change(editor: Editor, edit tx: Tx, forecasts: [Forecast], stories: [StoryId]) {
   var changed = Set.of(stories)
-  for batch in forecasts.chunks(pages.pages_per_batch) {
+  for batch in forecasts.chunks(long_requests.pages_per_batch) {
     changed.extend(replace_runs(editor, edit tx, batch))
   }
 
@@ -88,7 +89,7 @@ fn reschedule(editor: Editor, edit tx: Tx, changed: [StoryId]) {
 // Postgres may scan a whole table at each step of a join.
 fn closed_stories_behind(edit tx: Tx, ids: [StoryId]) -> List<StoryId> {
   // Postgres overestimates the recursion, and can spend most of a second compiling it.
-  tx.execute("set local jit = off")
+  long_requests.queue_jit_off(edit tx)
 
   (stories, open_or_due, runs) = (access.stories(), access.open_or_due_stories(), access.runs())
   tx.all<StoryId>("""

@@ -3,9 +3,9 @@ import error
 import json { Json }
 import sql { Row }
 import server/db { Tx }
-import server/http
 import ./access { PageId, PictureId, StoryId }
 import ./layout { Facts, Picture, Slot, Story }
+import ./long_requests { KeepAlive }
 
 // `related` is the box of related stories that's shown with one story.
 pub type PageKind = front | package | newsletter | related
@@ -118,18 +118,6 @@ pub fn facts_for(edit tx: Tx, slots: [Slot], now: Moment) -> Facts {
 
 // ## Many pages at once
 
-// Even if they're all full, this many fit in a request's memory.
-pub const pages_per_batch = 100
-
-// For each route that goes through many pages. A picture in every slot of thousands has a report of
-// hundreds of MB. The time limit is the usual one, but unless it's set here only two requests on a
-// core may go past `cpu` in all.
-pub const limits_for_many = http.Options { time_limit: 30s, cpu: 3s, memory: 2 << 30 }
-
-// Other requests on this core only get a turn while this one waits for a statement, and Postgres
-// ends a transaction that sends none for 3 s.
-const longest_silence = 50ms
-
 // Goes through those of these pages that have slots, as they were last settled, with facts that
 // have no words. It takes a few statements for each batch, and only holds one batch at a time.
 pub fn each_stored<E>(
@@ -141,21 +129,17 @@ pub fn each_stored<E>(
   if ids.is_empty() { return }
 
   // Postgres can take longer to compile each batch's statement than to run it.
-  _ = tx.one<Text>("select set_config('jit', 'off', true)")
-  for batch in Set.of(ids).keys().chunks(pages_per_batch) {
+  long_requests.turn_off_jit(edit tx)
+  for batch in Set.of(ids).keys().chunks(long_requests.pages_per_batch) {
     rows = load_slots(edit tx, access.slots().where("page_id = any({batch})"))
     named = wordless_facts(edit tx, Set.of(rows.flat_map(row => row.slot.stories())).keys(), now)
-    var silent_since = Clock.monotonic()
+    var keep_alive = KeepAlive()
     for on_page in rows.chunks_by(row => row.page_id) {
       // Catching up goes through every hold that it's given, so it only gets this page's stories.
       slots = on_page.map(row => row.slot)
       stories = Map.of(slots.flat_map(slot => slot.stories()), id => (id, copy named.story(id)))
       visit(edit tx, on_page[0].page_id, Contents { slots, facts: Facts { now, stories } })
-
-      if Clock.monotonic() - silent_since > longest_silence {
-        _ = tx.one<Int>("select 1")
-        silent_since = Clock.monotonic()
-      }
+      keep_alive.ping_if_due(edit tx)
     }
   }
 }

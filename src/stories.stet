@@ -8,7 +8,7 @@ import server/owned
 import server/row
 import server/verbs { Verbs }
 import ./access { Editor, PictureId, StoryId }
-import ./pages
+import ./long_requests
 import ./pictures { Picture }
 import ./repairs
 import ./reports { Report }
@@ -20,7 +20,7 @@ pub fn add_routes(edit router: http.Router<Text>) {
   // This is room for the longest story, even if JSON escapes every character.
   router.with(http.Options { max_body: 2_000_000 }, group => {
     group.change("POST /stories", add_story)
-    group.with(pages.limits_for_many, inner => inner.change("PATCH /stories/:id", correct_story))
+    group.with(long_requests.limits, inner => inner.change("PATCH /stories/:id", correct_story))
   })
 }
 
