@@ -13,7 +13,11 @@ limits src/main.stet
   only src/readers may use http.Anyone.admit, http.IfSignedIn.admit, http.Visitor.admit
 
   // Anything else that reads a page has to allow for the holds that have ended since it was saved.
-  only src/repairs may use src/pages.stored_slots, src/pages.each_stored
+  only src/outlines may use src/pages.stored_slots, src/pages.load_slots
+  only src/repairs may use src/outlines.stored, src/outlines.each_stored
+
+  // One file may load facts without their words, and it keeps them where no card can use them.
+  only src/outlines may use src/pages.load_facts
 
   // Whatever can change a page's lineup is lent out by one file, which settles that page.
   only src/repairs may use src/access.page_to_change, src/access.story_to_change, src/access.picture_to_change

@@ -5,7 +5,6 @@ import sql { Row }
 import server/db { Tx }
 import ./access { PageId, PictureId, StoryId }
 import ./layout { Facts, Picture, Slot, Story }
-import ./long_requests { KeepAlive }
 
 // `related` is the box of related stories that's shown with one story.
 pub type PageKind = front | package | newsletter | related
@@ -62,9 +61,9 @@ pub fn stored_slots(edit tx: Tx, page_id: PageId) -> List<Slot> {
   load_slots(edit tx, access.slots().where("page_id = {page_id}")).map(placed => placed.slot)
 }
 
-data PlacedSlot is Row { page_id: PageId, slot: Slot }
+pub data PlacedSlot is Row { page_id: PageId, slot: Slot }
 
-fn load_slots(edit tx: Tx, rows: sql.Rows<access.Slots>) -> List<PlacedSlot> {
+pub fn load_slots(edit tx: Tx, rows: sql.Rows<access.Slots>) -> List<PlacedSlot> {
   tx.all<PlacedSlot>("""
     select page_id, position, kind, choice_id, stand_ins, array(
       select story_id from {access.backups()}
@@ -86,18 +85,22 @@ data StoryRow is Row {
 pub fn facts_about(edit tx: Tx, ids: [StoryId], now: Moment) -> Facts {
   claim if succeeds { result.now == now }
 
-  rows = tx.all<StoryRow>("""
-    select id, headline, withdrawn_at is not null as is_withdrawn, held_until, picture_id
-    from {access.stories()} where id = any({ids})
-    """)
-  pictures = tx.all<Picture>("""
-    select id, url, caption, credit, withdrawn_at is not null as is_withdrawn
-    from {access.pictures()} where id = any({rows.filter_map(row => row.picture_id)})
-    """)
-  facts_from(rows, pictures, now)
+  load_facts(edit tx, ids, now, WordColumns { story: "headline", picture: "url, caption, credit" })
 }
 
-fn facts_from(rows: [StoryRow], their_pictures: [Picture], now: Moment) -> Facts {
+// What to select as a story's words, and as a picture's.
+pub data WordColumns { story: sql.Fragment<Story>, picture: sql.Fragment<Picture> }
+
+pub fn load_facts(edit tx: Tx, ids: [StoryId], now: Moment, words: WordColumns) -> Facts {
+  rows = tx.all<StoryRow>("""
+    select id, {words.story}, withdrawn_at is not null as is_withdrawn, held_until, picture_id
+    from {access.stories()} where id = any({ids})
+    """)
+  their_pictures = tx.all<Picture>("""
+    select id, {words.picture}, withdrawn_at is not null as is_withdrawn
+    from {access.pictures()} where id = any({rows.filter_map(row => row.picture_id)})
+    """)
+
   pictures = Map.of(their_pictures, picture => (picture.id, picture))
   var stories = Map<StoryId, Story>()
   for row in rows {
@@ -114,63 +117,4 @@ fn facts_from(rows: [StoryRow], their_pictures: [Picture], now: Moment) -> Facts
 
 pub fn facts_for(edit tx: Tx, slots: [Slot], now: Moment) -> Facts {
   facts_about(edit tx, slots.flat_map(slot => slot.stories()), now)
-}
-
-// ## Many pages at once
-
-// Goes through those of these pages that have slots, as they were last settled, with facts that
-// have no words. It takes a few statements for each batch, and only holds one batch at a time.
-pub fn each_stored<E>(
-  edit tx: Tx,
-  ids: [PageId],
-  now: Moment,
-  visit: fn(edit Tx, PageId, Contents) fails E,
-) {
-  if ids.is_empty() { return }
-
-  // Postgres can take longer to compile each batch's statement than to run it.
-  long_requests.turn_off_jit(edit tx)
-  for batch in Set.of(ids).keys().chunks(long_requests.pages_per_batch) {
-    rows = load_slots(edit tx, access.slots().where("page_id = any({batch})"))
-    named = wordless_facts(edit tx, Set.of(rows.flat_map(row => row.slot.stories())).keys(), now)
-    var keep_alive = KeepAlive()
-    for on_page in rows.chunks_by(row => row.page_id) {
-      // Catching up goes through every hold that it's given, so it only gets this page's stories.
-      slots = on_page.map(row => row.slot)
-      stories = Map.of(slots.flat_map(slot => slot.stories()), id => (id, copy named.story(id)))
-      visit(edit tx, on_page[0].page_id, Contents { slots, facts: Facts { now, stories } })
-      keep_alive.ping_if_due(edit tx)
-    }
-  }
-}
-
-// The story in each of these slots that has one, by its page and its position. That's what
-// `contents` would give for each, in far fewer statements.
-pub fn shown_in(
-  edit tx: Tx,
-  wanted: Set<(PageId, Int)>,
-  now: Moment,
-) -> Map<(PageId, Int), StoryId> {
-  var shown = Map<(PageId, Int), StoryId>()
-  each_stored(edit tx, wanted.map(((page_id, _)) => page_id), now, (_, page_id, stored) => {
-    for at, story in layout.line_up(layout.catch_up(stored.slots, stored.facts), stored.facts) {
-      place = (page_id, stored.slots[at].position)
-      if story is some(id) and wanted.has(place) { shown[place] = id }
-    }
-  })
-
-  shown
-}
-
-// Facts whose texts are all empty. No lineup depends on those, and one page's can take 25 MB.
-pub fn wordless_facts(edit tx: Tx, ids: [StoryId], now: Moment) -> Facts {
-  rows = tx.all<StoryRow>("""
-    select id, '' as headline, withdrawn_at is not null as is_withdrawn, held_until, picture_id
-    from {access.stories()} where id = any({ids})
-    """)
-  pictures = tx.all<Picture>("""
-    select id, '' as url, '' as caption, '' as credit, withdrawn_at is not null as is_withdrawn
-    from {access.pictures()} where id = any({rows.filter_map(row => row.picture_id)})
-    """)
-  facts_from(rows, pictures, now)
 }

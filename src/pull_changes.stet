@@ -8,7 +8,7 @@ import sql { Row }
 import server/db { Tx }
 import server/row_ids
 import ./access { Editor, PageId, PullId, StoryId }
-import ./pages
+import ./outlines
 import ./reports { SlotChange }
 
 // What editors have done to the slot since the withdrawal.
@@ -110,7 +110,7 @@ pub fn of_pull(edit tx: Tx, pull_id: PullId, now: Moment) -> List<PullChange> {
   )
   followed =
     rows.filter_map(row => if row.final_state is none { (row.page_id, row.position) } else { none })
-  shown = pages.shown_in(edit tx, Set.of(followed), now)
+  shown = outlines.shown_in(edit tx, Set.of(followed), now)
   rows.map(row => row.view(shown.get((row.page_id, row.position))))
 }
 
@@ -141,7 +141,7 @@ pub fn count_empty(edit tx: Tx, ids: [PullId], now: Moment) -> Map<PullId, Int> 
     group by pull_id, position, before_id
     """)
   followed = groups.flat_map(group => group.page_ids.map(page_id => (page_id, group.position)))
-  shown = pages.shown_in(edit tx, Set.of(followed), now)
+  shown = outlines.shown_in(edit tx, Set.of(followed), now)
 
   var counts = Map<PullId, Int>()
   for AlikeChanges { pull_id, position, before_id, page_ids } in groups {

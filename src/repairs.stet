@@ -6,9 +6,10 @@
 import error
 import server/db { Tx }
 import ./access { Editor, PageId, PageToChange, PictureId, PictureToChange, StoryId, StoryToChange }
-import ./layout { Facts, Slot }
+import ./layout { Slot }
 import ./openings { Forecast }
-import ./pages { Contents, Page }
+import ./outlines { Outline }
+import ./pages { Page }
 import ./reports { Report, Subject }
 
 pub fn change_page<E>(
@@ -59,38 +60,23 @@ fn follow<E>(editor: Editor, edit tx: Tx, subject: Subject, change: fn(edit Tx) 
   stories = stories_of(edit tx, subject)
   affected = Map.of(pages.naming(edit tx, stories), page => (page.id, page))
   now = Clock.now()
-  old_facts = pages.wordless_facts(edit tx, stories, now)
+  old_facts = outlines.facts_about(edit tx, stories, now)
   var report = reports.begin(edit tx, subject)
   change(edit tx)
 
   // Each page is loaded once, and settled both as it was before the change and as it is now.
   var forecasts = List<Forecast>()
-  pages.each_stored(edit tx, affected.keys(), now, (same, page_id, stored) => {
-    page = affected.get(page_id) else panic("only these pages were asked for")
-    before = settled_at(stored.slots, as_before(stored.facts, old_facts), :before_change)
-    after = settled_at(before.slots, stored.facts, :after_change)
-    save_stand_ins(editor, edit same, page_id, stored.slots, after.slots)
-    report.add_page(
-      page,
-      after.slots,
-      layout.line_up(before.slots, before.facts),
-      layout.line_up(after.slots, after.facts),
-    )
+  outlines.each_stored(edit tx, affected.keys(), now, (same, stored) => {
+    page = affected.get(stored.page_id) else panic("only these pages were asked for")
+    before = settled_at(stored.with_facts(stored.facts.rewound_to(old_facts)), :before_change)
+    after = settled_at(before.with_facts(stored.facts), :after_change)
+    save_stand_ins(editor, edit same, page.id, stored.slots, after.slots)
+    report.add_page(page, after.slots, before.lineup(), after.lineup())
     forecasts.push(forecast(page, after))
   })
 
   openings.after_change(editor, edit tx, forecasts, stories)
   report.finish(edit tx)
-}
-
-// A page's facts, with the stories that have been changed as they were.
-fn as_before(facts: Facts, changed: Facts) -> Facts {
-  var before = copy facts
-  for id, _ in facts.stories {
-    if changed.stories.get(id) is some(story) { before.stories[id] = story }
-  }
-
-  before
 }
 
 fn stories_of(edit tx: Tx, subject: Subject) -> List<StoryId> {
@@ -110,20 +96,18 @@ fn stories_of(edit tx: Tx, subject: Subject) -> List<StoryId> {
 type Stage = before_change | after_change
 
 // Saves the page's stand-ins, and returns it as it's now stored.
-fn settle(editor: Editor, edit tx: Tx, page_id: PageId, now: Moment, stage: Stage) -> Contents {
-  stored = pages.stored_slots(edit tx, page_id)
-  contents = settled_at(stored, pages.facts_for(edit tx, stored, now), stage)
-  save_stand_ins(editor, edit tx, page_id, stored, contents.slots)
-  contents
+fn settle(editor: Editor, edit tx: Tx, page_id: PageId, now: Moment, stage: Stage) -> Outline {
+  stored = outlines.stored(edit tx, page_id, now)
+  settled = settled_at(stored, stage)
+  save_stand_ins(editor, edit tx, page_id, stored.slots, settled.slots)
+  settled
 }
 
-fn settled_at(stored: [Slot], take facts: Facts, stage: Stage) -> Contents {
-  slots = match stage {
-    :before_change => layout.settle(layout.catch_up(stored, facts), facts)
-    :after_change => layout.settle(stored, facts)
+fn settled_at(take stored: Outline, stage: Stage) -> Outline {
+  match stage {
+    :before_change => stored.caught_up().settled()
+    :after_change => stored.settled()
   }
-
-  Contents { slots, facts }
 }
 
 fn save_stand_ins(editor: Editor, edit tx: Tx, page_id: PageId, stored: [Slot], slots: [Slot]) {
@@ -146,6 +130,4 @@ fn save_stand_ins(editor: Editor, edit tx: Tx, page_id: PageId, stored: [Slot], 
     """)
 }
 
-fn forecast(page: Page, settled: Contents) -> Forecast {
-  Forecast { page, runs: layout.forecast(settled.slots, settled.facts) }
-}
+fn forecast(page: Page, settled: Outline) -> Forecast { Forecast { page, runs: settled.runs() } }
