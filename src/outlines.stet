@@ -40,17 +40,23 @@ pub type Outline {
   pub readonly page_id: PageId,
   pub readonly slots: List<Slot>,
   pub readonly facts: WordlessFacts,
+  stored_stand_ins: List<List<StoryId>>,  // Each slot's, as they were loaded.
+}
+
+fn Outline.new(page_id: PageId, take facts: WordlessFacts, take slots: List<Slot>) -> Outline {
+  stored_stand_ins = slots.map(slot => slot.stand_ins)
+  Outline { page_id, slots, facts, stored_stand_ins }
 }
 
 // The page as it was last settled. A hold may have ended since.
 pub fn stored(edit tx: Tx, page_id: PageId, now: Moment) -> Outline {
   slots = pages.stored_slots(edit tx, page_id)
   facts = facts_about(edit tx, slots.flat_map(slot => slot.stories()), now)
-  Outline { page_id, slots, facts }
+  Outline(page_id, facts, slots)
 }
 
 pub fn Outline.with_facts(self, take facts: WordlessFacts) -> Outline {
-  Outline { page_id: @page_id, slots: @slots, facts }
+  Outline { page_id: @page_id, slots: @slots, facts, stored_stand_ins: @stored_stand_ins }
 }
 
 pub fn Outline.caught_up(take self) -> Outline {
@@ -61,6 +67,16 @@ pub fn Outline.caught_up(take self) -> Outline {
 pub fn Outline.settled(take self) -> Outline {
   @slots = layout.settle(@slots, @facts.blank)
   self
+}
+
+// The slots whose stand-ins have changed since they were loaded.
+pub fn Outline.slots_to_save(self) -> List<Slot> {
+  var changed = List<Slot>()
+  for at, slot in @slots {
+    if slot.stand_ins != @stored_stand_ins[at] { changed.push(slot) }
+  }
+
+  changed
 }
 
 pub fn Outline.lineup(self) -> Lineup { layout.line_up(@slots, @facts.blank) }
@@ -87,7 +103,7 @@ pub fn each_stored<E>(
     var keep_alive = KeepAlive()
     for on_page in rows.chunks_by(row => row.page_id) {
       slots = on_page.map(row => row.slot)
-      visit(edit tx, Outline { page_id: on_page[0].page_id, facts: facts.only_for(slots), slots })
+      visit(edit tx, Outline(on_page[0].page_id, facts.only_for(slots), slots))
       keep_alive.ping_if_due(edit tx)
     }
   }

@@ -5,12 +5,50 @@
 // functions, so they can't forget to settle a page.
 import error
 import server/db { Tx }
-import ./access { Editor, PageId, PageToChange, PictureId, PictureToChange, StoryId, StoryToChange }
-import ./layout { Slot }
+import ./access { Editor, PageToChange, PictureId, PictureToChange, StoryId, StoryToChange }
 import ./openings { Forecast }
 import ./outlines { Outline }
 import ./pages { Page }
 import ./reports { Report, Subject }
+
+// ## The rule for every change
+
+data Settled { before: Outline, after: Outline }
+
+// Settles a page on both sides of a change. `change` gets the settled page, and returns it changed.
+//
+// Before the change, the page catches up on the holds that have ended since it was last settled.
+// It doesn't afterward, so a new gap gets the best backup that's free now, and not the one that was
+// released first.
+fn settle_around<E>(
+  editor: Editor,
+  edit tx: Tx,
+  take stored: Outline,
+  change: fn(edit Tx, Outline) -> Outline fails E,
+) -> Settled {
+  before = stored.caught_up().settled()
+  after = change(edit tx, before).settled()
+  save_stand_ins(editor, edit tx, after)
+  Settled { before, after }
+}
+
+fn save_stand_ins(editor: Editor, edit tx: Tx, outline: Outline) {
+  changed = outline.slots_to_save()
+  if changed.is_empty() { return }
+
+  ids = changed.flat_map(slot => slot.stand_ins)
+  positions = changed.flat_map(slot => slot.stand_ins.map(_ => slot.position))
+  tx.execute("""
+    update {access.page_to_change(editor, outline.page_id).slots}
+    set stand_ins = array(
+      select listed.id
+      from unnest({ids}::bigint[], {positions}::bigint[]) with ordinality as listed (id, place, turn)
+      where listed.place = slot.position order by listed.turn)
+    where position = any({changed.map(slot => slot.position)})
+    """)
+}
+
+// ## Changing a page's slots
 
 pub fn change_page<E>(
   editor: Editor,
@@ -19,10 +57,15 @@ pub fn change_page<E>(
   now: Moment,
   change: fn(edit Tx, PageToChange) fails E,
 ) {
-  _ = settle(editor, edit tx, page.id, now, :before_change)
-  change(edit tx, access.page_to_change(editor, page.id))
-  settled = settle(editor, edit tx, page.id, now, :after_change)
-  openings.after_change(editor, edit tx, [forecast(page, settled)], [])
+  stored = outlines.stored(edit tx, page.id, now)
+  settled = settle_around(editor, edit tx, stored, (same, before) => {
+    // This change is made to the stored slots, so they're saved first and read back afterward.
+    save_stand_ins(editor, edit same, before)
+    change(edit same, access.page_to_change(editor, page.id))
+    outlines.stored(edit same, page.id, now)
+  })
+
+  openings.after_change(editor, edit tx, [Forecast { page, runs: settled.after.runs() }], [])
 }
 
 pub fn clear_page(editor: Editor, edit tx: Tx, page: Page, now: Moment) {
@@ -30,6 +73,8 @@ pub fn clear_page(editor: Editor, edit tx: Tx, page: Page, now: Moment) {
     same.execute("delete from {rows.slots} where page_id = {page.id}")
   })
 }
+
+// ## Changing a story or a picture
 
 pub fn change_story<E>(
   editor: Editor,
@@ -64,15 +109,17 @@ fn follow<E>(editor: Editor, edit tx: Tx, subject: Subject, change: fn(edit Tx) 
   var report = reports.begin(edit tx, subject)
   change(edit tx)
 
-  // Each page is loaded once, and settled both as it was before the change and as it is now.
   var forecasts = List<Forecast>()
   outlines.each_stored(edit tx, affected.keys(), now, (same, stored) => {
     page = affected.get(stored.page_id) else panic("only these pages were asked for")
-    before = settled_at(stored.with_facts(stored.facts.rewound_to(old_facts)), :before_change)
-    after = settled_at(before.with_facts(stored.facts), :after_change)
-    save_stand_ins(editor, edit same, page.id, stored.slots, after.slots)
-    report.add_page(page, after.slots, before.lineup(), after.lineup())
-    forecasts.push(forecast(page, after))
+
+    // There may be thousands of pages, so each is only loaded once, when the database has the
+    // change already. It's rewound to the old facts, and changed by giving it back the new ones.
+    rewound = stored.with_facts(stored.facts.rewound_to(old_facts))
+    settled =
+      settle_around(editor, edit same, rewound, (_, before) => before.with_facts(stored.facts))
+    report.add_page(page, stored.slots, settled.before.lineup(), settled.after.lineup())
+    forecasts.push(Forecast { page, runs: settled.after.runs() })
   })
 
   openings.after_change(editor, edit tx, forecasts, stories)
@@ -90,44 +137,3 @@ fn stories_of(edit tx: Tx, subject: Subject) -> List<StoryId> {
     }
   }
 }
-
-// Before a change, there may be holds that have ended since the page was last settled. After it, a
-// new gap gets the best backup that's free now, however long the others have been.
-type Stage = before_change | after_change
-
-// Saves the page's stand-ins, and returns it as it's now stored.
-fn settle(editor: Editor, edit tx: Tx, page_id: PageId, now: Moment, stage: Stage) -> Outline {
-  stored = outlines.stored(edit tx, page_id, now)
-  settled = settled_at(stored, stage)
-  save_stand_ins(editor, edit tx, page_id, stored.slots, settled.slots)
-  settled
-}
-
-fn settled_at(take stored: Outline, stage: Stage) -> Outline {
-  match stage {
-    :before_change => stored.caught_up().settled()
-    :after_change => stored.settled()
-  }
-}
-
-fn save_stand_ins(editor: Editor, edit tx: Tx, page_id: PageId, stored: [Slot], slots: [Slot]) {
-  var changed = List<Slot>()
-  for at, slot in slots {
-    if slot.stand_ins != stored[at].stand_ins { changed.push(slot) }
-  }
-
-  if changed.is_empty() { return }
-
-  ids = changed.flat_map(slot => slot.stand_ins)
-  positions = changed.flat_map(slot => slot.stand_ins.map(_ => slot.position))
-  tx.execute("""
-    update {access.page_to_change(editor, page_id).slots}
-    set stand_ins = array(
-      select listed.id
-      from unnest({ids}::bigint[], {positions}::bigint[]) with ordinality as listed (id, place, turn)
-      where listed.place = slot.position order by listed.turn)
-    where position = any({changed.map(slot => slot.position)})
-    """)
-}
-
-fn forecast(page: Page, settled: Outline) -> Forecast { Forecast { page, runs: settled.runs() } }
