@@ -146,18 +146,22 @@ pub fn line_up(slots: [Slot], facts: Facts) -> Lineup {
   claim result == after_rounds(slots, facts)
 
   var lineup: Lineup = slots.map(_ => none)
-  fill_gaps(edit lineup, slots, facts, :choices)
-
-  // A story that lost a picture slot along with its picture may be standing in for a text slot by
-  // now. Picture slots go first, so that it returns when its picture does.
-  fill_gaps(edit lineup, slots, facts, :stand_ins(:picture))
-  fill_gaps(edit lineup, slots, facts, :stand_ins(:text))
-  fill_gaps(edit lineup, slots, facts, :backups)
+  each_round(round => fill_gaps(edit lineup, slots, facts, round))
   lineup
 }
 
 // Every slot has its turn in one round before any has its turn in the next.
 type Round = choices | stand_ins(SlotKind) | backups
+
+fn each_round(fill: fn(Round)) {
+  fill(:choices)
+
+  // A story that lost a picture slot along with its picture may be standing in for a text slot by
+  // now. Picture slots go first, so that it returns when its picture does.
+  fill(:stand_ins(:picture))
+  fill(:stand_ins(:text))
+  fill(:backups)
+}
 
 fn Slot.candidates(self, round: Round) -> List<StoryId> {
   match round {
@@ -275,6 +279,38 @@ pub fn settle(slots: [Slot], facts: Facts) -> List<Slot> {
   settled
 }
 
+// Fills and settles just the slots at these indexes again, and leaves the rest as they are. If no
+// other slot could change, that's what `settle` and `line_up` would give.
+pub fn resettle(edit slots: List<Slot>, edit lineup: Lineup, unsettled: [Int], facts: Facts) {
+  require lineup.size == slots.size
+  proved require every at in unsettled { 0 <= at < slots.size }
+  claim slots.size == (old slots).size and lineup.size == slots.size
+  claim every at, slot in old slots { is_same_edit(slot, slots[at]) }
+
+  for done, at in unsettled {
+    invariant every i in unsettled[..done] { lineup[i] is none }
+
+    lineup[at] = none
+  }
+
+  each_round(
+    round => for at in unsettled {
+      invariant every i in unsettled {
+        if lineup[i] is some(id) { is_eligible(facts, slots[i].kind, id) }
+      }
+
+      if lineup[at] is none {
+        lineup[at] = first_free(slots[at].candidates(round), slots[at].kind, lineup, facts)
+      }
+    }
+  )
+
+  for at in unsettled {
+    // allow(slow-guard): A slot has at most 20 backups.
+    slots[at].stand_ins = slots[at].stand_ins_after(lineup[at], facts)
+  }
+}
+
 // What `stand_ins` becomes once the slot is showing `shown`.
 fn Slot.stand_ins_after(self, shown: StoryId?, facts: Facts) -> List<StoryId> {
   proved require if shown is some(id) { is_eligible(facts, @kind, id) }
@@ -303,118 +339,4 @@ pub fn as_saved(wanted: Slot, slots: [Slot], facts: Facts) -> Slot {
   at = slots.find_where(slot => Slot { ..slot, stand_ins: [] } == afresh) else return afresh
   shown = line_up(slots, facts)[at] else return afresh
   if shown == wanted.choice { afresh } else { Slot { ..wanted, stand_ins: [shown] } }
-}
-
-// ## Holds that end between changes
-
-// The slots as they'd be if the page had been settled as each hold ended, when nothing is saved.
-// Without this, a backup that filled a gap at its release would lose it at a better one's.
-//
-// The slots have to have been settled since they or their stories last changed. Going back over a
-// hold that ended before then does no harm, since each story finds its place kept for it.
-pub fn catch_up(slots: [Slot], facts: Facts) -> List<Slot> {
-  claim result.size == slots.size
-  claim every at, slot in slots { is_same_edit(slot, result[at]) }
-
-  releases = facts.releases_where(release => release <= facts.now)
-  (first, _) = releases.first() else return slots
-
-  var then = Facts { ..facts, now: first }
-  var caught_up = settle(slots, then), lineup = line_up(slots, then)
-  for at_once in releases.chunks_by(((release, _)) => release) {
-    then.now = at_once[0].0
-    settle_releases(edit caught_up, edit lineup, at_once.map(((_, id)) => id), then)
-  }
-
-  caught_up
-}
-
-// The end of each such hold, and its story, earliest first.
-fn Facts.releases_where(self, is_wanted: fn(Moment) -> Bool) -> List<(Moment, StoryId)> {
-  @stories
-    .filter_map((id, story) => (try story.held_until, id))
-    .filter(((release, _)) => is_wanted(release))
-    .sorted_by(((release, _)) => release)
-}
-
-// Brings a settled page and its lineup up to the moment when these stories' holds end. That's what
-// `settle` and `line_up` would give, but a page can have thousands of holds, so this only works on
-// the slots that can change.
-fn settle_releases(edit slots: List<Slot>, edit lineup: Lineup, released: [StoryId], facts: Facts) {
-  require lineup.size == slots.size
-  claim slots.size == (old slots).size and lineup.size == slots.size
-  claim every at, slot in old slots { is_same_edit(slot, slots[at]) }
-
-  unsettled = unsettled_by(released, slots, lineup)
-  for done, at in unsettled {
-    invariant every i in unsettled[..done] { lineup[i] is none }
-
-    lineup[at] = none
-  }
-
-  for round in [Round.choices, :stand_ins(:picture), :stand_ins(:text), :backups] {
-    invariant every i in unsettled {
-      if lineup[i] is some(id) { is_eligible(facts, slots[i].kind, id) }
-    }
-
-    for at in unsettled {
-      if lineup[at] is none {
-        lineup[at] = first_free(slots[at].candidates(round), slots[at].kind, lineup, facts)
-      }
-    }
-  }
-
-  for at in unsettled {
-    // allow(slow-guard): A slot has at most 20 backups.
-    slots[at].stand_ins = slots[at].stand_ins_after(lineup[at], facts)
-  }
-}
-
-// The slots that might take one of these stories, and the empty ones that might take what those
-// give up, in the page's order.
-fn unsettled_by(released: [StoryId], slots: [Slot], lineup: [StoryId?]) -> List<Int> {
-  claim every at in result { 0 <= at < slots.size }
-
-  var unsettled = List<Int>()
-  for at, slot in slots {
-    if released.any(id => slot.choice == id or slot.stand_ins.has(id)) { unsettled.push(at) }
-  }
-
-  freed = unsettled.filter_map(at => lineup[at]) + released
-  for at, slot in slots {
-    if lineup[at] is none and freed.any(id => slot.backups.has(id)) { unsettled.push_unique(at) }
-  }
-
-  unsettled.sorted()
-}
-
-// ## Holds that have yet to end
-
-// A time for which a page shows a story. At `ends_at` it has gone.
-pub data Run { story_id: StoryId, starts_at: Moment, ends_at: Moment? }
-pub Run is Row
-
-// All that a settled page will show from now on, unless it or its stories are changed.
-pub fn forecast(slots: [Slot], facts: Facts) -> List<Run> {
-  var settled: List<Slot> = slots, then = copy facts, lineup = line_up(slots, facts)
-  var runs = lineup.filter_map(id => Run { story_id: try id, starts_at: facts.now, ends_at: none })
-  releases = facts.releases_where(release => release > facts.now)
-  for at_once in releases.chunks_by(((release, _)) => release) {
-    then.now = at_once[0].0
-    before = copy lineup
-    settle_releases(edit settled, edit lineup, at_once.map(((_, id)) => id), then)
-    for at, shown in lineup {
-      if shown == before[at] { continue }
-      if before[at] is some(gone) and not lineup.has(gone) {
-        edit run = runs.last_where(each => each.story_id == gone) else panic("it was showing")
-        run.ends_at = then.now
-      }
-
-      if shown is some(story_id) and not before.has(story_id) {
-        runs.push(Run { story_id, starts_at: then.now, ends_at: none })
-      }
-    }
-  }
-
-  runs
 }

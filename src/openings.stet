@@ -6,7 +6,7 @@
 import sql { Row }
 import server/db { Tx }
 import ./access { Editor, PageId, StoryId }
-import ./layout { Run }
+import ./holds { Run }
 import ./long_requests
 import ./pages { Page }
 import ./reach { Arrivals, Place }

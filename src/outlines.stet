@@ -2,7 +2,8 @@
 // small enough to go through thousands of pages, where one page's words alone can take 25 MB.
 import server/db { Tx }
 import ./access { PageId, StoryId }
-import ./layout { Facts, Lineup, Run, Slot }
+import ./holds { Run }
+import ./layout { Facts, Lineup, Slot }
 import ./long_requests { KeepAlive }
 import ./pages
 
@@ -60,7 +61,7 @@ pub fn Outline.with_facts(self, take facts: WordlessFacts) -> Outline {
 }
 
 pub fn Outline.caught_up(take self) -> Outline {
-  @slots = layout.catch_up(@slots, @facts.blank)
+  @slots = holds.catch_up(@slots, @facts.blank)
   self
 }
 
@@ -81,7 +82,7 @@ pub fn Outline.slots_to_save(self) -> List<Slot> {
 
 pub fn Outline.lineup(self) -> Lineup { layout.line_up(@slots, @facts.blank) }
 
-pub fn Outline.runs(self) -> List<Run> { layout.forecast(@slots, @facts.blank) }
+pub fn Outline.runs(self) -> List<Run> { holds.forecast(@slots, @facts.blank) }
 
 // ## Many pages
 

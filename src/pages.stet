@@ -4,6 +4,7 @@ import json { Json }
 import sql { Row }
 import server/db { Tx }
 import ./access { PageId, PictureId, StoryId }
+import ./holds
 import ./layout { Facts, Picture, Slot, Story }
 
 // `related` is the box of related stories that's shown with one story.
@@ -53,7 +54,7 @@ pub fn contents(edit tx: Tx, id: PageId, now: Moment) -> Contents {
 
   slots = stored_slots(edit tx, id)
   facts = facts_for(edit tx, slots, now)
-  Contents { slots: layout.catch_up(slots, facts), facts }
+  Contents { slots: holds.catch_up(slots, facts), facts }
 }
 
 // In the page's order, as they were last settled. A hold may have ended since.

@@ -1,6 +1,6 @@
 // Works out when readers can first come to each story, by following cards from one box to the next.
 import ./access { StoryId }
-import ./layout { Run }
+import ./holds { Run }
 
 // Where a reader finds cards: on any front or package, or at a story, in its box.
 pub type Place = public_page | story(StoryId)
