@@ -140,7 +140,7 @@ What readers get (src/layout.stet and src/cards.stet):
 - A front, a package or a newsletter gets a card for every slot that has a story. So does a box that doesn't name its own story.
 - A page or a box in a public reply, or the first reply to a send, has just the cards that these rules give at that moment. A story's route only answers if that story isn't withdrawn or held.
 
-Withdrawing and reinstating (src/reinstating.stet), on a page that's settled around each change, and where no two slots have the same choice:
+Withdrawing and reinstating (src/layout_proofs/reinstatement_proof.stet), on a page that's settled around each change, and where no two slots have the same choice:
 
 - Settling changes no slot, and pulling some stories or pictures moves no other story.
 - Putting back all that was pulled, with nothing in between, restores every slot.
@@ -151,17 +151,17 @@ Withdrawing and reinstating (src/reinstating.stet), on a page that's settled aro
 - A reinstated story only replaces another in a slot that has chosen it, or that it was pulled from. That doesn't cover reinstating a picture that several stories share.
 - An edit is only saved if it names no withdrawn story, no story twice, nothing without a usable picture in a picture slot, and not a box's own story. That check refuses nothing else, apart from a story that doesn't exist (src/arranging.stet).
 
-Stopgaps (src/filling.stet), on such a page. A stopgap *fits* if its slot is empty, and its story is eligible and off the page:
+Stopgaps (src/layout_proofs/stopgap_proof.stet), on such a page. A stopgap *fits* if its slot is empty, and its story is eligible and off the page:
 
 - A stopgap that fits shows in its slot at once, and changes no other slot.
 - It costs no pulled story its way back. Any slot that's being kept for one still shows it, if the next change brings it back. A slot is kept for its choice, or else for the earliest backup that has filled it and is eligible again, unless another slot has chosen that one or had it too.
 - If an edit could name the story, the stopgap's check passes just when it fits and the slot has under 20 backups (src/arranging.stet). That the route calls the check with the page as it is, which refusal it gives, and saving the backup are only tested.
 
-Saving a slot unchanged (src/resaving.stet), on such a page:
+Saving a slot unchanged (src/layout_proofs/unchanged_save_proof.stet), on such a page:
 
 - Every slot shows what it did. The slot remembers no backup but the one that it's showing, and after any other save it remembers none (src/layout.stet). That the route works that out from the page as it is, and stores it, is only tested.
 
-Correcting a picture (src/rewording.stet):
+Correcting a picture (src/layout_proofs/picture_correction_proof.stet):
 
 - Each slot shows the same story whatever the pictures' captions and credits are, before or after a reinstatement, and settling remembers the same backups for it. That the route saves just those two fields, and that readers then get the latest ones, is only tested.
 

@@ -3,7 +3,11 @@
 // That isn't stored. A slot keeps what its editor asked for, and every read works out the lineup
 // from the stories as they are at that moment. So a hold ends on time with no job to run, and no
 // write, missed or out of order, can leave a withdrawn story on a page. The parts have only proofs.
-part filling, reinstating, resaving, rewording, rounds
+part layout_proofs/stopgap_proof
+part layout_proofs/reinstatement_proof
+part layout_proofs/unchanged_save_proof
+part layout_proofs/picture_correction_proof
+part layout_proofs/eligibility_proof
 
 import json { Json }
 import sql { Row }
