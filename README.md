@@ -149,13 +149,13 @@ Withdrawing and reinstating (src/layout_proofs/reinstatement_proof.stet), on a p
   - Another of the slot's stories, counting its stopgaps, was withdrawn, held or not yet filed before the pull, and no longer is.
   - Any of the slot's stories had no usable picture before the pull, and gets one. So a text slot's backup may come back to a picture slot instead.
 - A reinstated story only replaces another in a slot that has chosen it, or that it was pulled from. That doesn't cover reinstating a picture that several stories share.
-- An edit is only saved if it names no withdrawn story, no story twice, nothing without a usable picture in a picture slot, and not a box's own story. That check refuses nothing else, apart from a story that doesn't exist (src/arranging.stet).
+- An edit is only saved if it names no withdrawn story, no story twice, nothing without a usable picture in a picture slot, and not a box's own story. That check refuses nothing else, apart from a story that doesn't exist (src/slot_edits.stet).
 
 Stopgaps (src/layout_proofs/stopgap_proof.stet), on such a page. A stopgap *fits* if its slot is empty, and its story is eligible and off the page:
 
 - A stopgap that fits shows in its slot at once, and changes no other slot.
 - It costs no pulled story its way back. Any slot that's being kept for one still shows it, if the next change brings it back. A slot is kept for its choice, or else for the earliest backup that has filled it and is eligible again, unless another slot has chosen that one or had it too.
-- If an edit could name the story, the stopgap's check passes just when it fits and the slot has under 20 backups (src/arranging.stet). That the route calls the check with the page as it is, which refusal it gives, and saving the backup are only tested.
+- If an edit could name the story, the stopgap's check passes just when it fits and the slot has under 20 backups (src/stopgaps.stet). That the route calls the check with the page as it is, which refusal it gives, and saving the backup are only tested.
 
 Saving a slot unchanged (src/layout_proofs/unchanged_save_proof.stet), on such a page:
 

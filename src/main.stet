@@ -10,13 +10,15 @@ import server/db { Db, Tx }
 import server/http
 import ./access { Role }
 import ./accounts
-import ./arranging
 import ./database
 import ./long_requests
 import ./newsletters
+import ./page_routes
 import ./pictures
 import ./pulls
 import ./readers
+import ./slot_edits
+import ./stopgaps
 import ./stories
 import ./withdrawals
 
@@ -29,7 +31,9 @@ fn add_routes(edit router: http.Router<Text>) {
     pulls.add_routes(edit group)
   })
 
-  arranging.add_routes(edit router)
+  page_routes.add_routes(edit router)
+  slot_edits.add_routes(edit router)
+  stopgaps.add_routes(edit router)
   readers.add_routes(edit router)
   newsletters.add_routes(edit router)
   router.health("/healthz", () => true)

@@ -5,7 +5,7 @@ import sql { Row }
 import server/db { Tx }
 import ./access { PageId, PictureId, StoryId }
 import ./holds
-import ./layout { Facts, Picture, Slot, Story }
+import ./layout { Facts, Lineup, Picture, Slot, Story }
 
 // `related` is the box of related stories that's shown with one story.
 pub type PageKind = front | package | newsletter | related
@@ -32,6 +32,10 @@ pub fn already_sent() -> error.Error {
   error.conflict("that newsletter has gone out", code: "already_sent")
 }
 
+pub fn no_such_story(id: StoryId) -> error.Error {
+  error.bad_request("there's no story {id.value}", code: "no_such_story")
+}
+
 pub fn box_of(edit tx: Tx, id: StoryId) -> Page? {
   tx.one<Page>("select * from {access.pages()} where story_id = {id}")
 }
@@ -48,6 +52,8 @@ pub fn naming(edit tx: Tx, ids: [StoryId]) -> List<Page> {
 
 // All that a page's lineup depends on at one moment.
 pub data Contents { slots: List<Slot>, facts: Facts }
+
+pub fn Contents.lineup(self) -> Lineup { layout.line_up(@slots, @facts) }
 
 pub fn contents(edit tx: Tx, id: PageId, now: Moment) -> Contents {
   claim if succeeds { result.facts.now == now }

@@ -16,7 +16,7 @@ spec fn adds_backup(before: [Slot], after: [Slot], at: Int, id: StoryId) -> Bool
   }
 }
 
-// What src/arranging.stet checks of a stopgap.
+// What src/stopgaps.stet checks of a stopgap.
 spec fn can_fill(slots: [Slot], facts: Facts, at: Int, id: StoryId) -> Bool {
   0 <= at < slots.size
     and after_rounds(slots, facts)[at] is none
