@@ -109,7 +109,7 @@ pub fn picture_to_change(_: Editor, id: PictureId) -> PictureToChange {
 }
 
 // No lineup depends on a picture's words, so there's no page to settle, however many show it.
-pub fn reword_picture(_: Editor, edit tx: Tx, id: PictureId, caption: Str, credit: Str) {
+pub fn correct_picture(_: Editor, edit tx: Tx, id: PictureId, caption: Str, credit: Str) {
   tx.must_change(
     "update {Pictures.rows()} set caption = {caption}, credit = {credit} where id = {id}"
   )
@@ -134,6 +134,9 @@ pub fn stories() -> sql.Rows<Stories> { Stories.rows().read_only() }
 
 // A story has opened to readers if it `is_approved`, or if its `opens_at` has come. It never has
 // both. Even then, it may be withdrawn or held.
+//
+// That column has nothing to do with approved backups. Its name is from when a story opened as soon
+// as an editor approved it, by naming it in a slot, and changing it would take a migration.
 pub fn open_or_due_stories() -> sql.Rows<Stories> {
   stories().where("is_approved or opens_at is not null")
 }

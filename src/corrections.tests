@@ -2,8 +2,8 @@ import keys
 import tasks
 import server/scenarios { move_clock }
 import ./newsroom {
-  correct, file_story, hire, is_refused, new_page, reinstate, refusal, send_story, sent_newsletters,
-  test_keys, with_server, withdraw,
+  file_story, hire, is_refused, new_page, record_correction, refusal, reinstate, send_story,
+  sent_newsletters, test_keys, with_server, withdraw,
 }
 
 with scenarios
@@ -19,14 +19,14 @@ test "a correction is recorded once, in one pull, even after that has ended" {
     _ = withdraw(eve, "/stories/{a}")
 
     move_clock(1h)
-    pull = correct(ned, 1, letters[1], "Apology sent")
+    pull = record_correction(ned, 1, letters[1], "Apology sent")
     expect pull.status() == 200 and sent_newsletters(pull) == letters
     expect pull.json_at("sent_newsletters.0") == listed.trim_suffix("}") + `,"correction":null}`
     expect pull.text_at("sent_newsletters.1.correction.note") == "Apology sent"
     expect pull.int_at("sent_newsletters.1.correction.by") == 3
     expect pull.text_at("sent_newsletters.1.correction.at").starts_with("2027-03-01T10:00")
 
-    expect refusal(correct(eve, 1, letters[1])) == "409 already_corrected"
+    expect refusal(record_correction(eve, 1, letters[1])) == "409 already_corrected"
     expect eve.get("/pulls/1").body == pull.body
     expect eve.get("/pulls/2").json_at("sent_newsletters.1.correction") == "null"
   })
@@ -40,13 +40,13 @@ test "a correction needs a note, and a newsletter that the pull lists" {
     _ = withdraw(eve, "/stories/{a}")
 
     for page in [without_a, new_page(eve, "newsletter"), 99] {
-      expect refusal(correct(eve, 1, page)) == "409 not_listed"
+      expect refusal(record_correction(eve, 1, page)) == "409 not_listed"
     }
 
-    expect correct(eve, 2, with_a).status() == 404
-    expect correct(eve, 1, with_a, " \n").status() == 400
-    expect correct(eve, 1, with_a, "é".repeat(2001)).status() == 400
-    expect correct(eve, 1, with_a, "é".repeat(2000)).status() == 200
+    expect record_correction(eve, 2, with_a).status() == 404
+    expect record_correction(eve, 1, with_a, " \n").status() == 400
+    expect record_correction(eve, 1, with_a, "é".repeat(2001)).status() == 400
+    expect record_correction(eve, 1, with_a, "é".repeat(2000)).status() == 200
   })
 }
 
@@ -56,7 +56,7 @@ test "of two corrections at once, the one that's accepted is kept for good" {
     letter = send_story(editors[0], file_story(editors[0], "A"))
     _ = withdraw(editors[0], "/stories/1")
     statuses = simulate(only: [], () => tasks.map_index(2, i => {
-      correct(editors[i], 1, letter, "Note {i}").status()
+      record_correction(editors[i], 1, letter, "Note {i}").status()
     }))
 
     expect statuses.sorted() == [200, 409]

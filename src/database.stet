@@ -83,7 +83,10 @@ pub Migrations is db.Schema {
           foreign key (page_id, position) references slot on delete cascade)
         """,
     ),
+
+    // `is_approved` now means that the story has opened to readers (see src/access.stet).
     db.step("add_approval", "alter table story add is_approved boolean not null default false"),
+
     db.step("add_stand_ins", "alter table slot add stand_ins bigint[] not null default '\{}'"),
     db.step(
       "add_related_boxes",
@@ -120,7 +123,8 @@ pub Migrations is db.Schema {
     ),
     db_rules.on_delete("sent_page_is_kept", "page", "old.sent_at is null"),
 
-    // A sent item only has its picture's id.
+    // This kept the words that a picture went out with, until `add_sent_captions` gave each sent
+    // item its own copy. It's dropped after that step.
     db_rules.on_update(
       "sent_picture_is_final",
       "picture",

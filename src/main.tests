@@ -4,8 +4,8 @@ import server/request_search
 import server/scenarios { TestClient, anonymous, kill, start, wait }
 import server/test_db
 import ./newsroom {
-  admin, correct, file_picture, file_story, give_box, hire, new_front, new_page, place,
-  post_picture, published, put_slot, reinstate, retitle, send_newsletter, send_story, stopgap,
+  admin, file_picture, file_story, give_box, hire, new_front, new_page, place, post_picture,
+  published, put_slot, record_correction, reinstate, retitle, send_newsletter, send_story, stopgap,
   test_keys, with_server, with_token, withdraw,
 }
 
@@ -166,7 +166,7 @@ fn set_up_desk(name: Str) -> Customer {
   }
 
   for path in ["/stories/{lead}", "/pictures/{picture}"] {
-    _ = correct(editor, withdraw(editor, path).int_at("pull_id"), sent)
+    _ = record_correction(editor, withdraw(editor, path).int_at("pull_id"), sent)
     _ = reinstate(editor, path)
   }
 

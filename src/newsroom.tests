@@ -56,7 +56,7 @@ pub fn file_picture(client: TestClient, name: Str) -> Int {
   post_picture(client, "https://img.example/{name}.jpg").int_at("id")
 }
 
-pub fn reword_picture(client: TestClient, picture: Int, field: Str, words: Str) -> Reply {
+pub fn correct_picture_field(client: TestClient, picture: Int, field: Str, words: Str) -> Reply {
   client.patch("/pictures/{picture}", json.object().text(field, words).finish())
 }
 
@@ -226,7 +226,12 @@ pub fn send_story(editor: TestClient, story: Int) -> Int {
   letter
 }
 
-pub fn correct(client: TestClient, pull: Int, newsletter: Int, note: Str = "Dealt with") -> Reply {
+pub fn record_correction(
+  client: TestClient,
+  pull: Int,
+  newsletter: Int,
+  note: Str = "Dealt with",
+) -> Reply {
   body = json.object().int("newsletter_id", newsletter).text("note", note).finish()
   client.post("/pulls/{pull}/corrections", body)
 }

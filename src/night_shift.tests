@@ -5,9 +5,10 @@ import keys
 import random
 import server/scenarios { Reply, TestClient, anonymous, move_clock }
 import ./newsroom {
-  changes, correct, counts_of, file_picture, file_story, handover, hire, hold_patch, listed_counts,
-  new_page, post_box, put_slot, refusal, reinstate, retitle, reword_picture, scene_start,
-  send_newsletter, sent_newsletters, states, stopgap, story_ids, test_keys, with_server, withdraw,
+  changes, correct_picture_field, counts_of, file_picture, file_story, handover, hire, hold_patch,
+  listed_counts, new_page, post_box, put_slot, record_correction, refusal, reinstate, retitle,
+  scene_start, send_newsletter, sent_newsletters, states, stopgap, story_ids, test_keys,
+  with_server, withdraw,
 }
 
 with scenarios
@@ -30,14 +31,14 @@ type Action =
   | embargo([Hours; 5])  // Holds each story for that long, unless it's 0.
   | pass_time(Hours)
   | set_picture(Story, Picture?)
-  | reword(Picture, Field)
+  | correct_picture(Picture, Field)
   | retitle(Page)
   | arrange(Page, Position, Edit)
   | resave(Page)  // Saves each of its slots as it is.
   | delete(Page, Position)
   | send
-  | stopgaps(Story)  // Tries the story in every slot.
-  | corrections      // Corrects the first newsletter that's owed one in each pull.
+  | stopgaps(Story)     // Tries the story in every slot.
+  | record_corrections  // For the first newsletter that's owed one in each pull.
 
 type Actions = List<Action> where it.size <= 16
 
@@ -57,7 +58,8 @@ data Slot {
   pulled: List<Story> = [],
 }
 
-fn Slot.as_saved(self) -> Slot { Slot { ..self, showing: none, pulled: [] } }
+// Just what an editor sends to save the slot as it is.
+fn Slot.as_edit(self) -> Slot { Slot { ..self, showing: none, pulled: [] } }
 
 data Sent { id: Int, hour: Int, reply: Text, stories: List<Story>, pictures: List<Picture> }
 
@@ -87,7 +89,7 @@ data Shift {
   slots: List<Slot> = [],  // In the order of a report.
   withdrawn: Set<Story> = Set(),
   withdrawn_pictures: Set<Picture> = Set(),
-  reworded: Map<(Picture, Field), Text> = Map(),
+  picture_words: Map<(Picture, Field), Text> = Map(),
   retitled: Map<Int, Text> = Map(),   // By the page's id.
   hour: Int = 0,                      // Since the shift began.
   releases: Map<Story, Int> = Map(),  // The hour at which each story's hold ends.
@@ -120,7 +122,7 @@ fn Shift.usable_picture(self, story: Story) -> Picture? {
 }
 
 fn Shift.words(self, picture: Picture, field: Field) -> Text {
-  if @reworded.get((picture, field)) is some(words) { return words }
+  if @picture_words.get((picture, field)) is some(words) { return words }
   if field == :caption { "The quay" } else { "R. Ito" }
 }
 
@@ -407,10 +409,10 @@ fn Shift.patch_story(edit self, story: Story, take patch: json.Writer) {
 }
 
 // The test's slots and pulls stay as they were, so later steps see that the same stories return.
-fn Shift.reword(edit self, picture: Picture, field: Field) {
+fn Shift.correct_picture(edit self, picture: Picture, field: Field) {
   words = "{@words(picture, field)} {picture}"
-  expect reword_picture(@editor, picture, field.name, words).status() == 200
-  @reworded[(picture, field)] = words
+  expect correct_picture_field(@editor, picture, field.name, words).status() == 200
+  @picture_words[(picture, field)] = words
   expect @look() == []
   for letter in @sent {
     expect @editor.get("/newsletters/{letter.id}/sent").body == letter.reply
@@ -459,7 +461,7 @@ fn Shift.arrange(edit self, wanted: Slot) {
   }
 
   @mark(wanted.page, wanted.position, pulled => pulled.is_edited = true)
-  if @slots.find_where(slot => slot.as_saved() == wanted) is some(unchanged) {
+  if @slots.find_where(slot => slot.as_edit() == wanted) is some(unchanged) {
     @slots[unchanged].pulled = []
     expect @look() == []
     return
@@ -537,10 +539,10 @@ fn Shift.stopgap(edit self, at: Int, story: Story) {
   expect @look() == [(page_id, position)] and @slots[at].showing == story
 }
 
-fn Shift.add_corrections(edit self) {
+fn Shift.record_corrections(edit self) {
   for at, pull in copy @pulls {
     letter = pull.newsletters.get(pull.corrected) else continue
-    expect correct(@editor, at + 1, letter).status() == 200
+    expect record_correction(@editor, at + 1, letter).status() == 200
     @pulls[at].corrected += 1
   }
 }
@@ -562,12 +564,12 @@ fn Shift.act(edit self, action: Action) {
       if picture is some(id) { @pictures[story] = id } else { _ = @pictures.swap_remove(story) }
       @patch_story(story, json.object().put("picture_id", picture))
     }
-    :reword(picture, field) => @reword(picture, field)
+    :correct_picture(picture, field) => @correct_picture(picture, field)
     :retitle(page) => @retitle(page)
     :arrange(page, position, Edit { is_picture, choice, backups }) =>
       @arrange(Slot { page, position, is_picture, choice, backups })
     :resave(page) => for slot in @slots.filter(each => each.page == page) {
-      @arrange(slot.as_saved())
+      @arrange(slot.as_edit())
     }
     :delete(page, position) => @delete(page, position)
     :send => @send()
@@ -575,7 +577,7 @@ fn Shift.act(edit self, action: Action) {
       for at in 0..@slots.size { @stopgap(at, story) }
       expect @look() == []
     }
-    :corrections => @add_corrections()
+    :record_corrections => @record_corrections()
   }
 
   @check_pulls()
@@ -636,7 +638,7 @@ test "the rules hold through a shift of pulls and stopgaps" (seed: u64) {
       12 => :toggle_hold(story)
       13 => text_slot(:front, rng.between(1, 3), story, [])
       14 => :send
-      else => :corrections
+      else => :record_corrections
     }
   }))
 }
@@ -671,8 +673,8 @@ const night_of_pulls: List<Action> = [
 ]
 
 test "pulled stories and backups return, with a picture corrected after every step" {
-  reword = Action.reword(each(1, 2), each(Field.all))
-  work(night_of_pulls.flat_map(action => [action, reword]))
+  correction = Action.correct_picture(each(1, 2), each(Field.all))
+  work(night_of_pulls.flat_map(action => [action, correction]))
 }
 
 test "pulled stories and backups return, with a page retitled after every step" {

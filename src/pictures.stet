@@ -72,6 +72,6 @@ fn correct_picture(
 ) -> Picture {
   current = error.found(tx.find<Editable>(access.pictures(), id))
   words = patch.applied_to(current.words)
-  access.reword_picture(editor, edit tx, id, words.caption, words.credit)
+  access.correct_picture(editor, edit tx, id, words.caption, words.credit)
   row.required(tx.find<Picture>(access.pictures(), id))
 }

@@ -3,9 +3,9 @@ import random
 import tasks
 import server/scenarios { Reply, TestClient, anonymous }
 import ./newsroom {
-  admin, file_picture, file_story, handover, hire, item_ids, new_page, pending_newsletter, place,
-  post_box, post_picture, published, reinstate, reword_picture, send_newsletter, states, test_keys,
-  with_server, with_upgraded_server, withdraw,
+  admin, correct_picture_field, file_picture, file_story, handover, hire, item_ids, new_page,
+  pending_newsletter, place, post_box, post_picture, published, reinstate, send_newsletter, states,
+  test_keys, with_server, with_upgraded_server, withdraw,
 }
 
 with scenarios
@@ -163,8 +163,10 @@ test "a new caption is on every page, box and story that shows the picture, and 
     place(eve, post_box(eve, a).int_at("id"), 1, "picture", b)
     before = rae.get("/pictures/{p}")
 
-    (reply, corrected) =
-      (reword_picture(eve, p, "caption", "Flooding in Ashford"), "Flooding in Ashford (Staff)")
+    (reply, corrected) = (
+      correct_picture_field(eve, p, "caption", "Flooding in Ashford"),
+      "Flooding in Ashford (Staff)",
+    )
     expect reply.status() == 200 and reply.body == before.body.replace("Ashby", "Ashford")
     expect pages.all(page => words_on(page) == corrected)
     stories = [a, b].map(story => anonymous().get("/public/stories/{story}"))
@@ -216,12 +218,12 @@ test "a bad correction changes nothing, and nor does one from a reporter or a st
     ]
 
     for body in bad_bodies { expect eve.patch("/pictures/{p}", body).status() == 400 }
-    expect reword_picture(rae, p, "caption", "Good").status() == 403
-    expect reword_picture(anonymous(), p, "caption", "Good").status() == 401
-    expect reword_picture(eve, p + 1, "caption", "Good").status() == 404
+    expect correct_picture_field(rae, p, "caption", "Good").status() == 403
+    expect correct_picture_field(anonymous(), p, "caption", "Good").status() == 401
+    expect correct_picture_field(eve, p + 1, "caption", "Good").status() == 404
     expect eve.patch("/pictures/{p + 1}", `{}`).status() == 404
     expect rae.get("/pictures/{p}").body == before.body
-    expect words(reword_picture(admin(), p, "caption", "Good")) == "Good (Staff)"
+    expect words(correct_picture_field(admin(), p, "caption", "Good")) == "Good (Staff)"
   })
 }
 
@@ -232,9 +234,9 @@ test "a pending newsletter goes out with the new words, and one that has gone ou
     (early, late) = (pending_newsletter(eve, a, "picture"), pending_newsletter(eve, a, "picture"))
     mailer = eve.with_header("idempotency-key", "k")
     first = send_newsletter(mailer, early)
-    expect reword_picture(eve, p, "credit", "Wire").status() == 200
+    expect correct_picture_field(eve, p, "credit", "Wire").status() == 200
     second = send_newsletter(eve, late)
-    expect reword_picture(eve, p, "caption", "Flooding in Ashford").status() == 200
+    expect correct_picture_field(eve, p, "caption", "Flooding in Ashford").status() == 200
 
     expect words(first, "cards.0.picture.") == "Flooding in Ashby (Staff)"
     expect words(second, "cards.0.picture.") == "Flooding in Ashby (Wire)"
@@ -254,8 +256,9 @@ test "a withdrawn picture can be corrected, and stays withdrawn until it's reins
     pull = withdraw(eve, "/pictures/{p}").int_at("pull_id")
     (withdrawn, recorded) = (eve.get("/pictures/{p}"), eve.get("/pulls/{pull}"))
 
-    expect reword_picture(eve, p, "credit", "Wire").body == withdrawn.body.replace("Staff", "Wire")
-    expect reword_picture(eve, p, "caption", "Flooding in Ashford").status() == 200
+    expect correct_picture_field(eve, p, "credit", "Wire").body
+      == withdrawn.body.replace("Staff", "Wire")
+    expect correct_picture_field(eve, p, "caption", "Flooding in Ashford").status() == 200
     expect published(home) == [b]
     expect not anonymous().get("/public/stories/{a}").json_at("story").contains("picture")
     expect eve.get("/pulls/{pull}").body == recorded.body
@@ -275,7 +278,7 @@ test "correcting a backup's picture isn't an edit of its slot, so the pulled sto
     place(eve, home, 1, "picture", a, [b])
     pull = withdraw(eve, "/stories/{a}").int_at("pull_id")
 
-    expect reword_picture(eve, p, "caption", "Flooding in Ashford").status() == 200
+    expect correct_picture_field(eve, p, "caption", "Flooding in Ashford").status() == 200
     expect published(home) == [b] and words_on(home) == "Flooding in Ashford (Staff)"
     expect states(eve.get("/pulls/{pull}")) == ["filled {b}"]
     expect item_ids(eve.get("/pulls")) == [pull]
@@ -290,8 +293,8 @@ test "two corrections at once are both kept, and a send among them is recorded a
     p = file_flood(editors[0])
     letter = pending_newsletter(editors[0], file_story(editors[0], "A", p), "picture")
     replies = simulate(only: [], () => tasks.map_index(3, i => match i {
-      0 => reword_picture(editors[i], p, "caption", "Flooding in Ashford")
-      1 => reword_picture(editors[i], p, "credit", "Wire")
+      0 => correct_picture_field(editors[i], p, "caption", "Flooding in Ashford")
+      1 => correct_picture_field(editors[i], p, "credit", "Wire")
       else => send_newsletter(editors[i], letter)
     }))
 

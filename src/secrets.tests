@@ -5,8 +5,8 @@ import keys
 import server/scenarios { Reply, TestClient, anonymous }
 import server/two_worlds
 import ./newsroom {
-  file_picture, file_story, give_box, hire, new_front, new_page, place, post_box, put_slot,
-  reword_picture, set_hold, test_keys, with_server, withdraw,
+  correct_picture_field, file_picture, file_story, give_box, hire, new_front, new_page, place,
+  post_box, put_slot, set_hold, test_keys, with_server, withdraw,
 }
 
 with scenarios
@@ -23,7 +23,7 @@ fn place_everywhere(eve: TestClient, story: Int) {
   give_box(eve, story, lead)
 }
 
-fn reword(eve: TestClient, story: Int, words: Str, picture: Int) -> Reply {
+fn rewrite_story(eve: TestClient, story: Int, words: Str, picture: Int) -> Reply {
   body = json.object().text("headline", words).text("body", words).int("picture_id", picture)
   eve.patch("/stories/{story}", body.finish())
 }
@@ -41,8 +41,8 @@ test "readers can't tell what a held or a withdrawn story says, or which picture
     _ = worlds.secretly_either(
       owner: eve,
       outsiders: [anonymous()],
-      () => reword(eve, story, "Mayor charged", court),
-      () => reword(eve, story, "Bank to raise its rate", bank),
+      () => rewrite_story(eve, story, "Mayor charged", court),
+      () => rewrite_story(eve, story, "Bank to raise its rate", bank),
     )
   })
 }
@@ -72,7 +72,7 @@ test "readers can't tell that a picture was corrected, while it or its only stor
     place(eve, new_page(eve, "front"), 1, "picture", story)
     _ = withdraw(eve, if is_picture { "/pictures/{court}" } else { "/stories/{story}" })
     _ = worlds.secretly(owner: eve, outsiders: [anonymous()], () => {
-      reword_picture(eve, court, "caption", "The mayor leaves court")
+      correct_picture_field(eve, court, "caption", "The mayor leaves court")
     })
   })
 }

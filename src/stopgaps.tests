@@ -2,9 +2,9 @@ import keys
 import tasks
 import server/scenarios { anonymous, move_clock }
 import ./newsroom {
-  correct, counts_of, file_picture, file_story, handover, hire, new_front, new_page, place,
-  post_box, reads, refusal, reinstate, send_story, showing, states, stopgap, test_keys, with_server,
-  withdraw,
+  counts_of, file_picture, file_story, handover, hire, new_front, new_page, place, post_box, reads,
+  record_correction, refusal, reinstate, send_story, showing, states, stopgap, test_keys,
+  with_server, withdraw,
 }
 
 with scenarios
@@ -28,13 +28,14 @@ test "a stopgap and a correction see a pull through, and its story still returns
     expect handover(rae) == [(1, 1, 1)]
     for path in ["/pulls/1", "/handover"] { expect anonymous().get(path).status() == 401 }
 
-    expect stopgap(rae, package, 1, s).status() == 403 and correct(rae, 1, letter).status() == 403
+    expect stopgap(rae, package, 1, s).status() == 403
+      and record_correction(rae, 1, letter).status() == 403
     expect reads([s]) == [404]
     expect stopgap(eve, package, 1, s).json_at("slots")
       == `[{"position":1,"kind":"text","choice":1,"backups":[3],"showing":3}]`
     expect reads([s]) == [200] and handover(rae) == [(1, 0, 1)]
-    expect counts_of(correct(eve, 1, letter)) == (1, 0, 0) and handover(rae) == []
-    expect refusal(correct(eve, 1, letter)) == "409 already_corrected"
+    expect counts_of(record_correction(eve, 1, letter)) == (1, 0, 0) and handover(rae) == []
+    expect refusal(record_correction(eve, 1, letter)) == "409 already_corrected"
 
     expect reinstate(eve, "/stories/{a}").json_at("not_restored") == "[]"
     expect showing(eve, front) == [a] and showing(eve, package) == [a]

@@ -16,14 +16,14 @@ spec fn without_picture_words(story: Story) -> Story {
 }
 
 // The facts may be those of any later time, such as just after a reinstatement.
-pub proof fn rewording_changes_no_slot(slots: [Slot], facts: Facts, reworded: Facts) {
-  require differ_only_in_picture_words(facts, reworded)
-  claim line_up(slots, reworded) == line_up(slots, facts)
+pub proof fn correcting_a_picture_changes_no_slot(slots: [Slot], facts: Facts, corrected: Facts) {
+  require differ_only_in_picture_words(facts, corrected)
+  claim line_up(slots, corrected) == line_up(slots, facts)
 
   // What settling records is also right for the old words, so no backup gains or loses a way back.
   claim every at, slot in slots {
-    is_recorded(slot, line_up(slots, facts)[at], facts, settle(slots, reworded)[at].stand_ins)
+    is_recorded(slot, line_up(slots, facts)[at], facts, settle(slots, corrected)[at].stand_ins)
   }
 
-  only_eligibility_matters(slots, facts, reworded)
+  only_eligibility_matters(slots, facts, corrected)
 }
