@@ -46,7 +46,7 @@
 - A withdrawal doesn't touch the mentions of a story in other stories' bodies, or remove an image from wherever it's hosted.
 
 ### Pulls and the handover
-- A pull only follows the slots that its withdrawal changed. If its story was a spare backup, or was held, a slot that's empty for want of it isn't in that pull, so the handover misses it.
+- A pull only follows the slots that its withdrawal changed. If its story was a spare backup, or was held, a slot that's empty for want of it isn't in that pull, so the handover misses it. It also misses a correction that's still owed after the reinstatement.
 - A pull's label is the headline or caption as it was at the withdrawal. It keeps each page's title from then too, and so does `not_restored`.
 - A correction for a page that doesn't exist, or isn't a sent newsletter, gets `not_listed`.
 
