@@ -53,18 +53,18 @@
 ### Pictures
 - A picture is usable if it's attached to the story and isn't withdrawn. Licences that run out aren't tracked, so an editor withdraws such a picture.
 - Withdrawing a picture doesn't withdraw its stories. They leave the picture slots, and stay everywhere else without the picture.
-- Correcting a picture never changes its id or who filed it. It neither starts nor ends a pull, and the newsletters that had the old words aren't listed or put in the handover.
+- Any picture can be corrected, even one that's withdrawn or has gone out in a newsletter. That never changes its id or who filed it. It neither starts nor ends a pull, and the newsletters that had the old words aren't listed or put in the handover.
 - When addresses are compared, the host doesn't include a user name or a port, and a backslash ends it, as in a browser.
 
 ### Newsletters
 - A newsletter is never public, before or after it's sent.
 - It goes out once, with its empty slots left out, even if that leaves no cards. It then has no slots.
 - A picture's withdrawal lists the newsletters that showed it in a picture slot. A story's lists those that carried it in any slot.
-- The mailer doesn't confirm delivery. So if it loses a send's reply and its retry is refused, the newsletter is on record as sent though nobody got it, and an editor has to make another.
+- This service doesn't deliver newsletters, and the mailer doesn't confirm delivery. So if it loses a send's reply and its retry is refused, the newsletter is on record as sent though nobody got it, and an editor has to make another.
 
 ### What readers can see
 - A story opens the first time that readers could see its card: on a front, on a package, in the box of a story that they can read at that moment, or in a newsletter as it's sent. Nobody has to fetch the page, and it doesn't matter what brought the card there. That includes a hold that ends by the clock, and a chain of boxes of any length. A story that's only in a pending newsletter can't be read, even from a preview's link.
-- A story that has opened stays open, even on no page, except while it's withdrawn or held.
+- Until it opens, a story gets the same 404 as one that doesn't exist. It then stays open, even on no page, except while it's withdrawn or held.
 - Readers don't take turns with editors. So if a hold ends while a change that takes the story off its page is being saved, the story can be read until the commit, and is then closed.
 - A story has at most one related box, which is only public with that story.
 - A front's or package's title is public from the start, even if its stories are held.

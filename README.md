@@ -108,7 +108,7 @@ The server brings an older database up to date when it starts.
 
 ## What's proved, and what's tested
 
-The code that decides what a slot shows is proved. Loading its inputs from Postgres and saving its answers is only tested. Every numbered rule in NOTES.md has tests, and this table says what else checks it. A *card* is what readers or a newsletter get for one slot. The sections below give the details and the exceptions.
+The code that decides what a slot shows is proved. Loading its inputs from Postgres, catching up on holds that have ended, and saving its answers are only tested. Every numbered rule in NOTES.md has tests, and this table says what else checks it. A *card* is what readers or a newsletter get for one slot. The sections below give the details and the exceptions.
 
 | Rules | Subject | What else checks them |
 |-|-|-|
@@ -119,7 +119,7 @@ The code that decides what a slot shows is proved. Loading its inputs from Postg
 | 8 | Secrets | It's proved of cards and stories, but not of whole replies or pending newsletters. |
 | 9, 10 | When a story opens | They're proved, given when each card will show. |
 | 11 | Pictures' addresses | The database enforces it. |
-| 14, 16, 18 | Stopgaps, corrected pictures and unchanged saves | They're proved. |
+| 14, 16, 18 | Stopgaps, corrected pictures and unchanged saves | They're proved of that code, and their routes are only tested. |
 | 13, 15, 17, 19 | The handover, the latest captions and titles, and large pulls | They're only tested. |
 
 ### Proved
